@@ -1,0 +1,78 @@
+// Serves a designer who has signed in. Their edits go into a draft that nobody else sees, and
+// take effect together when it's published.
+import error
+import server/listener
+import server/rules
+import ./listing
+import ./protocol { DesignerRequest, max_line_size }
+import ./refusal { Refusal }
+import ./release { Draft, Version }
+import ./rulebook { Edit }
+import ./state { database }
+
+type Desk {
+  designer: Text,
+  draft: Draft? = none,
+  // A script sends `publish` without reading the earlier replies. If one of its lines was refused,
+  // this stops the rest from going out without it.
+  has_refused_line: Bool = false,
+}
+
+pub fn serve(edit connection: listener.Connection, designer: Str) {
+  var desk = Desk { designer }
+  connection.idle_timeout = 1h
+  connection.send("ok {database.state().release.version}\n")
+  loop {
+    connection.mark_idle()
+    line = connection.read_line(max_line_size)
+    if line.trim().is_empty() { continue }
+    reply = desk.answer(protocol.parse_designer_request(line)) catch reason {
+      desk.has_refused_line = true
+      reason.reply()
+    }
+
+    connection.send(reply)
+  }
+}
+
+fn Desk.answer(edit self, request: DesignerRequest) -> Text {
+  match request {
+    :change(change) => @apply(change)
+    :show => {
+      view = @view()
+      return "{listing.of_rulebook(view.book)}ok {view.base}\n"
+    }
+    :publish => return "ok {@publish()}\n"
+    :keep => @has_refused_line = false
+    :discard => self = Desk { designer: @designer }
+  }
+
+  "ok\n"
+}
+
+// The draft, or the published rules if nothing has been edited.
+fn Desk.view(self) -> Draft { @draft else database.state().release.draft() }
+
+fn Desk.apply(edit self, change: Edit) {
+  if edit @draft is some(draft) { return draft.book.apply(change) }
+  var first = database.state().release.draft()
+  first.book.apply(change)
+  @draft = first
+}
+
+// Returns the new version once it's on disk.
+fn Desk.publish(edit self) -> Version fails Refusal {
+  draft = @draft else fail Refusal.no_draft
+  if @has_refused_line { fail Refusal.incomplete }
+  version = database.change(rules.no_caller(), (state, tx) => {
+    state.release.publish(draft)
+    tx.log_after_commit("{@designer} published version {state.release.version}")
+    state.release.version
+  }) catch error.Error(failure) {
+    Log.line("can't save a publish: {failure}")
+    fail if failure.had_no_effect() { Refusal.try_later } else { Refusal.unconfirmed }
+  }
+
+  @draft = none
+  version
+}

@@ -1,0 +1,32 @@
+// Why a line was refused, and what the client is told.
+import ./words { Name }
+
+pub type Refusal =
+  | unknown_command
+  | expected(what: Text)
+  | too_many(what: Text, limit: Int)
+  | missing(what: Text, name: Name)
+  | denied
+  | no_draft
+  | incomplete
+  | conflict
+  | try_later
+  | unconfirmed
+
+// The word after "error" is for programs, and the rest is for people.
+pub fn Refusal.reply(self) -> Text {
+  reason: Text = match self {
+    :unknown_command => "syntax no command has that form here"
+    :expected(what) => "syntax expected {what}"
+    :too_many(what, limit) => "limit at most {limit} {what}"
+    :missing(what, name) => "missing there is no {what} {name}"
+    :denied => "denied that isn't a designer's token"
+    :no_draft => "no_draft nothing has been edited"
+    :incomplete => "incomplete a line was refused, so keep or discard the draft first"
+    :conflict => "conflict the rules were published since this draft began, so discard it"
+    :try_later => "try_later nothing was changed"
+    :unconfirmed => "unconfirmed the draft may or may not have been published"
+  }
+
+  "error {reason}\n"
+}
