@@ -102,6 +102,72 @@ test "whatever fails, a publish is saved whole or not at all, and a confirmed on
   })
 }
 
+// ## Games
+
+test "a game gets every setting at first, and then only those that change" {
+  with_broker(() => {
+    publish(["setting hint_price 50", "setting lives 3"])
+    expect send("game", "subscribe 7 country=ca") == "ok 1 hint_price=50 lives=3"
+
+    draft(["setting hint_price 30", "setting lives 3"])
+    expect receive("game") == ""
+    publish([])
+    expect receive("game") == "push 2 hint_price=30"
+
+    publish(["setting hint_price 30"])
+    expect receive("game") == ""
+    expect send("game", "ping") == "ok 3"
+
+    publish(["remove setting lives", "setting theme dark"])
+    expect receive("game") == "push 4 theme=dark lives="
+  })
+}
+
+test "a game can't use a designer's commands" {
+  with_broker(() => {
+    expect send("game", "subscribe 7") == "ok 0"
+    for line in ["setting hint_price 0", "publish", "show", "login {token}"] {
+      expect send("game", line).starts_with("error syntax")
+    }
+
+    expect send("game", "ping") == "ok 0"
+  })
+}
+
+test "a bad subscription is refused" {
+  with_broker(() => {
+    rest = each("", "-1", "x", "18446744073709551616", "7 vip", "7 vip=", "7 a=1 a=2")
+    expect send("game", "subscribe {rest}").starts_with("error syntax")
+  })
+}
+
+test "games that subscribe during a publish all end up with its values" {
+  with_broker(() => {
+    publish(["setting lives 3"])
+    draft(["setting lives 5"])
+    lines = [("a", "subscribe 1"), ("ann", "publish"), ("b", "subscribe 2")]
+    replies = simulate(only: [], () => tasks.map(lines, ((name, line)) => send(name, line)))
+    for at in [0, 2] {
+      heard = "{replies[at]}\n{receive(lines[at].0)}"
+      expect heard.trim() is "ok 2 lives=5" | "ok 1 lives=3\npush 2 lives=5"
+    }
+  })
+}
+
+test "a publish that can't be saved reaches no game" {
+  with_broker(() => {
+    expect send("game", "subscribe 7") == "ok 0"
+    draft(["setting lives 3"])
+    set_disk_fault(:full)
+    expect send("ann", "publish").starts_with("error ")
+    expect send("game", "ping") == "ok 0"
+
+    set_disk_fault(:ok)
+    publish(["keep"])
+    expect receive("game") == "push 1 lives=3"
+  })
+}
+
 // ## Connections
 
 test "a line that's too long ends the connection" {

@@ -1,18 +1,46 @@
-// Turns the lines that clients send into requests. README.md describes them.
+// Turns the lines that clients send into requests, and writes the lines that games get. README.md
+// describes them.
+import ./changes { Changes }
+import ./player { max_traits, Player }
 import ./refusal { Refusal }
 import ./rulebook { Edit }
-import ./words { Name, Value }
+import ./words { Name, Value, Values }
 
 pub const max_line_size = 64 << 10
 
 // A connection's first line, which says who is calling.
-pub type Greeting = login(token: Text)
+pub type Greeting = login(token: Text) | subscribe(Player)
+
+pub type GameRequest = ping
 
 pub type DesignerRequest = change(Edit) | show | publish | keep | discard
 
+// Whether a line answers a request, or comes of a publish.
+pub type UpdateKind = ok | push
+
+// An update is one line, so a game never sees half of a publish.
+pub fn update_line(kind: UpdateKind, version: Int, changed: Changes) -> Text {
+  var line = "{kind.name} {version}"
+  for name, change in changed {
+    line.add(" {name}=")
+    if change is some(value) { line.add(value) }
+  }
+
+  line + "\n"
+}
+
 pub fn parse_greeting(line: [u8]) -> Greeting {
-  match split_words(line) {
+  parts = split_words(line)
+  match parts {
     ["login", token] => :login(token)
+    ["subscribe", number, ..] => :subscribe(parse_player(number, parts[2..]))
+    else => fail Refusal.unknown_command
+  }
+}
+
+pub fn parse_game_request(line: [u8]) -> GameRequest {
+  match split_words(line) {
+    ["ping"] => :ping
     else => fail Refusal.unknown_command
   }
 }
@@ -39,6 +67,26 @@ fn parse_edit(parts: [Str]) -> Edit {
 fn split_words(line: [u8]) -> List<Str> {
   text = line.utf8() else fail Refusal.unknown_command
   text.words().list()
+}
+
+fn parse_player(number: Str, traits: [Str]) -> Player {
+  Player {
+    number: number.to_u64() else fail Refusal.expected("a player number"),
+    traits: parse_values(traits, "traits", max_traits),
+  }
+}
+
+// Reads words such as "hint_price=30".
+fn parse_values(pairs: [Str], what: Str, limit: Int) -> Values {
+  if pairs.size > limit { fail Refusal.too_many(what, limit) }
+  var values = Values()
+  for pair in pairs {
+    (name, some(value)) = pair.cut('=') else fail Refusal.expected("NAME=VALUE")
+    earlier = values.put(parse_name(name), parse_value(value))
+    if earlier is not none { fail Refusal.expected("each name only once") }
+  }
+
+  values
 }
 
 fn parse_name(word: Str) -> Name {

@@ -4,13 +4,16 @@ import server/auth_throttle
 import server/config
 import server/listener
 import ./designer
+import ./game
 import ./protocol { max_line_size }
 import ./refusal { Refusal }
+import ./session { Session }
 
 pub const options: listener.Options = listener.Options {
   request_read_timeout: 30s,
   shutdown_timeout: 4s,
   files_per_connection: 0,
+  memory_per_connection: 192 << 10,  // a game with every setting and trait, and a full line
 }
 
 pub fn handle_connection(edit connection: listener.Connection, tokens: config.Tokens) {
@@ -20,6 +23,7 @@ pub fn handle_connection(edit connection: listener.Connection, tokens: config.To
   // A bad first line closes the connection, since the client may be speaking some other protocol.
   greeting = protocol.parse_greeting(line) catch reason { return connection.send(reason.reply()) }
   match greeting {
+    :subscribe(player) => game.serve(edit connection, Session(player))
     :login(token) => match auth_throttle.verify_token_text(connection.socket, token, tokens) {
       :valid(name) => designer.serve(edit connection, name)
       :invalid => connection.send(Refusal.denied.reply())

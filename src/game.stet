@@ -1,0 +1,58 @@
+// Serves a game. Each connection works out its own values from the latest release, so there's no
+// queue of pushes. A game that falls behind holds up nobody, and skips to the newest values.
+import server/listener
+import ./protocol { max_line_size }
+import ./release { Version }
+import ./session { Session }
+import ./state { database }
+
+pub fn serve(edit connection: listener.Connection, take game: Session) {
+  connection.idle_timeout = forever  // A game may only listen. TCP keepalive drops a dead one.
+  var version = send_changes(edit connection, edit game, :ok)
+  loop {
+    if database.state().release.version != version {
+      version = send_changes(edit connection, edit game, :push)
+    }
+
+    line = read_line_until_publish(edit connection, version) else continue
+    carry_out(edit game, protocol.parse_game_request(line)) catch reason {
+      connection.send(reason.reply())
+      continue
+    }
+
+    version = send_changes(edit connection, edit game, :ok)
+  }
+}
+
+fn carry_out(edit _game: Session, request: protocol.GameRequest) {
+  match request {
+    :ping => {}
+  }
+}
+
+// Returns the version that the game is now up to date with. An empty push isn't sent.
+fn send_changes(
+  edit connection: listener.Connection,
+  edit game: Session,
+  kind: protocol.UpdateKind,
+) -> Version {
+  // The snapshot is dropped before the send, or a stalled game would keep an old release in memory.
+  (version, changed) =
+    database.state().read(saved => (saved.release.version, game.sync(saved.release)))
+  if kind is :ok or not changed.is_empty() {
+    connection.send(protocol.update_line(kind, version, changed))
+  }
+
+  version
+}
+
+// Returns none if a version other than `version` may have been published.
+fn read_line_until_publish(edit connection: listener.Connection, version: Version) -> List<u8>? {
+  news = database.watch(saved => saved.release.version != version) catch failure {
+    Log.line("can't watch for a publish: {failure}")
+    fail listener.EndReason.aborted
+  }
+
+  connection.mark_idle()
+  connection.read_line_or(max_line_size, news.key, () => news.is_due())
+}
