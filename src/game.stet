@@ -24,9 +24,10 @@ pub fn serve(edit connection: listener.Connection, take game: Session) {
   }
 }
 
-fn carry_out(edit _game: Session, request: protocol.GameRequest) {
+fn carry_out(edit game: Session, request: protocol.GameRequest) {
   match request {
     :ping => {}
+    :set_traits(traits) => game.set_traits(traits)
   }
 }
 

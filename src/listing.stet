@@ -1,10 +1,31 @@
 // Writes the lines that a designer is shown.
+import ./rule { Rule }
 import ./rulebook { Rulebook }
+import ./segment { Condition }
+import ./words { Name, Values }
 
 // The rules, as the commands that define them.
 pub fn of_rulebook(book: Rulebook) -> Text {
   var text = ""
   for name, value in book.defaults { text.add("setting {name} {value}\n") }
+  for name, segment in book.segments {
+    text.add("segment {name} {segment.conditions.map(condition_word).join(" ")}\n")
+  }
+
+  for name, rule in book.rules { text.add("{rule_line(name, rule)}\n") }
 
   text
 }
+
+fn condition_word(condition: Condition) -> Text {
+  match condition.must_be {
+    :one_of(choices) => "{condition.name}={choices.keys().join(",")}"
+    :none_of(choices) => "{condition.name}!={choices.keys().join(",")}"
+    :compare(comparison, bound) => "{condition.name}{comparison.symbol}{bound}"
+  }
+}
+
+fn rule_line(name: Name, rule: Rule) -> Text { "target {name} {rule.segment}{pairs(rule.values)}" }
+
+// Each pair has a space before it.
+fn pairs(values: Values) -> Text { values.map((name, value) => " {name}={value}").join("") }

@@ -123,6 +123,22 @@ test "a game gets every setting at first, and then only those that change" {
   })
 }
 
+test "a rule is pushed only to its segment, which a player can enter and leave" {
+  with_broker(() => {
+    publish(["setting hint_price 50", "setting lives 3"])
+    expect send("novice", "subscribe 1 level=9") == "ok 1 hint_price=50 lives=3"
+    expect send("veteran", "subscribe 2 level=80") == "ok 1 hint_price=50 lives=3"
+
+    publish(["segment veterans level>=10", "target loyalty veterans hint_price=30 lives=3"])
+    expect receive("novice") == ""
+    expect receive("veteran") == "push 2 hint_price=30"
+
+    expect send("novice", "traits level=10") == "ok 2 hint_price=30"
+    expect send("novice", "traits level=11") == "ok 2"
+    expect send("novice", "traits") == "ok 2 hint_price=50"
+  })
+}
+
 test "a game can't use a designer's commands" {
   with_broker(() => {
     expect send("game", "subscribe 7") == "ok 0"

@@ -3,15 +3,19 @@
 import ./changes { Changes }
 import ./player { max_traits, Player }
 import ./refusal { Refusal }
+import ./rule { max_values, Rule }
 import ./rulebook { Edit }
+import ./segment { Comparison, Condition, max_choices, max_conditions, Segment, Test }
 import ./words { Name, Value, Values }
 
 pub const max_line_size = 64 << 10
 
+const operator_bytes = ascii_set("=!<>")
+
 // A connection's first line, which says who is calling.
 pub type Greeting = login(token: Text) | subscribe(Player)
 
-pub type GameRequest = ping
+pub type GameRequest = ping | set_traits(Values)
 
 pub type DesignerRequest = change(Edit) | show | publish | keep | discard
 
@@ -39,8 +43,10 @@ pub fn parse_greeting(line: [u8]) -> Greeting {
 }
 
 pub fn parse_game_request(line: [u8]) -> GameRequest {
-  match split_words(line) {
+  parts = split_words(line)
+  match parts {
     ["ping"] => :ping
+    ["traits", ..] => :set_traits(parse_values(parts[1..], "traits", max_traits))
     else => fail Refusal.unknown_command
   }
 }
@@ -59,9 +65,43 @@ pub fn parse_designer_request(line: [u8]) -> DesignerRequest {
 fn parse_edit(parts: [Str]) -> Edit {
   match parts {
     ["setting", name, value] => :put_setting(parse_name(name), parse_value(value))
+    ["segment", name, _, ..] => :put_segment(parse_name(name), parse_segment(parts[2..]))
+    ["target", name, segment, _, ..] => :put_rule(parse_name(name), Rule {
+      segment: parse_name(segment),
+      values: parse_values(parts[3..], "values", max_values),
+    })
     ["remove", "setting", name] => :remove_setting(parse_name(name))
+    ["remove", "segment", name] => :remove_segment(parse_name(name))
+    ["remove", "rule", name] => :remove_rule(parse_name(name))
     else => fail Refusal.unknown_command
   }
+}
+
+fn parse_segment(conditions: [Str]) -> Segment {
+  if conditions.size > max_conditions { fail Refusal.too_many("conditions", max_conditions) }
+  Segment { conditions: conditions.map(word => parse_condition(word)) }
+}
+
+// Reads a word such as "level>=10" or "country=ca,us".
+fn parse_condition(word: Str) -> Condition {
+  at = word.find_in(operator_bytes) else fail Refusal.expected("a condition, such as level>=10")
+  Condition { name: parse_name(word[..at]), must_be: parse_test(word[at..]) }
+}
+
+fn parse_test(text: Str) -> Test {
+  if text.strip_prefix("=") is some(choices) { return :one_of(parse_choices(choices)) }
+  if text.strip_prefix("!=") is some(choices) { return :none_of(parse_choices(choices)) }
+  for comparison in Comparison.all {
+    bound = text.strip_prefix(comparison.symbol) else continue
+    return :compare(comparison, bound.to_int() else fail Refusal.expected("a whole number"))
+  }
+
+  fail Refusal.expected("one of = != < <= > >=")
+}
+
+fn parse_choices(text: Str) -> Set<Value> {
+  if text.split(',').count() > max_choices { fail Refusal.too_many("choices", max_choices) }
+  Set.of(text.split(',').map(choice => parse_value(choice)))
 }
 
 fn split_words(line: [u8]) -> List<Str> {

@@ -6,6 +6,8 @@ pub type Refusal =
   | expected(what: Text)
   | too_many(what: Text, limit: Int)
   | missing(what: Text, name: Name)
+  | in_use(rule: Name)
+  | built_in
   | denied
   | no_draft
   | incomplete
@@ -20,6 +22,8 @@ pub fn Refusal.reply(self) -> Text {
     :expected(what) => "syntax expected {what}"
     :too_many(what, limit) => "limit at most {limit} {what}"
     :missing(what, name) => "missing there is no {what} {name}"
+    :in_use(rule) => "in_use the rule {rule} needs it"
+    :built_in => "built_in the segment everyone can't be changed"
     :denied => "denied that isn't a designer's token"
     :no_draft => "no_draft nothing has been edited"
     :incomplete => "incomplete a line was refused, so keep or discard the draft first"

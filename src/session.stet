@@ -11,11 +11,13 @@ pub type Session {
 
 pub fn Session.new(player: Player) -> Session { Session { player } }
 
+pub fn Session.set_traits(edit self, traits: Values) { @player.traits = traits }
+
 // Brings the session up to date, and returns what to send the game.
 pub fn Session.sync(edit self, current: Release) -> Changes {
   claim is_difference(result, old @values, @values)
 
-  due = current.book.defaults
+  due = current.book.values_for(@player)
   changed = changes.between(@values, due)
   @values = due
   changed

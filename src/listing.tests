@@ -1,0 +1,11 @@
+import ./helpers { book_of }
+
+test "the rules are shown as they were written" {
+  lines = [
+    "setting price 50",
+    "setting lives 3",
+    "segment some country=ca,us os!=ios a<1 b<=2 c>-3 d>=4",
+    "target sale some price=30 lives=5",
+  ]
+  expect of_rulebook(book_of(lines)).lines() == lines
+}

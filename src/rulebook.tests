@@ -1,0 +1,65 @@
+import ./helpers { book_of, edited, player_of }
+
+fn price(book: Rulebook, who: Str) -> Text { book.values_for(player_of(who))["price"] }
+
+// ## Segments
+
+test "a segment has the players who meet all of its conditions" {
+  (conditions, traits, is_in) = each(
+    ("country=ca,us", "country=us", true),
+    ("country=ca,us", "country=fr", false),
+    ("country!=ca,us", "country=fr", true),
+    ("country!=ca,us", "country=ca", false),
+    ("country!=ca,us", "", false),
+    ("level>=10", "level=10", true),
+    ("level>=10", "level=9", false),
+    ("level>10", "level=10", false),
+    ("level>10", "level=11", true),
+    ("level<=10", "level=10", true),
+    ("level<=10", "level=11", false),
+    ("level<10", "level=10", false),
+    ("level<10", "level=-2", true),
+    ("level<10", "level=low", false),
+    ("level>=10 level<20 vip=yes", "vip=yes level=15", true),
+    ("level>=10 level<20 vip=yes", "vip=yes level=20", false),
+  )
+  book = book_of(["setting price 50", "segment some {conditions}", "target sale some price=30"])
+  expect price(book, "7 {traits}") == if is_in { "30" } else { "50" }
+}
+
+// ## Rules
+
+test "the later rule wins, and a rule that's rewritten keeps its place" {
+  book = book_of([
+    "setting price 50",
+    "target first everyone price=1",
+    "target second everyone price=2",
+    "target third everyone price=3",
+    "target first everyone price=4",
+  ])
+  expect price(book, "7") == "3"
+  expect price(edited(book, ["remove rule first"]), "7") == "3"
+  expect price(edited(book, ["remove rule third", "remove rule second"]), "7") == "4"
+}
+
+test "a rule can't be left naming what doesn't exist" {
+  book = book_of(["setting price 50", "segment vips vip=yes", "target sale vips price=30"])
+  expect edited(book, ["target other whales price=1"]) fails :missing("segment", "whales")
+  expect edited(book, ["target other vips lives=1"]) fails :missing("setting", "lives")
+  expect edited(book, ["remove setting price"]) fails :in_use("sale")
+  expect edited(book, ["remove segment vips"]) fails :in_use("sale")
+  expect edited(book, ["remove segment everyone"]) fails :built_in
+  expect edited(book, ["segment everyone vip=yes"]) fails :built_in
+  expect edited(book, ["remove rule other"]) fails :missing("rule", "other")
+  expect edited(book, ["remove rule sale", "remove segment vips", "remove setting price"])
+    == Rulebook()
+}
+
+test "a full rulebook takes nothing new, but can still be edited" {
+  (command, rest) = each(("setting", "1"), ("segment", "a=1"), ("target", "everyone n0=1"))
+  var book = book_of(["setting n0 1"])
+  for at in 0..256 { book = edited(book, ["{command} n{at} {rest}"]) }
+
+  expect edited(book, ["{command} n256 {rest}"]) fails :too_many(_, 256)
+  expect edited(book, ["{command} n255 {rest}"]) == book
+}

@@ -1,0 +1,45 @@
+// A segment is the players whose traits meet all of its conditions.
+import ./words { Name, Value, Values }
+
+pub const max_conditions = 16
+pub const max_choices = 256
+
+// A symbol comes before any that's a prefix of it, since the parser tries them in order.
+pub table Comparison | symbol: Str {
+  at_most            | "<="
+  at_least           | ">="
+  below              | "<"
+  above              | ">"
+}
+
+pub type Test =
+  | one_of(Set<Value>)
+  | none_of(Set<Value>)
+  | compare(comparison: Comparison, bound: Int)
+
+pub data Condition { name: Name, must_be: Test }
+pub data Segment { conditions: List<Condition> = [] }
+
+pub fn Segment.matches(self, traits: Values) -> Bool {
+  @conditions.all(condition => condition.is_met(traits))
+}
+
+// A player who lacks the trait meets no condition on it, not even a negative one.
+fn Condition.is_met(self, traits: Values) -> Bool {
+  value = traits.get(@name) else return false
+  match @must_be {
+    :one_of(choices) => choices.has(value)
+    :none_of(choices) => not choices.has(value)
+    :compare(comparison, bound) =>
+      value.to_int() is some(number) and comparison.holds(number, bound)
+  }
+}
+
+fn Comparison.holds(self, number: Int, bound: Int) -> Bool {
+  match self {
+    :at_most => number <= bound
+    :at_least => number >= bound
+    :below => number < bound
+    :above => number > bound
+  }
+}
