@@ -1,4 +1,5 @@
 // Writes the lines that a designer is shown.
+import ./buckets { bucket_count, share_text }
 import ./rule { Rule }
 import ./rulebook { Rulebook }
 import ./segment { Condition }
@@ -25,7 +26,10 @@ fn condition_word(condition: Condition) -> Text {
   }
 }
 
-fn rule_line(name: Name, rule: Rule) -> Text { "target {name} {rule.segment}{pairs(rule.values)}" }
+fn rule_line(name: Name, rule: Rule) -> Text {
+  if rule.share == bucket_count { return "target {name} {rule.segment}{pairs(rule.values)}" }
+  "rollout {name} {rule.segment} {share_text(rule.share)}{pairs(rule.values)}"
+}
 
 // Each pair has a space before it.
 fn pairs(values: Values) -> Text { values.map((name, value) => " {name}={value}").join("") }

@@ -6,6 +6,8 @@ test "the rules are shown as they were written" {
     "setting lives 3",
     "segment some country=ca,us os!=ios a<1 b<=2 c>-3 d>=4",
     "target sale some price=30 lives=5",
+    "rollout gentle everyone 12.5% lives=4",
+    "rollout paused some 0% lives=9",
   ]
   expect of_rulebook(book_of(lines)).lines() == lines
 }

@@ -139,6 +139,18 @@ test "a rule is pushed only to its segment, which a player can enter and leave" 
   })
 }
 
+test "players get the same values after reconnecting, even to a restarted broker" {
+  with_broker(() => {
+    publish(["setting hint_price 50", "rollout sale everyone 50% hint_price=30"])
+    first = List.filled_by(6, at => send("first-{at}", "subscribe {at} level=3 os=ios"))
+    expect Set.of(first) == Set.of(["ok 1 hint_price=30", "ok 1 hint_price=50"])
+
+    power_loss()
+    start([])
+    expect List.filled_by(6, at => send("second-{at}", "subscribe {at} os=ios level=3")) == first
+  })
+}
+
 test "a game can't use a designer's commands" {
   with_broker(() => {
     expect send("game", "subscribe 7") == "ok 0"

@@ -1,5 +1,6 @@
 // Turns the lines that clients send into requests, and writes the lines that games get. README.md
 // describes them.
+import ./buckets { bucket_count, Share }
 import ./changes { Changes }
 import ./player { max_traits, Player }
 import ./refusal { Refusal }
@@ -66,15 +67,24 @@ fn parse_edit(parts: [Str]) -> Edit {
   match parts {
     ["setting", name, value] => :put_setting(parse_name(name), parse_value(value))
     ["segment", name, _, ..] => :put_segment(parse_name(name), parse_segment(parts[2..]))
-    ["target", name, segment, _, ..] => :put_rule(parse_name(name), Rule {
-      segment: parse_name(segment),
-      values: parse_values(parts[3..], "values", max_values),
-    })
+    ["target", name, segment, _, ..] => parse_rollout(name, segment, bucket_count, parts[3..])
+    ["rollout", name, segment, share, _, ..] =>
+      parse_rollout(name, segment, parse_share(share), parts[4..])
+    ["ramp", name, share] => :ramp(parse_name(name), parse_share(share))
     ["remove", "setting", name] => :remove_setting(parse_name(name))
     ["remove", "segment", name] => :remove_segment(parse_name(name))
     ["remove", "rule", name] => :remove_rule(parse_name(name))
     else => fail Refusal.unknown_command
   }
+}
+
+fn parse_rollout(name: Str, segment: Str, share: Share, pairs: [Str]) -> Edit {
+  values = parse_values(pairs, "values", max_values)
+  :put_rule(parse_name(name), Rule { segment: parse_name(segment), share, values })
+}
+
+fn parse_share(word: Str) -> Share {
+  buckets.read_share(word) else fail Refusal.expected("0% to 100%, in steps of 0.1%")
 }
 
 fn parse_segment(conditions: [Str]) -> Segment {

@@ -1,5 +1,6 @@
 // Everything that designers have written. An edit that's refused leaves it as it was.
 import server/store
+import ./buckets { Share }
 import ./player { Player }
 import ./refusal { Refusal }
 import ./rule { Rule }
@@ -37,7 +38,9 @@ pub fn Rulebook.values_for(self, player: Player) -> Values {
 
 // Whether the rule of this name applies to the player.
 pub fn Rulebook.includes(self, name: Name, player: Player) -> Bool {
-  @rules.get(name) is some(rule) and @is_in_segment(rule.segment, player)
+  @rules.get(name) is some(rule)
+    and rule.covers(name, player.number)
+    and @is_in_segment(rule.segment, player)
 }
 
 fn Rulebook.is_in_segment(self, name: Name, player: Player) -> Bool {
@@ -52,6 +55,7 @@ pub type Edit =
   | put_segment(name: Name, segment: Segment)
   | remove_segment(name: Name)
   | put_rule(name: Name, rule: Rule)
+  | ramp(name: Name, share: Share)
   | remove_rule(name: Name)
 
 pub fn Rulebook.apply(edit self, change: Edit) {
@@ -63,6 +67,7 @@ pub fn Rulebook.apply(edit self, change: Edit) {
     :put_segment(name, segment) => @put_segment(name, segment)
     :remove_segment(name) => @remove_segment(name)
     :put_rule(name, rule) => @put_rule(name, rule)
+    :ramp(name, share) => @ramp(name, share)
     :remove_rule(name) => @remove_rule(name)
   }
 }
@@ -109,6 +114,21 @@ fn Rulebook.put_rule(edit self, name: Name, rule: Rule) {
 
   if @rules.size >= max_rules and not @rules.has(name) { fail Refusal.too_many("rules", max_rules) }
   @rules[name] = rule
+}
+
+fn Rulebook.ramp(edit self, name: Name, share: Share) {
+  claim succeeds == (old @rules).has(name)
+  claim if succeeds { @rules.get(name)?.share == share }
+
+  // Raising a percentage never removes a player who was already included.
+  claim if (old @rules).get(name) is some(was) and share >= was.share {
+    every player: Player {
+      if (old self).includes(name, player) { @includes(name, player) }
+    }
+  }
+
+  edit rule = @rules.get(name) else fail Refusal.missing("rule", name)
+  rule.share = share
 }
 
 fn Rulebook.remove_rule(edit self, name: Name) {

@@ -63,3 +63,35 @@ test "a full rulebook takes nothing new, but can still be edited" {
   expect edited(book, ["{command} n256 {rest}"]) fails :too_many(_, 256)
   expect edited(book, ["{command} n255 {rest}"]) == book
 }
+
+// ## Rollouts
+
+// Those of the first 2,000 players that the rule includes.
+fn members(book: Rulebook, name: Name) -> Set<Int> {
+  Set.of(List
+    .filled_by(2_000, at => at)
+    .filter(at => book.includes(name, Player { number: u64(at) })))
+}
+
+test "a rollout only gains players as it's raised, whether by ramp or by writing it again" {
+  (before, after) = each(("ramp sale", ""), ("rollout sale everyone", "price=20"))
+  var book = book_of(["setting price 50", "rollout sale everyone 0% price=30"])
+  expect members(book, "sale").is_empty()
+  for percent in [1, 10, 50, 100] {
+    earlier = members(book, "sale")
+    book = edited(book, ["{before} {percent}% {after}"])
+    expect members(book, "sale").has_all(earlier)
+    expect (members(book, "sale").size - percent * 20).abs() <= 60
+  }
+
+  expect members(book, "sale").size == 2_000
+}
+
+test "a rollout reaches a player once it passes their bucket, if they're in its segment" {
+  book = book_of(["setting price 50", "segment vips vip=yes", "rollout sale vips 43.1% price=30"])
+  expect price(book, "0 vip=yes") == "50"
+
+  raised = edited(book, ["ramp sale 43.2%"])
+  expect price(raised, "0 vip=yes") == "30"
+  expect price(raised, "0") == "50"
+}

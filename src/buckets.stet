@@ -1,0 +1,35 @@
+// Assigns players to buckets. A bucket depends only on a name and the player's number, so it's the
+// same after any reconnection or restart, and nothing has to be stored.
+import siphash
+import ./player { PlayerNumber }
+
+pub const bucket_count = 1_000
+
+pub type Bucket = Int where 0 <= it < bucket_count
+
+// A number of buckets, each of which is a tenth of a percent.
+pub type Share = Int where 0 <= it <= bucket_count
+
+type Percent = Decimal(1)
+
+pub fn read_share(text: Str) -> Share? {
+  percent = try Percent.read(try text.strip_suffix("%"))
+  Share.of(percent.units)
+}
+
+pub fn share_text(share: Share) -> Text {
+  "{Percent.units(share).text().without_trailing_zeros()}%"
+}
+
+// Changing this key, or the text that's hashed, would move every player to another bucket. The key
+// isn't a secret.
+const key: [u8; 16] = [0; 16]
+
+fn hash(purpose: Str, name: Str, number: PlayerNumber) -> u64 {
+  siphash.siphash(key, "{purpose} {name} {number}")
+}
+
+// Each rollout shuffles the players anew, so the same few don't get every change first.
+pub fn in_rollout(rollout: Str, number: PlayerNumber) -> Bucket {
+  Int(hash("rollout", rollout, number) % bucket_count)
+}
