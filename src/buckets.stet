@@ -33,3 +33,16 @@ fn hash(purpose: Str, name: Str, number: PlayerNumber) -> u64 {
 pub fn in_rollout(rollout: Str, number: PlayerNumber) -> Bucket {
   Int(hash("rollout", rollout, number) % bucket_count)
 }
+
+// A player has one bucket for a whole exclusive group, which belongs to one experiment at most.
+pub fn in_group(group: Str, number: PlayerNumber) -> Bucket {
+  Int(hash("group", group, number) % bucket_count)
+}
+
+// The arm doesn't depend on the bucket, so resizing an experiment moves nobody between arms.
+pub fn arm(experiment: Str, number: PlayerNumber, arm_count: Size) -> Size {
+  require arm_count > 0
+  claim result < arm_count
+
+  Int(hash("arm", experiment, number) % u64(arm_count))
+}

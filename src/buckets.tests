@@ -2,6 +2,9 @@
 test "players keep their buckets from one build to the next" {
   expect List.filled_by(6, number => in_rollout("sale", u64(number)))
     == [431, 281, 7, 715, 539, 693]
+  expect List.filled_by(6, number => in_group("shop", u64(number)))
+    == [856, 868, 440, 170, 465, 109]
+  expect List.filled_by(6, number => arm("pricing", u64(number), 2)) == [0, 0, 0, 1, 0, 1]
 }
 
 test "buckets are even, and one rollout's say nothing about another's" {

@@ -27,8 +27,16 @@ fn condition_word(condition: Condition) -> Text {
 }
 
 fn rule_line(name: Name, rule: Rule) -> Text {
-  if rule.share == bucket_count { return "target {name} {rule.segment}{pairs(rule.values)}" }
-  "rollout {name} {rule.segment} {share_text(rule.share)}{pairs(rule.values)}"
+  share = share_text(rule.share())
+  match rule.kind {
+    :rollout(rollout) if rollout.share == bucket_count =>
+      "target {name} {rule.segment}{pairs(rollout.values)}"
+    :rollout(rollout) => "rollout {name} {rule.segment} {share}{pairs(rollout.values)}"
+    :experiment(experiment) => {
+      arms = experiment.arms.map((arm, values) => "{arm}{pairs(values)}").join(" | ")
+      "experiment {name} in {experiment.group} {rule.segment} {share} {arms}"
+    }
+  }
 }
 
 // Each pair has a space before it.

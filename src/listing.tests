@@ -8,6 +8,7 @@ test "the rules are shown as they were written" {
     "target sale some price=30 lives=5",
     "rollout gentle everyone 12.5% lives=4",
     "rollout paused some 0% lives=9",
+    "experiment pricing in shop some 20% control | cheap price=20 lives=2",
   ]
   expect of_rulebook(book_of(lines)).lines() == lines
 }

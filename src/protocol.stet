@@ -4,7 +4,7 @@ import ./buckets { bucket_count, Share }
 import ./changes { Changes }
 import ./player { max_traits, Player }
 import ./refusal { Refusal }
-import ./rule { max_values, Rule }
+import ./rule { Experiment, Kind, max_arms, max_values, Rollout, Rule }
 import ./rulebook { Edit }
 import ./segment { Comparison, Condition, max_choices, max_conditions, Segment, Test }
 import ./words { Name, Value, Values }
@@ -67,9 +67,11 @@ fn parse_edit(parts: [Str]) -> Edit {
   match parts {
     ["setting", name, value] => :put_setting(parse_name(name), parse_value(value))
     ["segment", name, _, ..] => :put_segment(parse_name(name), parse_segment(parts[2..]))
-    ["target", name, segment, _, ..] => parse_rollout(name, segment, bucket_count, parts[3..])
+    ["target", name, segment, _, ..] => parse_rule(name, segment, "100%", parse_rollout(parts[3..]))
     ["rollout", name, segment, share, _, ..] =>
-      parse_rollout(name, segment, parse_share(share), parts[4..])
+      parse_rule(name, segment, share, parse_rollout(parts[4..]))
+    ["experiment", name, "in", group, segment, share, ..] =>
+      parse_rule(name, segment, share, parse_experiment(group, parts[6..]))
     ["ramp", name, share] => :ramp(parse_name(name), parse_share(share))
     ["remove", "setting", name] => :remove_setting(parse_name(name))
     ["remove", "segment", name] => :remove_segment(parse_name(name))
@@ -78,9 +80,29 @@ fn parse_edit(parts: [Str]) -> Edit {
   }
 }
 
-fn parse_rollout(name: Str, segment: Str, share: Share, pairs: [Str]) -> Edit {
-  values = parse_values(pairs, "values", max_values)
-  :put_rule(parse_name(name), Rule { segment: parse_name(segment), share, values })
+fn parse_rule(name: Str, segment: Str, share: Str, take kind: Kind) -> Edit {
+  :put_rule(parse_name(name), Rule { segment: parse_name(segment), kind }, parse_share(share))
+}
+
+fn parse_rollout(pairs: [Str]) -> Kind {
+  :rollout(Rollout { values: parse_values(pairs, "values", max_values) })
+}
+
+// Reads arms such as "control | cheap hint_price=30".
+fn parse_experiment(group: Str, parts: [Str]) -> Kind {
+  var arms = Map<Name, Values>()
+  for arm in parts.split_where(word => word == "|") {
+    name = arm.first() else fail Refusal.expected("an arm's name")
+    earlier = arms.put(parse_name(name), parse_values(arm[1..], "values", max_values))
+    if earlier is not none { fail Refusal.expected("each arm only once") }
+  }
+
+  if arms.size < 2 {
+    fail Refusal.expected("at least two arms, with | between them")
+  }
+
+  if arms.size > max_arms { fail Refusal.too_many("arms", max_arms) }
+  :experiment(Experiment { group: parse_name(group), arms })
 }
 
 fn parse_share(word: Str) -> Share {

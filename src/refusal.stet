@@ -1,4 +1,5 @@
 // Why a line was refused, and what the client is told.
+import ./buckets { Share, share_text }
 import ./words { Name }
 
 pub type Refusal =
@@ -8,6 +9,7 @@ pub type Refusal =
   | missing(what: Text, name: Name)
   | in_use(rule: Name)
   | built_in
+  | group_full(room: Share)
   | denied
   | no_draft
   | incomplete
@@ -24,6 +26,7 @@ pub fn Refusal.reply(self) -> Text {
     :missing(what, name) => "missing there is no {what} {name}"
     :in_use(rule) => "in_use the rule {rule} needs it"
     :built_in => "built_in the segment everyone can't be changed"
+    :group_full(room) => "group_full the group can give this experiment {share_text(room)} at most"
     :denied => "denied that isn't a designer's token"
     :no_draft => "no_draft nothing has been edited"
     :incomplete => "incomplete a line was refused, so keep or discard the draft first"

@@ -1,15 +1,66 @@
-// One rule: who it's for, and the values that it gives them.
-import ./buckets { Share }
+// One rule: who it's for, and the values that it gives them. Where a method takes `name`, that's
+// the rule's own.
+import ./buckets { Bucket, Share }
 import ./player { PlayerNumber }
 import ./words { Name, Values }
 
 pub const max_values = 32
+pub const max_arms = 8
 
-pub data Rule { segment: Name, share: Share, values: Values }
+// A rollout has the buckets below its share.
+pub data Rollout { values: Values, share: Share = 0 }
 
-pub fn Rule.settings(self) -> List<Name> { @values.keys() }
+// An experiment has some of its group's buckets, listed in the order that it was given them. It
+// splits their players evenly among its arms.
+pub data Experiment { group: Name, arms: Map<Name, Values>, buckets: List<Bucket> = [] }
+  where arms.size >= 2
 
-// Whether the player's bucket is one of the rule's. `name` is the rule's own.
+pub type Kind = rollout(Rollout) | experiment(Experiment)
+
+pub data Rule { segment: Name, kind: Kind }
+
+// Every setting that the rule gives anyone a value for. One may be listed twice.
+pub fn Rule.settings(self) -> List<Name> {
+  match @kind {
+    :rollout(rollout) => rollout.values.keys()
+    :experiment(experiment) => experiment.arms.values().flat_map(values => values.keys())
+  }
+}
+
+pub fn Rule.share(self) -> Size {
+  match @kind {
+    :rollout(rollout) => rollout.share
+    :experiment(experiment) => experiment.buckets.size
+  }
+}
+
+pub fn Rule.group(self) -> Name? {
+  if @kind is :experiment(experiment) { experiment.group } else { none }
+}
+
+pub fn Rule.has_bucket(self, group: Name, bucket: Bucket) -> Bool {
+  @kind is :experiment(experiment) and experiment.group == group and experiment.buckets.has(bucket)
+}
+
+pub fn Rule.is_apart_from(self, other: Rule) -> Bool {
+  :experiment(experiment) = @kind else return true
+  :experiment(rival) = other.kind else return true
+  experiment.group != rival.group or experiment.buckets.all(bucket => not rival.buckets.has(bucket))
+}
+
+// Whether the player's bucket is one of the rule's.
 pub fn Rule.covers(self, name: Name, number: PlayerNumber) -> Bool {
-  buckets.in_rollout(name, number) < @share
+  match @kind {
+    :rollout(rollout) => buckets.in_rollout(name, number) < rollout.share
+    :experiment(experiment) => experiment.buckets.has(buckets.in_group(experiment.group, number))
+  }
+}
+
+// What the rule gives a player that it includes.
+pub fn Rule.values_for(self, name: Name, number: PlayerNumber) -> read Values {
+  match @kind {
+    :rollout(rollout) => rollout.values
+    :experiment(experiment) =>
+      experiment.arms.value_at(buckets.arm(name, number, experiment.arms.size))
+  }
 }

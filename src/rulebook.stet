@@ -1,6 +1,6 @@
 // Everything that designers have written. An edit that's refused leaves it as it was.
 import server/store
-import ./buckets { Share }
+import ./buckets { Bucket, bucket_count, Share }
 import ./player { Player }
 import ./refusal { Refusal }
 import ./rule { Rule }
@@ -19,6 +19,11 @@ pub type Rulebook {
   pub readonly segments: Map<Name, Segment> = Map(),
   pub readonly rules: Map<Name, Rule> = Map(),  // oldest first, and a later one wins
 }
+  // No bucket of a group belongs to two experiments.
+  // allow(slow-guard): it's only read from our own store, and has at most `max_rules` rules.
+  claim every name, rule in @rules {
+    every other_name, other in @rules { name == other_name or rule.is_apart_from(other) }
+  }
 
 pub Rulebook is store.Row
 
@@ -30,7 +35,7 @@ pub fn Rulebook.values_for(self, player: Player) -> Values {
   var values = @defaults
   for name, rule in @rules {
     if not @includes(name, player) { continue }
-    for setting, value in rule.values { values[setting] = value }
+    for setting, value in rule.values_for(name, player.number) { values[setting] = value }
   }
 
   values
@@ -41,6 +46,21 @@ pub fn Rulebook.includes(self, name: Name, player: Player) -> Bool {
   @rules.get(name) is some(rule)
     and rule.covers(name, player.number)
     and @is_in_segment(rule.segment, player)
+}
+
+// No player is in two experiments from the same exclusive group, even if their traits change.
+pub proof fn groups_are_exclusive(
+  book: Rulebook,
+  first: Name,
+  second: Name,
+  player: Player,
+  later: Player,
+) {
+  require first != second, player.number == later.number
+  require book.rules.has(first), book.rules.has(second)
+  require book.rules[first].group() is some(group) and book.rules[second].group() == group
+
+  claim not (book.includes(first, player) and book.includes(second, later))
 }
 
 fn Rulebook.is_in_segment(self, name: Name, player: Player) -> Bool {
@@ -54,7 +74,7 @@ pub type Edit =
   | remove_setting(name: Name)
   | put_segment(name: Name, segment: Segment)
   | remove_segment(name: Name)
-  | put_rule(name: Name, rule: Rule)
+  | put_rule(name: Name, rule: Rule, share: Share)
   | ramp(name: Name, share: Share)
   | remove_rule(name: Name)
 
@@ -66,7 +86,7 @@ pub fn Rulebook.apply(edit self, change: Edit) {
     :remove_setting(name) => @remove_setting(name)
     :put_segment(name, segment) => @put_segment(name, segment)
     :remove_segment(name) => @remove_segment(name)
-    :put_rule(name, rule) => @put_rule(name, rule)
+    :put_rule(name, rule, share) => @put_rule(name, rule, share)
     :ramp(name, share) => @ramp(name, share)
     :remove_rule(name) => @remove_rule(name)
   }
@@ -103,7 +123,17 @@ fn Rulebook.remove_segment(edit self, name: Name) {
 }
 
 // A rule that replaces another of the same name takes its place in the order.
-fn Rulebook.put_rule(edit self, name: Name, rule: Rule) {
+fn Rulebook.put_rule(edit self, name: Name, rule: Rule, share: Share) {
+  // Writing a rule again with a higher percentage keeps its players, just as `ramp` does.
+  claim if (old @rules).get(name) is some(was)
+      and share >= was.share()
+      and was.segment == rule.segment
+      and was.group() == rule.group() {
+    every player: Player {
+      if (old self).includes(name, player) { @includes(name, player) }
+    }
+  }
+
   if rule.segment != everyone and not @segments.has(rule.segment) {
     fail Refusal.missing("segment", rule.segment)
   }
@@ -113,22 +143,58 @@ fn Rulebook.put_rule(edit self, name: Name, rule: Rule) {
   }
 
   if @rules.size >= max_rules and not @rules.has(name) { fail Refusal.too_many("rules", max_rules) }
-  @rules[name] = rule
+  @place(name, rule, share)
 }
 
 fn Rulebook.ramp(edit self, name: Name, share: Share) {
-  claim succeeds == (old @rules).has(name)
-  claim if succeeds { @rules.get(name)?.share == share }
-
   // Raising a percentage never removes a player who was already included.
-  claim if (old @rules).get(name) is some(was) and share >= was.share {
+  claim if (old @rules).get(name) is some(was) and share >= was.share() {
     every player: Player {
       if (old self).includes(name, player) { @includes(name, player) }
     }
   }
 
-  edit rule = @rules.get(name) else fail Refusal.missing("rule", name)
-  rule.share = share
+  claim if (old @rules).get(name) is some(was) and was.kind is :rollout(_) { succeeds }
+  claim if succeeds { @rules.get(name) is some(now) and now.share() == share }
+
+  rule = @rules.get(name) else fail Refusal.missing("rule", name)
+  @place(name, rule, share)
+}
+
+// Stores a rule, with enough buckets to make up `share`.
+fn Rulebook.place(edit self, name: Name, take rule: Rule, share: Share) {
+  match edit rule.kind {
+    :rollout(rollout) => rollout.share = share
+    :experiment(experiment) => experiment.buckets = @allot(name, experiment.group, share)
+  }
+
+  @rules[name] = rule
+}
+
+// Chooses an experiment's buckets. It grows into the group's free ones and shrinks by giving up
+// its newest, so no other experiment's players are disturbed.
+fn Rulebook.allot(self, name: Name, group: Name, share: Share) -> List<Bucket> {
+  var allotted = List<Bucket>()
+  if @rules.get(name) is some(was) and was.kind is :experiment(earlier) and earlier.group == group {
+    allotted = copy earlier.buckets.first_items(share)
+  }
+
+  free = @free_buckets(group)
+  if allotted.size + free.size < share { fail Refusal.group_full(allotted.size + free.size) }
+  allotted + free[..share - allotted.size]
+}
+
+fn Rulebook.free_buckets(self, group: Name) -> List<Bucket> {
+  claim every bucket in result {
+    every _, rule in @rules { not rule.has_bucket(group, bucket) }
+  }
+
+  var free = List<Bucket>()
+  for bucket in 0..bucket_count {
+    if not @rules.any((_, rule) => rule.has_bucket(group, bucket)) { free.push(bucket) }
+  }
+
+  free
 }
 
 fn Rulebook.remove_rule(edit self, name: Name) {

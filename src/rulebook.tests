@@ -95,3 +95,46 @@ test "a rollout reaches a player once it passes their bucket, if they're in its 
   expect price(raised, "0 vip=yes") == "30"
   expect price(raised, "0") == "50"
 }
+
+// ## Experiments
+
+fn experiment(name: Str, group: Str, percent: Int) -> Text {
+  "experiment {name} in {group} everyone {percent}% control | cheap price={name}"
+}
+
+fn shop() -> Rulebook {
+  book_of(["setting price 50", experiment("a", "shop", 30), experiment("b", "shop", 30)])
+}
+
+test "a group's experiments share out its players, and can't have more than all of them" {
+  book = edited(shop(), [experiment("c", "shop", 40)])
+  for number in 0..500 {
+    expect ["a", "b", "c"].count(name => book.includes(name, Player { number: u64(number) })) == 1
+  }
+
+  expect edited(book, ["ramp a 30.1%"]) fails :group_full(300)
+  expect edited(book, [experiment("d", "shop", 1)]) fails :group_full(0)
+  expect members(edited(book, [experiment("d", "board", 100)]), "d").size == 2_000
+}
+
+test "resizing an experiment disturbs no other, and a raise can be undone" {
+  grown = edited(shop(), ["ramp a 60%"])
+  expect members(grown, "a").has_all(members(shop(), "a"))
+  expect members(grown, "b") == members(shop(), "b")
+
+  undone = edited(shop(), ["remove rule a", "ramp b 90%", experiment("b", "shop", 30)])
+  expect members(undone, "b") == members(shop(), "b")
+}
+
+test "an experiment that ends or moves frees its buckets" {
+  ending = each("remove rule a", "ramp a 0%", "experiment a in board everyone 30% x | y")
+  expect members(edited(shop(), [ending, "ramp b 100%"]), "b").size == 2_000
+}
+
+test "arms are even, and players keep theirs as the experiment grows" {
+  book = shop()
+  grown = edited(book, ["ramp a 70%"])
+  inside = members(book, "a")
+  expect inside.all(number => price(grown, "{number}") == price(book, "{number}"))
+  expect (inside.count(number => price(book, "{number}") == "a") - inside.size / 2).abs() <= 40
+}
