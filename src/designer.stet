@@ -6,7 +6,7 @@ import server/rules
 import ./listing
 import ./protocol { DesignerRequest, max_line_size }
 import ./refusal { Refusal }
-import ./release { Draft, Version }
+import ./release { Draft, Timing, Version }
 import ./rulebook { Edit }
 import ./state { database }
 
@@ -42,7 +42,7 @@ fn Desk.answer(edit self, request: DesignerRequest) -> Text {
       view = @view()
       return "{listing.of_rulebook(view.book)}ok {view.base}\n"
     }
-    :publish => return "ok {@publish()}\n"
+    :publish(timing) => return "ok {@publish(timing)}\n"
     :keep => @has_refused_line = false
     :discard => self = Desk { designer: @designer }
   }
@@ -61,11 +61,11 @@ fn Desk.apply(edit self, change: Edit) {
 }
 
 // Returns the new version once it's on disk.
-fn Desk.publish(edit self) -> Version fails Refusal {
+fn Desk.publish(edit self, timing: Timing) -> Version fails Refusal {
   draft = @draft else fail Refusal.no_draft
   if @has_refused_line { fail Refusal.incomplete }
   version = database.change(rules.no_caller(), (state, tx) => {
-    state.release.publish(draft)
+    state.release.publish(draft, timing)
     tx.log_after_commit("{@designer} published version {state.release.version}")
     state.release.version
   }) catch error.Error(failure) {

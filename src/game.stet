@@ -20,6 +20,7 @@ pub fn serve(edit connection: listener.Connection, take game: Session) {
       continue
     }
 
+    // Nothing waits in between, so the reply to `start` has the version that the level began with.
     version = send_changes(edit connection, edit game, :ok)
   }
 }
@@ -28,6 +29,8 @@ fn carry_out(edit game: Session, request: protocol.GameRequest) {
   match request {
     :ping => {}
     :set_traits(traits) => game.set_traits(traits)
+    :start_level => game.start_level(database.state().release)
+    :finish_level => game.finish_level()
   }
 }
 

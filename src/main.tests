@@ -29,9 +29,9 @@ fn draft(edits: [Str]) {
   for line in edits { expect send("ann", line) == "ok" }
 }
 
-fn publish(edits: [Str]) {
+fn publish(edits: [Str], command: Str = "publish") {
   draft(edits)
-  expect send("ann", "publish").starts_with("ok ")
+  expect send("ann", command).starts_with("ok ")
 }
 
 // ## Designers
@@ -196,10 +196,78 @@ test "a publish that can't be saved reaches no game" {
   })
 }
 
+// ## Levels
+
+// Leaves "game" in a level that began with version 1, and a harder board waiting for it.
+fn disrupt_a_level() {
+  publish(["setting board easy", "setting hint_price 50"])
+  expect send("game", "subscribe 7\nstart") == "ok 1 board=easy hint_price=50\nok 1"
+  expect send("menu", "subscribe 8") == "ok 1 board=easy hint_price=50"
+  publish(["setting board hard"], "publish disruptive")
+  expect receive("menu") == "push 2 board=hard"
+  expect receive("game") == ""
+}
+
+test "a disruptive change waits for the end of the level, and other settings don't" {
+  with_broker(() => {
+    disrupt_a_level()
+    publish(["setting hint_price 30"])
+    expect receive("game") == "push 3 hint_price=30"
+    expect send("game", "start").starts_with("error in_level")
+    expect send("game", "traits vip=yes") == "ok 3"
+    expect send("game", "finish\nfinish") == "ok 3 board=hard\nok 3"
+  })
+}
+
+test "an ordinary change to a held setting waits too, but only in levels that hold it" {
+  with_broker(() => {
+    disrupt_a_level()
+    expect send("menu", "start") == "ok 2"
+    publish(["setting board easy"])
+    expect receive("menu") == "push 3 board=easy"
+    expect send("game", "finish") == "ok 3"
+  })
+}
+
+test "adding or removing a setting can be disruptive" {
+  with_broker(() => {
+    disrupt_a_level()
+    publish(["remove setting board", "setting timer 60"], "publish disruptive")
+    expect send("game", "ping\nfinish") == "ok 3\nok 3 timer=60 board="
+  })
+}
+
+test "a level that's resumed after a restart still holds its disruptive changes" {
+  with_broker(() => {
+    disrupt_a_level()
+    publish(["setting hint_price 30"])
+    power_loss()
+    start([])
+    expect send("again", "resume 7 1 os=ios | board=easy hint_price=50") == "ok 3 hint_price=30"
+    expect send("again", "finish") == "ok 3 board=hard"
+    expect send("lost", "resume 7 4 | board=easy").starts_with("error unknown_version")
+  })
+}
+
+test "a level that starts during a disruptive publish gets it before the start or after the finish" {
+  with_broker(() => {
+    expect send("game", "subscribe 7") == "ok 0"
+    draft(["setting board hard"])
+    (started, _) = simulate(
+      only: [],
+      () => tasks.all(() => send("game", "start"), () => send("ann", "publish disruptive")),
+    )
+    expect send("game", "ping") == "ok 1"
+    expect (started, send("game", "finish")) is ("ok 0", "ok 1 board=hard")
+      | ("ok 1 board=hard", "ok 1")
+      | ("push 1 board=hard\nok 1", "ok 1")
+  })
+}
+
 // ## Connections
 
 test "a line that's too long ends the connection" {
-  with_broker(() => { expect send("ann", "x".repeat(65_537)) == "bye too_long" })
+  with_broker(() => { expect send("ann", "x".repeat(131_073)) == "bye too_long" })
 }
 
 test "a shutdown says goodbye, and doesn't wait for idle clients" {

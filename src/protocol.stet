@@ -4,27 +4,34 @@ import ./buckets { bucket_count, Share }
 import ./changes { Changes }
 import ./player { max_traits, Player }
 import ./refusal { Refusal }
+import ./release { Timing, Version }
 import ./rule { Experiment, Kind, max_arms, max_values, Rollout, Rule }
-import ./rulebook { Edit }
+import ./rulebook { Edit, max_settings }
 import ./segment { Comparison, Condition, max_choices, max_conditions, Segment, Test }
 import ./words { Name, Value, Values }
 
-pub const max_line_size = 64 << 10
+pub const max_line_size = 128 << 10
+
+// A game in a level may have a full set of removed settings, as well as those that replaced them.
+const max_resumed_values = 2 * max_settings
 
 const operator_bytes = ascii_set("=!<>")
 
 // A connection's first line, which says who is calling.
-pub type Greeting = login(token: Text) | subscribe(Player)
+pub type Greeting =
+  | login(token: Text)
+  | subscribe(Player)
+  | resume(player: Player, values: Values, level_began: Version)
 
-pub type GameRequest = ping | set_traits(Values)
+pub type GameRequest = ping | set_traits(Values) | start_level | finish_level
 
-pub type DesignerRequest = change(Edit) | show | publish | keep | discard
+pub type DesignerRequest = change(Edit) | show | publish(Timing) | keep | discard
 
 // Whether a line answers a request, or comes of a publish.
 pub type UpdateKind = ok | push
 
 // An update is one line, so a game never sees half of a publish.
-pub fn update_line(kind: UpdateKind, version: Int, changed: Changes) -> Text {
+pub fn update_line(kind: UpdateKind, version: Version, changed: Changes) -> Text {
   var line = "{kind.name} {version}"
   for name, change in changed {
     line.add(" {name}=")
@@ -39,14 +46,27 @@ pub fn parse_greeting(line: [u8]) -> Greeting {
   match parts {
     ["login", token] => :login(token)
     ["subscribe", number, ..] => :subscribe(parse_player(number, parts[2..]))
+    ["resume", number, version, ..] => parse_resume(number, version, parts[3..])
     else => fail Refusal.unknown_command
   }
 }
+
+// `rest` is the player's traits, then "|", and then the values that the game has.
+fn parse_resume(number: Str, version: Str, rest: [Str]) -> Greeting {
+  began = parse_version(version) else fail Refusal.expected("a version")
+  bar = rest.find("|") else fail Refusal.expected("| after the traits")
+  values = parse_values(rest[bar + 1..], "values", max_resumed_values)
+  :resume(parse_player(number, rest[..bar]), values, began)
+}
+
+fn parse_version(word: Str) -> Version? { Version.of(try word.to_int()) }
 
 pub fn parse_game_request(line: [u8]) -> GameRequest {
   parts = split_words(line)
   match parts {
     ["ping"] => :ping
+    ["start"] => :start_level
+    ["finish"] => :finish_level
     ["traits", ..] => :set_traits(parse_values(parts[1..], "traits", max_traits))
     else => fail Refusal.unknown_command
   }
@@ -56,7 +76,8 @@ pub fn parse_designer_request(line: [u8]) -> DesignerRequest {
   parts = split_words(line)
   match parts {
     ["show"] => :show
-    ["publish"] => :publish
+    ["publish"] => :publish(:immediate)
+    ["publish", "disruptive"] => :publish(:disruptive)
     ["keep"] => :keep
     ["discard"] => :discard
     else => :change(parse_edit(parts))

@@ -10,6 +10,8 @@ pub type Refusal =
   | in_use(rule: Name)
   | built_in
   | group_full(room: Share)
+  | in_level
+  | unknown_version
   | denied
   | no_draft
   | incomplete
@@ -27,6 +29,8 @@ pub fn Refusal.reply(self) -> Text {
     :in_use(rule) => "in_use the rule {rule} needs it"
     :built_in => "built_in the segment everyone can't be changed"
     :group_full(room) => "group_full the group can give this experiment {share_text(room)} at most"
+    :in_level => "in_level finish this level first"
+    :unknown_version => "unknown_version that version was never published, so subscribe instead"
     :denied => "denied that isn't a designer's token"
     :no_draft => "no_draft nothing has been edited"
     :incomplete => "incomplete a line was refused, so keep or discard the draft first"

@@ -1,12 +1,23 @@
 // The rules that are in force, and the drafts that may replace them.
 import server/store
 import ./refusal { Refusal }
+import ./revision
 import ./rulebook { Rulebook }
+import ./words { Name }
 
 // How many times the rules have been published.
 pub type Version = Int where it >= 0
 
-pub type Release { pub readonly version: Version = 0, pub readonly book: Rulebook = Rulebook() }
+pub type Timing = immediate | disruptive
+
+pub type Release {
+  pub readonly version: Version = 0,
+  pub readonly book: Rulebook = Rulebook(),
+  // A setting can't change in a level that began before the version listed for it. An entry
+  // outlives its setting, since a removal can be disruptive too.
+  pub readonly held_before: Map<Name, Version> = Map(),
+}
+  claim every _, version in @held_before { version <= @version }
 
 pub Release is store.Row
 
@@ -17,14 +28,28 @@ pub data Draft { base: Version, book: Rulebook }
 
 pub fn Release.draft(self) -> Draft { Draft { base: @version, book: @book } }
 
-pub fn Release.publish(edit self, draft: Draft) {
+pub fn Release.publish(edit self, draft: Draft, timing: Timing) {
   // No designer overwrites a publish that they haven't seen.
   claim succeeds == (draft.base == old @version)
   claim if succeeds {
     identical(@book, draft.book) and @version == old @version + 1
   }
 
+  // What a disruptive publish touches is held in every level that has begun, and no later publish
+  // lets it go.
+  claim if succeeds and timing is :disruptive {
+    every name in revision.touched_settings(old @book, draft.book) {
+      @held_before.get(name) == @version
+    }
+  }
+
+  claim every name, was in old @held_before { @held_before.get(name) is some(now) and now >= was }
+
   if draft.base != @version { fail Refusal.conflict }
   @version += 1
+  if timing is :disruptive {
+    for name in revision.touched_settings(@book, draft.book) { @held_before[name] = @version }
+  }
+
   @book = draft.book
 }

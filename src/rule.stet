@@ -19,13 +19,16 @@ pub type Kind = rollout(Rollout) | experiment(Experiment)
 
 pub data Rule { segment: Name, kind: Kind }
 
-// Every setting that the rule gives anyone a value for. One may be listed twice.
-pub fn Rule.settings(self) -> List<Name> {
+// Each set of values that the rule can give a player. A rollout has just one.
+pub fn Rule.arms(self) -> List<Values> {
   match @kind {
-    :rollout(rollout) => rollout.values.keys()
-    :experiment(experiment) => experiment.arms.values().flat_map(values => values.keys())
+    :rollout(rollout) => [rollout.values]
+    :experiment(experiment) => experiment.arms.values()
   }
 }
+
+// Every setting that the rule gives anyone a value for. One may be listed twice.
+pub fn Rule.settings(self) -> List<Name> { @arms().flat_map(values => values.keys()) }
 
 pub fn Rule.share(self) -> Size {
   match @kind {

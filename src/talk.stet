@@ -8,12 +8,13 @@ import ./game
 import ./protocol { max_line_size }
 import ./refusal { Refusal }
 import ./session { Session }
+import ./state { database }
 
 pub const options: listener.Options = listener.Options {
   request_read_timeout: 30s,
   shutdown_timeout: 4s,
   files_per_connection: 0,
-  memory_per_connection: 192 << 10,  // a game with every setting and trait, and a full line
+  memory_per_connection: 256 << 10,  // a game with every setting and trait, and a full line
 }
 
 pub fn handle_connection(edit connection: listener.Connection, tokens: config.Tokens) {
@@ -24,6 +25,13 @@ pub fn handle_connection(edit connection: listener.Connection, tokens: config.To
   greeting = protocol.parse_greeting(line) catch reason { return connection.send(reason.reply()) }
   match greeting {
     :subscribe(player) => game.serve(edit connection, Session(player))
+    :resume(player, values, began) => {
+      resumed = Session.resume(player, values, began, database.state().release) catch reason {
+        return connection.send(reason.reply())
+      }
+
+      game.serve(edit connection, resumed)
+    }
     :login(token) => match auth_throttle.verify_token_text(connection.socket, token, tokens) {
       :valid(name) => designer.serve(edit connection, name)
       :invalid => connection.send(Refusal.denied.reply())

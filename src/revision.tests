@@ -1,0 +1,30 @@
+import ./helpers { book_of, edited }
+
+test "an edit touches just the settings that it could change" {
+  book = book_of([
+    "setting a 1",
+    "setting b 1",
+    "setting c 1",
+    "segment vips vip=yes",
+    "rollout sale vips 10% a=2 b=2",
+    "experiment trial in shop everyone 10% x b=3 | y c=3",
+  ])
+  (edits, expected) = each(
+    ("setting a 1", ""),
+    ("setting a 2", "a"),
+    ("setting d 2", "d"),
+    ("segment whales spent>99", ""),
+    ("segment vips vip=gold", "a b"),
+    ("ramp sale 20%", "a b"),
+    ("rollout sale vips 10% a=2 b=9", "b"),
+    ("rollout sale everyone 10% a=2 b=2", "a b"),
+    ("remove rule sale", "a b"),
+    ("remove rule sale;rollout sale vips 10% a=2 b=2", "a b"),
+    ("ramp trial 5%", "b c"),
+    ("experiment trial in shop everyone 10% x b=3 | y", "c"),
+    ("experiment trial in shop everyone 10% x b=3 | y c=3 | z", "b c"),
+    ("experiment trial in board everyone 10% x b=3 | y c=3", "b c"),
+  )
+  touched = touched_settings(book, edited(book, edits.split(';').list()))
+  expect touched.keys().sorted().join(" ") == expected
+}
