@@ -264,6 +264,32 @@ test "a level that starts during a disruptive publish gets it before the start o
   })
 }
 
+const boards_trial = "experiment boards in fun everyone 100% a board=hard | b board=hard"
+const hints_trial = "experiment hints in fun everyone 100% a hint_price=0 | b hint_price=0"
+
+test "a player who still has one experiment's values doesn't get those of the next in its group" {
+  with_broker(() => {
+    publish(["setting board easy", "setting hint_price 50", boards_trial])
+    expect send("game", "subscribe 7\nstart") == "ok 1 board=hard hint_price=50\nok 1"
+    publish(["remove rule boards"], "publish disruptive")
+    publish([hints_trial])
+    expect send("game", "ping\nfinish") == "ok 3\nok 3 board=easy hint_price=0"
+  })
+}
+
+test "one experiment replaces another at once, unless a game misses that until some of it is held" {
+  with_broker(() => {
+    publish(["setting board easy", "setting hint_price 50", boards_trial], "publish disruptive")
+    expect send("game", "subscribe 7\nstart") == "ok 1 board=hard hint_price=50\nok 1"
+    publish(["remove rule boards", hints_trial])
+    expect receive("game") == "push 2 board=easy hint_price=0"
+
+    publish(["setting board medium"], "publish disruptive")
+    expect send("away", "resume 8 1 | board=hard hint_price=50") == "ok 3"
+    expect send("away", "finish") == "ok 3 board=medium hint_price=0"
+  })
+}
+
 // ## Connections
 
 test "a line that's too long ends the connection" {

@@ -16,7 +16,11 @@ pub type Release {
   // A setting can't change in a level that began before the version listed for it. An entry
   // outlives its setting, since a removal can be disruptive too.
   pub readonly held_before: Map<Name, Version> = Map(),
+  // The latest version in which an experiment took each setting to new buckets.
+  tested_since: Map<Name, Version> = Map(),
+  last_disruptive: Version = 0,
 }
+  claim @last_disruptive <= @version
   claim every _, version in @held_before { version <= @version }
 
 pub Release is store.Row
@@ -48,8 +52,30 @@ pub fn Release.publish(edit self, draft: Draft, timing: Timing) {
   if draft.base != @version { fail Refusal.conflict }
   @version += 1
   if timing is :disruptive {
+    @last_disruptive = @version
     for name in revision.touched_settings(@book, draft.book) { @held_before[name] = @version }
   }
 
+  for name in revision.newly_tested_settings(@book, draft.book) { @tested_since[name] = @version }
+
+  hold_new_experiments(edit @held_before, @tested_since, @last_disruptive)
   @book = draft.book
+}
+
+// A held value may come from an experiment that has since given the player's bucket to another. If
+// the new one's values went out, the player would be playing both. So a level that began before
+// the latest disruptive publish also holds whatever experiments have started or grown during it.
+fn hold_new_experiments(
+  edit held_before: Map<Name, Version>,
+  tested_since: Map<Name, Version>,
+  last_disruptive: Version,
+) {
+  claim every name, was in old held_before { held_before.get(name) is some(now) and now >= was }
+  claim every name, now in held_before {
+    now <= last_disruptive or (old held_before).get(name) == now
+  }
+
+  for name, since in tested_since {
+    held_before[name] = max(held_before.get(name) else 0, min(since, last_disruptive))
+  }
 }

@@ -19,6 +19,23 @@ pub fn touched_settings(before: Rulebook, after: Rulebook) -> Set<Name> {
   touched
 }
 
+// The settings through which an experiment could reach a bucket that it didn't before.
+pub fn newly_tested_settings(before: Rulebook, after: Rulebook) -> Set<Name> {
+  var tested = Set<Name>()
+  for name, rule in after.rules {
+    :experiment(experiment) = rule.kind else continue
+    var settings = Set.of(rule.settings())
+    if before.rules.get(name) is some(was)
+        and experiment.buckets.all(bucket => was.has_bucket(experiment.group, bucket)) {
+      settings.remove_all(Set.of(was.settings()))
+    }
+
+    tested.add_all(settings)
+  }
+
+  tested
+}
+
 fn arms_of(book: Rulebook, name: Name) -> List<Values> { book.rules.get(name)?.arms() else [] }
 
 // Whether the rule is in both books, with the same players in the same arms.
