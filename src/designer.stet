@@ -1,12 +1,15 @@
 // Serves a designer who has signed in. Their edits go into a draft that nobody else sees, and
 // take effect together when it's published.
 import error
+import tasks
 import server/listener
 import server/rules
 import ./listing
+import ./preview { Preview }
 import ./protocol { DesignerRequest, max_line_size }
 import ./refusal { Refusal }
 import ./release { Draft, Timing, Version }
+import ./roster
 import ./rulebook { Edit }
 import ./state { database }
 
@@ -42,6 +45,7 @@ fn Desk.answer(edit self, request: DesignerRequest) -> Text {
       view = @view()
       return "{listing.of_rulebook(view.book)}ok {view.base}\n"
     }
+    :preview => return listing.of_preview(@preview())
     :publish(timing) => return "ok {@publish(timing)}\n"
     :keep => @has_refused_line = false
     :discard => self = Desk { designer: @designer }
@@ -58,6 +62,21 @@ fn Desk.apply(edit self, change: Edit) {
   var first = database.state().release.draft()
   first.book.apply(change)
   @draft = first
+}
+
+// Counts those who are connected as it begins. Games go on being served meanwhile.
+fn Desk.preview(self) -> Preview {
+  saved = database.state()
+  draft = @view()
+  if draft.base != saved.release.version { fail Refusal.conflict }
+
+  var counts = Preview {}
+  for _, devices in roster.everyone().group_by(presence => presence.player.number) {
+    counts.add_player(devices, saved.release.book, draft.book)
+    if not tasks.yield_now() { fail Refusal.try_later }
+  }
+
+  counts
 }
 
 // Returns the new version once it's on disk.

@@ -1,12 +1,16 @@
 // Serves a game. Each connection works out its own values from the latest release, so there's no
 // queue of pushes. A game that falls behind holds up nobody, and skips to the newest values.
+import server/config
 import server/listener
 import ./protocol { max_line_size }
 import ./release { Version }
+import ./roster { Presence }
 import ./session { Session }
 import ./state { database }
 
 pub fn serve(edit connection: listener.Connection, take game: Session) {
+  if not config.has_memory_for_growth() { fail listener.EndReason.full }
+  seat = roster.join(presence_of(game))
   connection.idle_timeout = forever  // A game may only listen. TCP keepalive drops a dead one.
   var version = send_changes(edit connection, edit game, :ok)
   loop {
@@ -20,9 +24,15 @@ pub fn serve(edit connection: listener.Connection, take game: Session) {
       continue
     }
 
+    seat.update(presence_of(game))
+
     // Nothing waits in between, so the reply to `start` has the version that the level began with.
     version = send_changes(edit connection, edit game, :ok)
   }
+}
+
+fn presence_of(game: Session) -> Presence {
+  Presence { player: Frozen.of(game.player), is_in_level: game.level_began is not none }
 }
 
 fn carry_out(edit game: Session, request: protocol.GameRequest) {

@@ -1,5 +1,6 @@
 // Writes the lines that a designer is shown.
 import ./buckets { bucket_count, share_text }
+import ./preview { Preview }
 import ./rule { Rule }
 import ./rulebook { Rulebook }
 import ./segment { Condition }
@@ -16,6 +17,11 @@ pub fn of_rulebook(book: Rulebook) -> Text {
   for name, rule in book.rules { text.add("{rule_line(name, rule)}\n") }
 
   text
+}
+
+pub fn of_preview(counts: Preview) -> Text {
+  lines = counts.by_setting.map((name, players) => "changes {name} {players}\n").sorted().join("")
+  "{lines}ok players={counts.players} affected={counts.affected} in_level={counts.in_level}\n"
 }
 
 fn condition_word(condition: Condition) -> Text {

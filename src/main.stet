@@ -9,6 +9,7 @@ import tasks
 import server/config
 import server/listener
 import server/saved_state
+import ./roster { Roster }
 import ./state { database }
 import ./talk
 
@@ -34,7 +35,7 @@ fn main() {
   options = cli.read<Options>("broker")
   tokens = config.tokens_from_env("DESIGNERS")
   folder: Path = options.data?.path() else "data"
-  with saved_state.Store = database.open_in(folder) {
+  with saved_state.Store = database.open_in(folder), Roster = roster.new() {
     database.upkeep().run(() => run_listener(options.listen, tokens))
   }
 }

@@ -1,6 +1,8 @@
 // These tests run the real main on a simulated network, disk and clock.
 import tasks
-import server/scenarios { checkpoint, power_loss, send_sigterm, set_disk_fault, start, write_bytes }
+import server/scenarios {
+  checkpoint, close, power_loss, send_sigterm, set_disk_fault, start, write_bytes,
+}
 
 with scenarios
 
@@ -154,7 +156,7 @@ test "players get the same values after reconnecting, even to a restarted broker
 test "a game can't use a designer's commands" {
   with_broker(() => {
     expect send("game", "subscribe 7") == "ok 0"
-    for line in ["setting hint_price 0", "publish", "show", "login {token}"] {
+    for line in ["setting hint_price 0", "publish", "show", "preview", "login {token}"] {
       expect send("game", line).starts_with("error syntax")
     }
 
@@ -287,6 +289,58 @@ test "one experiment replaces another at once, unless a game misses that until s
     publish(["setting board medium"], "publish disruptive")
     expect send("away", "resume 8 1 | board=hard hint_price=50") == "ok 3"
     expect send("away", "finish") == "ok 3 board=medium hint_price=0"
+  })
+}
+
+// ## Previews
+
+test "a preview counts the players whose values would change, and sends them nothing" {
+  with_broker(() => {
+    publish([
+      "setting lives 3",
+      "setting board easy",
+      "segment vips vip=yes",
+      "target perk vips lives=5",
+    ])
+    _ = send("vip", "subscribe 1 vip=yes\nstart")
+    _ = send("phone", "subscribe 2\nstart")
+    _ = send("tablet", "subscribe 2")
+    _ = send("menu", "subscribe 3")
+    expect send("ann", "preview") == "ok players=3 affected=0 in_level=0"
+
+    draft(["setting lives 5"])
+    expect send("ann", "preview") == "changes lives 2\nok players=3 affected=2 in_level=1"
+    draft(["target challenge vips board=hard"])
+    expect send("ann", "preview")
+      == "changes board 1\nchanges lives 2\nok players=3 affected=3 in_level=2"
+
+    games = ["vip", "phone", "tablet", "menu"]
+    expect games.all(name => receive(name) == "")
+    publish([], "publish disruptive")
+    expect games.map(name => receive(name)) == ["", "", "push 2 lives=5", "push 2 lives=5"]
+  })
+}
+
+test "a preview follows players as they change traits, finish levels and leave" {
+  with_broker(() => {
+    publish(["setting lives 3", "segment vips vip=yes"])
+    draft(["target perk vips lives=5"])
+    _ = send("game", "resume 1 1 | lives=3\ntraits vip=yes")
+    expect send("ann", "preview") == "changes lives 1\nok players=1 affected=1 in_level=1"
+    _ = send("game", "finish")
+    expect send("ann", "preview") == "changes lives 1\nok players=1 affected=1 in_level=0"
+    close("game")
+    expect receive("ann") == ""
+    expect send("ann", "preview") == "ok players=0 affected=0 in_level=0"
+  })
+}
+
+test "a draft that can no longer be published isn't previewed" {
+  with_broker(() => {
+    login("bo")
+    expect send("bo", "setting lives 9") == "ok"
+    publish(["setting lives 3"])
+    expect send("bo", "preview").starts_with("error conflict")
   })
 }
 

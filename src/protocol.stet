@@ -25,7 +25,7 @@ pub type Greeting =
 
 pub type GameRequest = ping | set_traits(Values) | start_level | finish_level
 
-pub type DesignerRequest = change(Edit) | show | publish(Timing) | keep | discard
+pub type DesignerRequest = change(Edit) | show | preview | publish(Timing) | keep | discard
 
 // Whether a line answers a request, or comes of a publish.
 pub type UpdateKind = ok | push
@@ -76,6 +76,7 @@ pub fn parse_designer_request(line: [u8]) -> DesignerRequest {
   parts = split_words(line)
   match parts {
     ["show"] => :show
+    ["preview"] => :preview
     ["publish"] => :publish(:immediate)
     ["publish", "disruptive"] => :publish(:disruptive)
     ["keep"] => :keep
