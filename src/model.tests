@@ -1,0 +1,111 @@
+// A plain model of the rules, written from README.md. It calls none of the broker's code, and its
+// shares go in quarters so that rules often meet.
+import random
+import siphash
+
+pub const settings: List<Text> = ["a", "b", "c"]
+
+// A rollout if it has no group. Its values begin with its name, so a test can trace them.
+data PlainRule {
+  name: Text,
+  group: Text?,
+  is_for_vips: Bool,
+  gives: List<Text>,
+  variation: Int,
+  quarters: List<Int>,
+}
+
+pub type Model { defaults: Map<Text, Text> = Map(), vip_tier: Int = 0, rules: List<PlainRule> = [] }
+
+pub fn Model.new() -> Model {
+  Model { defaults: Map.of(settings, name => (copy name, Text("0"))) }
+}
+
+// The commands that make a rulebook match a new model.
+pub const opening: [Str] = ["setting a 0", "setting b 0", "setting c 0", "segment vips tier=0"]
+
+fn hash(text: Str) -> u64 { siphash.siphash([0; 16], text) }
+
+pub fn Model.values_for(self, number: u64, tier: Int) -> Map<Text, Text> {
+  var values = Map<Text, Text>()
+  for setting, fallback in @defaults {
+    winner = @rules.last_where(
+      rule => rule.gives.has(setting)
+        and rule.has_player(number)
+        and (tier == @vip_tier or not rule.is_for_vips)
+    )
+    values[setting] = if winner is some(rule) { rule.value_for(number) } else { copy fallback }
+  }
+
+  values
+}
+
+fn PlainRule.has_player(self, number: u64) -> Bool {
+  salt = if @group is some(group) { "group {group}" } else { "rollout {@name}" }
+  @quarters.has(Int(hash("{salt} {number}") % 1_000 / 250))
+}
+
+fn PlainRule.value_for(self, number: u64) -> Text {
+  @value_in(if @group is none { 0 } else { Int(hash("arm {@name} {number}") % 2) })
+}
+
+fn PlainRule.value_in(self, arm: Int) -> Text { "{@name}/{@group else "-"}/{arm + @variation}" }
+
+fn PlainRule.command(self) -> Text {
+  audience = "{if @is_for_vips { "vips" } else { "everyone" }} {@quarters.size * 25}%"
+  arms = [0, 1].map(arm => @gives.map(setting => "{setting}={@value_in(arm)}").join(" "))
+  group = @group else return "rollout {@name} {audience} {arms[0]}"
+  "experiment {@name} in {group} {audience} x {arms[0]} | y {arms[1]}"
+}
+
+// Makes a random edit, and returns the command for it.
+pub fn Model.edit_at_random(edit self, edit rng: random.Rng) -> Text {
+  choice = rng.below(8)
+  if choice == 0 {
+    setting = settings[rng.below(3)]
+    @defaults[setting] = "{rng.below(2)}"
+    "setting {setting} {@defaults[setting]}"
+  } else if choice == 1 {
+    @vip_tier = rng.below(2)
+    "segment vips tier={@vip_tier}"
+  } else if choice <= 3 and not @rules.is_empty() {
+    "remove rule {@rules.remove(rng.below(@rules.size)).name}"
+  } else {
+    @write_random_rule(edit rng)
+  }
+}
+
+fn Model.write_random_rule(edit self, edit rng: random.Rng) -> Text {
+  name = "r{rng.below(3)}"
+  group: Text? = match rng.below(5) {
+    0 => none
+    1 => "h"
+    else => "g"
+  }
+
+  first = rng.below(3)
+  rule = PlainRule {
+    name,
+    group,
+    is_for_vips: rng.below(3) == 0,
+    gives: copy settings[first..].first_items(1 + rng.below(2)),
+    variation: rng.below(2),
+    quarters: copy @quarters_open_to(name, group).first_items(rng.below(5)),
+  }
+
+  if @rules.find_where(other => other.name == name) is some(at) {
+    @rules[at] = rule
+  } else {
+    @rules.push(rule)
+  }
+
+  rule.command()
+}
+
+// An experiment's own quarters come first, and then its group's free ones.
+fn Model.quarters_open_to(self, name: Str, group: Text?) -> List<Int> {
+  if group is none { return [0, 1, 2, 3] }
+  rivals = @rules.filter(rule => rule.group == group)
+  own = rivals.filter(rule => rule.name == name).flat_map(rule => copy rule.quarters)
+  own + [0, 1, 2, 3].filter(quarter => not rivals.any(rule => rule.quarters.has(quarter)))
+}
