@@ -1,7 +1,7 @@
 // These tests run the real main on a simulated network, disk and clock.
 import tasks
 import server/scenarios {
-  checkpoint, close, power_loss, send_sigterm, set_disk_fault, start, write_bytes,
+  checkpoint, close, power_loss, send_sigterm, set_disk_fault, start, wait, write_bytes,
 }
 
 with scenarios
@@ -345,6 +345,35 @@ test "a draft that can no longer be published isn't previewed" {
 }
 
 // ## Connections
+
+test "a game that stops reading holds up nobody, and ends with the newest values" {
+  with_broker(() => {
+    for name in ["stalled", "alert"] { expect send(name, "subscribe 7") == "ok 0" }
+
+    // Each push is 33 KB, so the stalled game's connection fills up.
+    names = List.filled_by(256, at => at.zero_pad(64))
+    var newest = ""
+    for version in 1..=6 {
+      value = version.zero_pad(64)
+      edits = names.map(name => "setting {name} {value}\n").join("")
+      expect send("ann", "{edits}publish").ends_with("ok {version}")
+      newest = "push {version} {names.map(name => "{name}={value}").join(" ")}"
+      expect receive("alert") == newest
+    }
+
+    heard = receive("stalled")
+    expect heard.lines().size < 6 and heard.ends_with(newest)
+  })
+}
+
+test "a game may stay silent for hours" {
+  with_broker(() => {
+    expect send("game", "subscribe 7") == "ok 0"
+    wait(3h, jumps: 10)
+    expect send("game", "ping") == "ok 0"
+    expect receive("ann") == "bye idle"
+  })
+}
 
 test "a line that's too long ends the connection" {
   with_broker(() => { expect send("ann", "x".repeat(131_073)) == "bye too_long" })

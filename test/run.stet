@@ -8,6 +8,7 @@ import settings
 import streams
 
 const token = "0123456789abcdef0123456789abcdef"
+const crowd_size = 500  // This fits under the usual limit of 1,024 open files.
 
 unique type Client { socket: net.Conn, lines: streams.LineReader }
 
@@ -50,18 +51,80 @@ fn with_broker(port: net.Port, scene: fn() fails error.Error) {
   if exec.stop(broker, :term, 10s) is not :exited(0) { panic("the broker didn't stop cleanly") }
 }
 
+fn sign_in(port: net.Port, version: Int) -> Client {
+  var designer = Client(port)
+  compare(designer.ask("login {token}"), "ok {version}")
+  designer
+}
+
+// Every other game is in a level when a disruptive change is published.
+fn push_to_a_crowd(port: net.Port) {
+  var designer = sign_in(port, 0), games = List<Client>()
+  for number in 0..crowd_size {
+    var game = Client(port)
+    compare(game.ask("subscribe {number}"), "ok 0")
+    if number % 2 == 0 { compare(game.ask("start"), "ok 0") }
+    games.push(game)
+  }
+
+  compare(designer.ask("setting board hard"), "ok")
+  compare(designer.ask("preview"), "changes board {crowd_size}")
+  compare(
+    designer.receive(),
+    "ok players={crowd_size} affected={crowd_size} in_level={crowd_size / 2}",
+  )
+  compare(designer.ask("publish disruptive"), "ok 1")
+  for number, edit game in games {
+    if number % 2 == 0 {
+      compare(game.ask("finish"), "ok 1 board=hard")
+    } else {
+      compare(game.receive(), "push 1 board=hard")
+    }
+  }
+
+  compare(designer.ask("remove setting board"), "ok")
+  compare(designer.ask("publish"), "ok 2")
+}
+
+// A name or a value of the greatest length.
+fn word(number: Int) -> Text { number.zero_pad(64) }
+
+fn pairs(count: Size, value: Int) -> Text {
+  List.filled_by(count, at => "{word(at)}={word(value)}").join(" ")
+}
+
+// As many settings, segments and experiments as are allowed, with lines near the longest.
+fn largest_rules() -> List<Text> {
+  choices = List.filled_by(120, at => word(at)).join(",")
+  conditions = List.filled_by(16, at => "{word(at)}={choices}").join(" ")
+  arms = List.filled_by(8, at => "{word(at)} {pairs(32, 1)}").join(" | ")
+  List.filled_by(256, at => "setting {word(at)} {word(1)}")
+    + List.filled_by(256, at => "segment {word(at)} {conditions}")
+    + List.filled_by(256, at => "experiment {word(at)} in {word(at)} {word(at)} 100% {arms}")
+}
+
+fn publish_the_largest_rules(port: net.Port) {
+  var designer = sign_in(port, 2), game = Client(port)
+  compare(game.ask("subscribe 18446744073709551615 {pairs(64, 1)}"), "ok 2")
+  for line in largest_rules() { compare(designer.ask(line), "ok") }
+
+  compare(designer.ask("publish disruptive"), "ok 3")
+  compare(game.receive(), "push 3 {pairs(256, 1)}")
+}
+
+fn read_the_largest_rules_back(port: net.Port) {
+  var designer = sign_in(port, 3), game = Client(port)
+  designer.socket.add("show\n".bytes)
+  for line in largest_rules() { compare(designer.receive(), line) }
+
+  compare(designer.receive(), "ok 3")
+  compare(game.ask("resume 7 2 {pairs(64, 1)} | {pairs(256, 2)}"), "ok 3")
+  compare(game.ask("finish"), "ok 3 {pairs(256, 1)}")
+}
+
 fn main() {
   port = settings.port("PORT") else panic("PORT isn't set")
-  with_broker(port, () => {
-    var designer = Client(port)
-    compare(designer.ask("login {token}"), "ok 0")
-    compare(designer.ask("setting hint_price 50"), "ok")
-    compare(designer.ask("publish"), "ok 1")
-  })
-
-  with_broker(port, () => {
-    var designer = Client(port)
-    compare(designer.ask("login {token}"), "ok 1")
-    compare(designer.ask("show"), "setting hint_price 50")
-  })
+  with_broker(port, () => push_to_a_crowd(port))
+  with_broker(port, () => publish_the_largest_rules(port))
+  with_broker(port, () => read_the_largest_rules_back(port))
 }
