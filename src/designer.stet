@@ -11,7 +11,7 @@ import ./refusal { Refusal }
 import ./release { Draft, Timing, Version }
 import ./roster
 import ./rulebook { Edit }
-import ./state { database }
+import ./state { current_release, database }
 
 type Desk {
   designer: Text,
@@ -24,7 +24,7 @@ type Desk {
 pub fn serve(edit connection: listener.Connection, designer: Str) {
   var desk = Desk { designer }
   connection.idle_timeout = 1h
-  connection.send("ok {database.state().release.version}\n")
+  connection.send("ok {current_release().version}\n")
   loop {
     connection.mark_idle()
     line = connection.read_line(max_line_size)
@@ -55,24 +55,24 @@ fn Desk.answer(edit self, request: DesignerRequest) -> Text {
 }
 
 // The draft, or the published rules if nothing has been edited.
-fn Desk.view(self) -> Draft { @draft else database.state().release.draft() }
+fn Desk.view(self) -> Draft { @draft else current_release().draft() }
 
 fn Desk.apply(edit self, change: Edit) {
   if edit @draft is some(draft) { return draft.book.apply(change) }
-  var first = database.state().release.draft()
+  var first = current_release().draft()
   first.book.apply(change)
   @draft = first
 }
 
 // Counts those who are connected as it begins. Games go on being served meanwhile.
 fn Desk.preview(self) -> Preview {
-  saved = database.state()
+  current = current_release()
   draft = @view()
-  if draft.base != saved.release.version { fail Refusal.conflict }
+  if draft.base != current.version { fail Refusal.conflict }
 
   var counts = Preview {}
   for _, devices in roster.everyone().group_by(presence => presence.player.number) {
-    counts.add_player(devices, saved.release.book, draft.book)
+    counts.add_player(devices, current.book, draft.book)
     if not tasks.yield_now() { fail Refusal.try_later }
   }
 
@@ -84,9 +84,9 @@ fn Desk.publish(edit self, timing: Timing) -> Version fails Refusal {
   draft = @draft else fail Refusal.no_draft
   if @has_refused_line { fail Refusal.incomplete }
   version = database.change(rules.no_caller(), (state, tx) => {
-    state.release.publish(draft, timing)
-    tx.log_after_commit("{@designer} published version {state.release.version}")
-    state.release.version
+    next = state.publish(draft, timing)
+    tx.log_after_commit("{@designer} published version {next}")
+    next
   }) catch error.Error(failure) {
     Log.line("can't save a publish: {failure}")
     fail if failure.had_no_effect() { Refusal.try_later } else { Refusal.unconfirmed }

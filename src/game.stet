@@ -6,7 +6,7 @@ import ./protocol { max_line_size }
 import ./release { Version }
 import ./roster { Presence }
 import ./session { Session }
-import ./state { database }
+import ./state { current_release, database }
 
 pub fn serve(edit connection: listener.Connection, take game: Session) {
   if not config.has_memory_for_growth() { fail listener.EndReason.full }
@@ -14,7 +14,7 @@ pub fn serve(edit connection: listener.Connection, take game: Session) {
   connection.idle_timeout = forever  // A game may only listen. TCP keepalive drops a dead one.
   var version = send_changes(edit connection, edit game, :ok)
   loop {
-    if database.state().release.version != version {
+    if current_release().version != version {
       version = send_changes(edit connection, edit game, :push)
     }
 
@@ -39,7 +39,7 @@ fn carry_out(edit game: Session, request: protocol.GameRequest) {
   match request {
     :ping => {}
     :set_traits(traits) => game.set_traits(traits)
-    :start_level => game.start_level(database.state().release)
+    :start_level => game.start_level(current_release())
     :finish_level => game.finish_level()
   }
 }
@@ -50,9 +50,8 @@ fn send_changes(
   edit game: Session,
   kind: protocol.UpdateKind,
 ) -> Version {
-  // The snapshot is dropped before the send, or a stalled game would keep an old release in memory.
-  (version, changed) =
-    database.state().read(saved => (saved.release.version, game.sync(saved.release)))
+  // The release is dropped before the send, or a stalled game would keep an old one in memory.
+  (version, changed) = current_release().read(current => (current.version, game.sync(current)))
   if kind is :ok or not changed.is_empty() {
     connection.send(protocol.update_line(kind, version, changed))
   }
@@ -62,7 +61,7 @@ fn send_changes(
 
 // Returns none if a version other than `version` may have been published.
 fn read_line_until_publish(edit connection: listener.Connection, version: Version) -> List<u8>? {
-  news = database.watch(saved => saved.release.version != version) catch failure {
+  news = database.watch(saved => saved.release().version != version) catch failure {
     Log.line("can't watch for a publish: {failure}")
     fail listener.EndReason.aborted
   }

@@ -8,7 +8,7 @@ import ./game
 import ./protocol { max_line_size }
 import ./refusal { Refusal }
 import ./session { Session }
-import ./state { database }
+import ./state { current_release }
 
 pub const options: listener.Options = listener.Options {
   request_read_timeout: 30s,
@@ -26,7 +26,7 @@ pub fn handle_connection(edit connection: listener.Connection, tokens: config.To
   match greeting {
     :subscribe(player) => game.serve(edit connection, Session(player))
     :resume(player, values, began) => {
-      resumed = Session.resume(player, values, began, database.state().release) catch reason {
+      resumed = Session.resume(player, values, began, current_release()) catch reason {
         return connection.send(reason.reply())
       }
 

@@ -40,10 +40,11 @@ fn with_broker(port: net.Port, scene: fn() fails error.Error) {
   program = Env.get("PROGRAM") else panic("PROGRAM isn't set")
   command = exec.any_program(program, ["--listen", "127.0.0.1:{port}"])
   designers = exec.EnvVar { name: "DESIGNERS", value: "ann:0123456789abcdef0123456789abcdef" }
+  memory = exec.EnvVar { name: "STET_MEMORY", value: "2GB" }
   :started(broker) = exec.start(command, exec.Start {
     output: :pipe,
     error: :inherit,
-    settings: [designers],
+    settings: [designers, memory],
   }) else panic("the broker didn't start")
 
   if Exec.stream(broker, :output)?.next() is none { panic("the broker didn't start") }
@@ -120,6 +121,17 @@ fn read_the_largest_rules_back(port: net.Port) {
   compare(designer.receive(), "ok 3")
   compare(game.ask("resume 7 2 {pairs(64, 1)} | {pairs(256, 2)}"), "ok 3")
   compare(game.ask("finish"), "ok 3 {pairs(256, 1)}")
+
+  // These games fit in the broker's memory only if they share the rules.
+  var games = List<Client>()
+  for number in 0..crowd_size {
+    games.push(Client(port))
+    compare(games[number].ask("subscribe {number} {pairs(64, 1)}"), "ok 3 {pairs(256, 1)}")
+  }
+
+  compare(designer.ask("setting {word(255)} 2"), "ok")
+  compare(designer.ask("publish"), "ok 4")
+  for edit other in games { compare(other.receive(), "push 4 {word(255)}=2") }
 }
 
 fn main() {
