@@ -58,9 +58,9 @@ fn PlainRule.command(self) -> Text {
   "experiment {@name} in {group} {audience} x {arms[0]} | y {arms[1]}"
 }
 
-// Makes a random edit, and returns the command for it.
+// Makes a random edit, and returns the lines that make it.
 pub fn Model.edit_at_random(edit self, edit rng: random.Rng) -> Text {
-  choice = rng.below(8)
+  choice = rng.below(9)
   if choice == 0 {
     setting = settings[rng.below(3)]
     @defaults[setting] = "{rng.below(2)}"
@@ -70,6 +70,11 @@ pub fn Model.edit_at_random(edit self, edit rng: random.Rng) -> Text {
     "segment vips tier={@vip_tier}"
   } else if choice <= 3 and not @rules.is_empty() {
     "remove rule {@rules.remove(rng.below(@rules.size)).name}"
+  } else if choice == 4 and not @rules.is_empty() {
+    var rule = @rules.remove(rng.below(@rules.size))
+    rule.quarters = copy @quarters_open_to(rule.name, rule.group).first_items(rule.quarters.size)
+    @rules.push(rule)
+    "remove rule {rule.name}\n{rule.command()}"
   } else {
     @write_random_rule(edit rng)
   }

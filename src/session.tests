@@ -93,7 +93,7 @@ fn publish_at_random(
   earlier = plain
   var draft = current.draft(), counts = Preview {}
   for _ in 0..=rng.below(3) {
-    draft.book = edited(draft.book, [plain.edit_at_random(edit rng)])
+    draft.book = edited(draft.book, plain.edit_at_random(edit rng).lines())
   }
 
   for game in games {
