@@ -16,11 +16,20 @@ pub fn Session.new(player: Player) -> Session { Session { player } }
 // Carries on a level that began on an earlier connection. The game says what it has, so the broker
 // needn't remember players who have gone, and a restart loses nothing.
 pub fn Session.resume(player: Player, values: Values, began: Version, current: Release) -> Session {
+  claim succeeds == (began <= current.version)
+  claim if succeeds {
+    result.level_began == began and identical(result.values, values)
+  }
+
   if began > current.version { fail Refusal.unknown_version }
   Session { player, values, level_began: began }
 }
 
-pub fn Session.set_traits(edit self, traits: Values) { @player.traits = traits }
+pub fn Session.set_traits(edit self, traits: Values) {
+  claim @level_began == old @level_began and identical(@values, old @values)
+
+  @player.traits = traits
+}
 
 pub fn Session.start_level(edit self, current: Release) {
   // A level starts with nothing held back, and a second start can't release what is.
@@ -35,7 +44,11 @@ pub fn Session.start_level(edit self, current: Release) {
   @level_began = current.version
 }
 
-pub fn Session.finish_level(edit self) { @level_began = none }
+pub fn Session.finish_level(edit self) {
+  claim @level_began is none
+
+  @level_began = none
+}
 
 spec fn Session.is_holding(self, name: Name, current: Release) -> Bool {
   @level_began is some(began) and current.held_before.get(name) is some(version) and began < version
@@ -44,6 +57,7 @@ spec fn Session.is_holding(self, name: Name, current: Release) -> Bool {
 // Brings the session up to date, and returns what to send the game.
 pub fn Session.sync(edit self, current: Release) -> Changes {
   claim is_difference(result, old @values, @values)
+  claim @level_began == old @level_began and identical(@player, old @player)
 
   // A held setting stays as it was, and every other is what the rules say.
   claim every name: Name {
