@@ -1,8 +1,8 @@
 // Compares two rulebooks, to find the settings that a publish could change for some player.
+import ./changes
 import ./rule { Rule }
 import ./rulebook { Rulebook }
 import ./words { Name, Values }
-import ./changes
 
 pub fn touched_settings(before: Rulebook, after: Rulebook) -> Set<Name> {
   var touched = Set.of(changes.between(before.defaults, after.defaults).keys())
