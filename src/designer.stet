@@ -4,11 +4,12 @@ import error
 import tasks
 import server/listener
 import server/rules
+import ./draft { Draft }
 import ./listing
 import ./preview { Preview }
 import ./protocol { DesignerRequest, max_line_size }
 import ./refusal { Refusal }
-import ./release { Draft, Timing, Version }
+import ./release { Timing, Version }
 import ./roster
 import ./rulebook { Edit }
 import ./state { current_release, database }
@@ -58,9 +59,9 @@ fn Desk.answer(edit self, request: DesignerRequest) -> Text {
 fn Desk.view(self) -> Draft { @draft else current_release().draft() }
 
 fn Desk.apply(edit self, change: Edit) {
-  if edit @draft is some(draft) { return draft.book.apply(change) }
+  if edit @draft is some(draft) { return draft.apply(change) }
   var first = current_release().draft()
-  first.book.apply(change)
+  first.apply(change)
   @draft = first
 }
 

@@ -1,4 +1,5 @@
 // Lets tests write rules and players in the protocol's own words.
+import ./draft { Draft }
 import ./player { Player }
 import ./protocol
 import ./rulebook { Edit, Rulebook }
@@ -9,10 +10,12 @@ pub fn edit_of(line: Str) -> Edit {
   change
 }
 
-pub fn edited(take book: Rulebook, lines: [Str]) -> Rulebook {
-  for line in lines { book.apply(edit_of(line)) }
+// The lines are one draft, made while `book` is published.
+pub fn edited(book: Rulebook, lines: [Str]) -> Rulebook {
+  var draft = Draft(0, book)
+  for line in lines { draft.apply(edit_of(line)) }
 
-  book
+  draft.book
 }
 
 pub fn book_of(lines: [Str]) -> Rulebook { edited(Rulebook(), lines) }

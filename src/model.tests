@@ -15,7 +15,12 @@ data PlainRule {
   quarters: List<Int>,
 }
 
-pub type Model { defaults: Map<Text, Text> = Map(), vip_tier: Int = 0, rules: List<PlainRule> = [] }
+pub type Model {
+  defaults: Map<Text, Text> = Map(),
+  vip_tier: Int = 0,
+  rules: List<PlainRule> = [],
+  published: List<PlainRule> = [],  // less those that have been removed since
+}
 
 pub fn Model.new() -> Model {
   Model { defaults: Map.of(settings, name => (copy name, Text("0"))) }
@@ -58,6 +63,8 @@ fn PlainRule.command(self) -> Text {
   "experiment {@name} in {group} {audience} x {arms[0]} | y {arms[1]}"
 }
 
+pub fn Model.begin_draft(edit self) { @published = @rules }
+
 // Makes a random edit, and returns the lines that make it.
 pub fn Model.edit_at_random(edit self, edit rng: random.Rng) -> Text {
   choice = rng.below(9)
@@ -69,15 +76,21 @@ pub fn Model.edit_at_random(edit self, edit rng: random.Rng) -> Text {
     @vip_tier = rng.below(2)
     "segment vips tier={@vip_tier}"
   } else if choice <= 3 and not @rules.is_empty() {
-    "remove rule {@rules.remove(rng.below(@rules.size)).name}"
+    "remove rule {@remove_random_rule(edit rng).name}"
   } else if choice == 4 and not @rules.is_empty() {
-    var rule = @rules.remove(rng.below(@rules.size))
-    rule.quarters = copy @quarters_open_to(rule.name, rule.group).first_items(rule.quarters.size)
+    var rule = @remove_random_rule(edit rng)
+    rule.quarters = @take_quarters(rule.name, rule.group, rule.quarters.size)
     @rules.push(rule)
     "remove rule {rule.name}\n{rule.command()}"
   } else {
     @write_random_rule(edit rng)
   }
+}
+
+fn Model.remove_random_rule(edit self, edit rng: random.Rng) -> PlainRule {
+  rule = @rules.remove(rng.below(@rules.size))
+  @published.retain(other => other.name != rule.name)
+  rule
 }
 
 fn Model.write_random_rule(edit self, edit rng: random.Rng) -> Text {
@@ -95,7 +108,7 @@ fn Model.write_random_rule(edit self, edit rng: random.Rng) -> Text {
     is_for_vips: rng.below(3) == 0,
     gives: copy settings[first..].first_items(1 + rng.below(2)),
     variation: rng.below(2),
-    quarters: copy @quarters_open_to(name, group).first_items(rng.below(5)),
+    quarters: @take_quarters(name, group, rng.below(5)),
   }
 
   if @rules.find_where(other => other.name == name) is some(at) {
@@ -107,10 +120,27 @@ fn Model.write_random_rule(edit self, edit rng: random.Rng) -> Text {
   rule.command()
 }
 
-// An experiment's own quarters come first, and then its group's free ones.
-fn Model.quarters_open_to(self, name: Str, group: Text?) -> List<Int> {
-  if group is none { return [0, 1, 2, 3] }
-  rivals = @rules.filter(rule => rule.group == group)
-  own = rivals.filter(rule => rule.name == name).flat_map(rule => copy rule.quarters)
-  own + [0, 1, 2, 3].filter(quarter => not rivals.any(rule => rule.quarters.has(quarter)))
+// An experiment's published quarters come first, then any others that it has, and then its group's
+// free ones. It gets fewer than `wanted` if the group has no room.
+fn Model.take_quarters(edit self, name: Str, group: Text?, wanted: Size) -> List<Int> {
+  if group is none { return copy [0, 1, 2, 3][..wanted] }
+  rivals = @rules.filter(rule => rule.group == group and rule.name != name)
+  count = min(wanted, 4 - rivals.sum(rule => rule.quarters.size))
+  var own = List<Int>()
+  for rule in @published + @rules {
+    if rule.name != name or rule.group != group { continue }
+    for quarter in rule.quarters { own.push_unique(quarter) }
+  }
+
+  own.truncate(count)
+  taken = own + rivals.flat_map(rule => copy rule.quarters)
+  var free = [0, 1, 2, 3].filter(quarter => not taken.has(quarter))
+  for edit rival in @rules {
+    if rival.name == name or rival.group != group { continue }
+    size = rival.quarters.size
+    rival.quarters.retain(quarter => not own.has(quarter))
+    while rival.quarters.size < size { rival.quarters.push(free.remove(0)) }
+  }
+
+  own + free[..count - own.size]
 }

@@ -1,5 +1,6 @@
-// The rules that are in force, and the drafts that may replace them.
+// The rules that are in force, and how a draft replaces them.
 import server/store
+import ./draft { Draft }
 import ./refusal { Refusal }
 import ./revision
 import ./rulebook { Rulebook }
@@ -27,10 +28,11 @@ pub Release is store.Row
 
 pub fn Release.new() -> Release { Release {} }
 
-// A designer's own copy of the rules at version `base`, with their edits.
-pub data Draft { base: Version, book: Rulebook }
+pub fn Release.draft(self) -> Draft {
+  claim result.base == @version and identical(result.published, @book.rules)
 
-pub fn Release.draft(self) -> Draft { Draft { base: @version, book: @book } }
+  Draft(@version, @book)
+}
 
 pub fn Release.publish(edit self, draft: Draft, timing: Timing) {
   // No designer overwrites a publish that they haven't seen.

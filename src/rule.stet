@@ -45,6 +45,15 @@ pub fn Rule.has_bucket(self, group: Name, bucket: Bucket) -> Bool {
   @kind is :experiment(experiment) and experiment.group == group and experiment.buckets.has(bucket)
 }
 
+// Whether the rule's buckets in a group begin as those of `was` do, as far as both lists go.
+pub spec fn Rule.carries_on(self, was: Rule) -> Bool {
+  :experiment(now) = @kind else return true
+  :experiment(earlier) = was.kind else return true
+  now.group != earlier.group or every at in 0..min(now.buckets.size, earlier.buckets.size) {
+    now.buckets[at] == earlier.buckets[at]
+  }
+}
+
 pub fn Rule.is_apart_from(self, other: Rule) -> Bool {
   :experiment(experiment) = @kind else return true
   :experiment(rival) = other.kind else return true

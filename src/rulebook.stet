@@ -29,6 +29,18 @@ pub Rulebook is store.Row
 
 pub fn Rulebook.new() -> Rulebook { Rulebook {} }
 
+pub spec fn are_apart(rules: Map<Name, Rule>) -> Bool {
+  every name, rule in rules {
+    every other_name, other in rules { name == other_name or rule.is_apart_from(other) }
+  }
+}
+
+pub spec fn Rulebook.carries_on(self, published: Map<Name, Rule>) -> Bool {
+  every name, rule in @rules {
+    if published.get(name) is some(was) { rule.carries_on(was) }
+  }
+}
+
 // ## What a player gets
 
 pub fn Rulebook.values_for(self, player: Player) -> Values {

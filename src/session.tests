@@ -1,10 +1,11 @@
 // Plays long random histories of publishes, levels and lost connections, and checks what each game
 // has against the model after every step.
 import random
-import ./helpers { book_of, edited, player_of }
+import ./draft { Draft }
+import ./helpers { book_of, edit_of, player_of }
 import ./model { Model }
 import ./preview { Preview }
-import ./release { Draft, Timing }
+import ./release { Timing }
 import ./roster { Presence }
 
 type Game {
@@ -92,8 +93,9 @@ fn publish_at_random(
 ) {
   earlier = plain
   var draft = current.draft(), counts = Preview {}
+  plain.begin_draft()
   for _ in 0..=rng.below(3) {
-    draft.book = edited(draft.book, plain.edit_at_random(edit rng).lines())
+    for line in plain.edit_at_random(edit rng).lines() { draft.apply(edit_of(line)) }
   }
 
   for game in games {
@@ -115,7 +117,7 @@ fn publish_at_random(
 
 test "through any history, games have the values that the model gives them" {
   var rng = random.new(each(0..60)), current = Release(), plain = Model()
-  current.publish(Draft { base: 0, book: book_of(model.opening) }, :immediate)
+  current.publish(Draft(0, book_of(model.opening)), :immediate)
   var games = List.filled_by(6, at => Game { session: Session(player_of("{at} tier=0")) })
   for _ in 0..400 {
     for edit game in games {

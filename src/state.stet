@@ -1,7 +1,8 @@
 // What's saved, which is just the published rules. Connections only ever see what's on disk.
 import server/saved_state
 import server/store
-import ./release { Draft, Release, Timing, Version }
+import ./draft { Draft }
+import ./release { Release, Timing, Version }
 
 const only_row = "current"
 

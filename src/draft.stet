@@ -1,0 +1,49 @@
+// A designer's own copy of the rules at version `base`, with their edits.
+import ./player { PlayerNumber }
+import ./release { Version }
+import ./rule { Rule }
+import ./rulebook { are_apart, Edit, Rulebook }
+import ./words { Name }
+
+pub type Draft {
+  pub readonly base: Version,
+  pub readonly book: Rulebook,
+  // The rules at `base`, less any that the draft has removed. One that's then written again is new.
+  pub readonly published: Map<Name, Rule>,
+}
+  claim are_apart(@published)
+  // Whatever has been tried, each experiment is as if it had been resized in one step.
+  claim @book.carries_on(@published)
+
+pub fn Draft.new(base: Version, book: Rulebook) -> Draft {
+  claim result.base == base and identical(result.book, book)
+  claim identical(result.published, book.rules)
+
+  Draft { base, book, published: book.rules }
+}
+
+pub fn Draft.apply(edit self, change: Edit) {
+  claim if fails { identical(self, old self) }
+  claim @base == old @base
+
+  // Only removing a rule makes the draft forget how it was published.
+  claim every name, was in old @published {
+    (change is :remove_rule(removed) and removed == name)
+      or (@published.get(name) is some(still) and identical(still, was))
+  }
+
+  @book.apply(change)
+  if change is :remove_rule(name) { @published.swap_remove(name) }
+}
+
+// From one published version to the next, raising a percentage removes no player, and lowering one
+// adds none. So at the same percentage, a rule has just the same players.
+pub proof fn only_the_last_percentage_counts(draft: Draft, name: Name, number: PlayerNumber) {
+  require draft.published.has(name), draft.book.rules.has(name)
+  require draft.published[name].group() == draft.book.rules[name].group()
+
+  spec was = draft.published[name]
+  spec now = draft.book.rules[name]
+  claim if now.share() >= was.share() and was.covers(name, number) { now.covers(name, number) }
+  claim if now.share() <= was.share() and now.covers(name, number) { was.covers(name, number) }
+}
