@@ -10,6 +10,11 @@ pub type Bucket = Int where 0 <= it < bucket_count
 // A number of buckets, each of which is a tenth of a percent.
 pub type Share = Int where 0 <= it <= bucket_count
 
+// Whether the shorter list is how the longer one begins.
+pub spec fn begin_alike(first: [Bucket], second: [Bucket]) -> Bool {
+  every at in 0..min(first.size, second.size) { first[at] == second[at] }
+}
+
 type Percent = Decimal(1)
 
 pub fn read_share(text: Str) -> Share? {

@@ -12,6 +12,7 @@ pub type Draft {
   pub readonly published: Map<Name, Rule>,
 }
   claim are_apart(@published)
+  claim every name, _ in @published { @book.rules.has(name) }
   // Whatever has been tried, each experiment is as if it had been resized in one step.
   claim @book.carries_on(@published)
 
@@ -32,14 +33,14 @@ pub fn Draft.apply(edit self, change: Edit) {
       or (@published.get(name) is some(still) and identical(still, was))
   }
 
-  @book.apply(change)
+  @book.apply(change, @published)
   if change is :remove_rule(name) { @published.swap_remove(name) }
 }
 
 // From one published version to the next, raising a percentage removes no player, and lowering one
 // adds none. So at the same percentage, a rule has just the same players.
 pub proof fn only_the_last_percentage_counts(draft: Draft, name: Name, number: PlayerNumber) {
-  require draft.published.has(name), draft.book.rules.has(name)
+  require draft.published.has(name)
   require draft.published[name].group() == draft.book.rules[name].group()
 
   spec was = draft.published[name]

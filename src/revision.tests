@@ -21,7 +21,12 @@ test "an edit touches just the settings that it could change" {
     ("remove rule sale", "a b"),
     ("remove rule sale;rollout sale vips 10% a=2 b=2", "a b"),
     ("ramp trial 5%", "b c"),
-    ("ramp trial 0%;experiment rival in shop everyone 10% x | y;ramp trial 10%", "b c"),
+    ("ramp trial 0%;experiment rival in shop everyone 10% x | y;ramp trial 10%", ""),
+    (
+      "remove rule trial;experiment rival in shop everyone 10% x | y;"
+        + "experiment trial in shop everyone 10% x b=3 | y c=3",
+      "b c",
+    ),
     ("experiment trial in shop everyone 10% x b=3 | y", "c"),
     ("experiment trial in shop everyone 10% x b=3 | y c=3 | z", "b c"),
     ("experiment trial in board everyone 10% x b=3 | y c=3", "b c"),

@@ -49,8 +49,56 @@ pub fn Rule.has_bucket(self, group: Name, bucket: Bucket) -> Bool {
 pub spec fn Rule.carries_on(self, was: Rule) -> Bool {
   :experiment(now) = @kind else return true
   :experiment(earlier) = was.kind else return true
-  now.group != earlier.group or every at in 0..min(now.buckets.size, earlier.buckets.size) {
-    now.buckets[at] == earlier.buckets[at]
+  now.group != earlier.group or buckets.begin_alike(now.buckets, earlier.buckets)
+}
+
+// Whether the rule is `was`, but with some buckets from `free` in place of as many of its own.
+// Those before its first `wanted` one haven't moved.
+pub spec fn Rule.is_moved_from(
+  self,
+  was: Rule,
+  group: Name,
+  wanted: [Bucket],
+  free: [Bucket],
+) -> Bool {
+  :experiment(earlier) = was.kind else return identical(self, was)
+  if earlier.group != group { return identical(self, was) }
+  :experiment(now) = @kind else return false
+  now.group == group
+    and now.buckets.size == earlier.buckets.size
+    and (every bucket in now.buckets { earlier.buckets.has(bucket) or free.has(bucket) })
+    and every at in 0..(earlier.buckets.find_where(bucket => wanted.has(bucket))
+        else earlier.buckets.size) {
+          now.buckets[at] == earlier.buckets[at]
+        }
+}
+
+// Gives up any of the group's `wanted` buckets, and takes as many from `free` instead.
+pub fn Rule.vacate(edit self, group: Name, wanted: [Bucket], edit free: List<Bucket>) {
+  claim @is_moved_from(old self, group, wanted, old free)
+  claim every bucket in free { (old free).has(bucket) }
+  claim every bucket in free {
+    if @has_bucket(group, bucket) { (old self).has_bucket(group, bucket) }
+  }
+
+  claim every bucket in wanted {
+    if @has_bucket(group, bucket) { (old free).has(bucket) }
+  }
+
+  if edit @kind is :experiment(experiment) and experiment.group == group {
+    staying = experiment.buckets.filter(bucket => not wanted.has(bucket))
+    given = copy free[..experiment.buckets.size - staying.size]
+    free.retain(bucket => not given.has(bucket))
+    spec first =
+      experiment.buckets.find_where(bucket => wanted.has(bucket)) else experiment.buckets.size
+    proof filter_join(
+      experiment.buckets[..first],
+      experiment.buckets[first..],
+      bucket => not wanted.has(bucket),
+    )
+    proof filter_all(experiment.buckets[..first], bucket => not wanted.has(bucket))
+    prove experiment.buckets[..first] + experiment.buckets[first..] == experiment.buckets
+    experiment.buckets = staying + given
   }
 }
 

@@ -35,6 +35,7 @@ pub spec fn are_apart(rules: Map<Name, Rule>) -> Bool {
   }
 }
 
+// Whether each experiment has those of its published buckets that fit in it, and has them first.
 pub spec fn Rulebook.carries_on(self, published: Map<Name, Rule>) -> Bool {
   every name, rule in @rules {
     if published.get(name) is some(was) { rule.carries_on(was) }
@@ -90,16 +91,21 @@ pub type Edit =
   | ramp(name: Name, share: Share)
   | remove_rule(name: Name)
 
-pub fn Rulebook.apply(edit self, change: Edit) {
+// `published` has the rules whose buckets an experiment of the same name may take back.
+pub fn Rulebook.apply(edit self, change: Edit, published: Map<Name, Rule>) {
+  claim if are_apart(published) and (old self).carries_on(published) { @carries_on(published) }
   claim if fails { identical(self, old self) }
+  claim every name, _ in old @rules {
+    @rules.has(name) or (change is :remove_rule(removed) and removed == name)
+  }
 
   match change {
     :put_setting(name, value) => @put_setting(name, value)
     :remove_setting(name) => @remove_setting(name)
     :put_segment(name, segment) => @put_segment(name, segment)
     :remove_segment(name) => @remove_segment(name)
-    :put_rule(name, rule, share) => @put_rule(name, rule, share)
-    :ramp(name, share) => @ramp(name, share)
+    :put_rule(name, rule, share) => @put_rule(name, rule, share, published)
+    :ramp(name, share) => @ramp(name, share, published)
     :remove_rule(name) => @remove_rule(name)
   }
 }
@@ -135,7 +141,7 @@ fn Rulebook.remove_segment(edit self, name: Name) {
 }
 
 // A rule that replaces another of the same name takes its place in the order.
-fn Rulebook.put_rule(edit self, name: Name, rule: Rule, share: Share) {
+fn Rulebook.put_rule(edit self, name: Name, rule: Rule, share: Share, published: Map<Name, Rule>) {
   // Writing a rule again with a higher percentage keeps its players, just as `ramp` does.
   claim if (old @rules).get(name) is some(was)
       and share >= was.share()
@@ -155,10 +161,10 @@ fn Rulebook.put_rule(edit self, name: Name, rule: Rule, share: Share) {
   }
 
   if @rules.size >= max_rules and not @rules.has(name) { fail Refusal.too_many("rules", max_rules) }
-  @place(name, rule, share)
+  @place(name, rule, share, published)
 }
 
-fn Rulebook.ramp(edit self, name: Name, share: Share) {
+fn Rulebook.ramp(edit self, name: Name, share: Share, published: Map<Name, Rule>) {
   // Raising a percentage never removes a player who was already included.
   claim if (old @rules).get(name) is some(was) and share >= was.share() {
     every player: Player {
@@ -170,36 +176,123 @@ fn Rulebook.ramp(edit self, name: Name, share: Share) {
   claim if succeeds { @rules.get(name) is some(now) and now.share() == share }
 
   rule = @rules.get(name) else fail Refusal.missing("rule", name)
-  @place(name, rule, share)
+  @place(name, rule, share, published)
 }
 
 // Stores a rule, with enough buckets to make up `share`.
-fn Rulebook.place(edit self, name: Name, take rule: Rule, share: Share) {
+fn Rulebook.place(
+  edit self,
+  name: Name,
+  take rule: Rule,
+  share: Share,
+  published: Map<Name, Rule>,
+) {
+  // The rule gets its whole percentage, and every other keeps its own.
+  claim if succeeds { @rules.get(name) is some(now) and now.share() == share }
+  claim every other, was in old @rules {
+    other == name or (@rules.get(other) is some(now) and now.share() == was.share())
+  }
+
   match edit rule.kind {
     :rollout(rollout) => rollout.share = share
-    :experiment(experiment) => experiment.buckets = @allot(name, experiment.group, share)
+    :experiment(experiment) => experiment.buckets = @allot(name, experiment.group, share, published)
   }
 
   @rules[name] = rule
 }
 
-// Chooses an experiment's buckets. It grows into the group's free ones and shrinks by giving up
-// its newest, so no other experiment's players are disturbed.
-fn Rulebook.allot(self, name: Name, group: Name, share: Share) -> List<Bucket> {
-  var allotted = List<Bucket>()
-  if @rules.get(name) is some(was) and was.kind is :experiment(earlier) and earlier.group == group {
-    allotted = copy earlier.buckets.first_items(share)
+// Chooses an experiment's buckets. It shrinks by giving up its newest. It grows first into those
+// that it was published with, even if another has been given them since, and then into free ones.
+fn Rulebook.allot(
+  edit self,
+  name: Name,
+  group: Name,
+  share: Share,
+  published: Map<Name, Rule>,
+) -> List<Bucket> {
+  claim if fails { identical(self, old self) }
+  claim if are_apart(published) and (old self).carries_on(published) {
+    every other, rule in @rules {
+      if other != name and published.get(other) is some(was) { rule.carries_on(was) }
+    }
   }
 
-  free = @free_buckets(group)
-  if allotted.size + free.size < share { fail Refusal.group_full(allotted.size + free.size) }
-  allotted + free[..share - allotted.size]
+  claim if succeeds and (old self).carries_on(published) {
+    buckets.begin_alike(result, buckets_of(published, name, group))
+  }
+
+  claim if succeeds {
+    every bucket in result {
+      every other, rule in @rules { other == name or not rule.has_bucket(group, bucket) }
+    }
+  }
+
+  kept = copy buckets_of(@rules, name, group).first_items(share)
+  var free = @free_buckets(group)
+  if kept.size + free.size < share { fail Refusal.group_full(kept.size + free.size) }
+
+  // What it has and what it was published with begin the same way, so only the rest is missing.
+  owed = buckets_of(published, name, group).first_items(share)
+  regained = owed[min(kept.size, owed.size)..]
+  free.retain(bucket => not regained.has(bucket))
+  @vacate(group, regained, edit free)
+  kept + regained + free[..share - kept.size - regained.size]
+}
+
+fn buckets_of(rules: Map<Name, Rule>, name: Name, group: Name) -> [Bucket] {
+  if rules.get(name) is some(rule)
+      and rule.kind is :experiment(experiment)
+      and experiment.group == group {
+    experiment.buckets
+  } else {
+    []
+  }
+}
+
+// Moves the group's experiments out of the `wanted` buckets, and into as many from `free`.
+fn Rulebook.vacate(edit self, group: Name, wanted: [Bucket], edit free: List<Bucket>) {
+  proved require every bucket in free { @is_free(group, bucket) and not wanted.has(bucket) }
+  claim every bucket in free { @is_free(group, bucket) and (old free).has(bucket) }
+  claim every bucket in wanted { @is_free(group, bucket) }
+  claim @rules.keys() == (old @rules).keys()
+  claim every name, rule in @rules {
+    (old @rules).get(name) is some(was) and rule.is_moved_from(was, group, wanted, old free)
+  }
+
+  names = @rules.keys()
+  for at, name in names {
+    invariant are_apart(@rules)
+    invariant every bucket in free { @is_free(group, bucket) and (old free).has(bucket) }
+    invariant every other, rule in @rules {
+      (old @rules).get(other) is some(was) and rule.is_moved_from(was, group, wanted, old free)
+    }
+
+    invariant @rules.keys() == names
+    invariant every other, rule in @rules {
+      if names[..at].has(other) {
+        every bucket in wanted { not rule.has_bucket(group, bucket) }
+      }
+    }
+
+    spec before = @rules
+    spec spare = free
+    @rules[name].vacate(group, wanted, edit free)
+    prove every other, rule in before { other == name or before[name].is_apart_from(rule) }
+    prove every _, rule in before {
+      every bucket in spare { not rule.has_bucket(group, bucket) }
+    }
+
+    prove every other, rule in before { other == name or @rules[name].is_apart_from(rule) }
+    prove every other, rule in before { other == name or rule.is_apart_from(@rules[name]) }
+  }
+}
+
+spec fn Rulebook.is_free(self, group: Name, bucket: Bucket) -> Bool {
+  every _, rule in @rules { not rule.has_bucket(group, bucket) }
 }
 
 fn Rulebook.free_buckets(self, group: Name) -> List<Bucket> {
-  claim every bucket in result {
-    every _, rule in @rules { not rule.has_bucket(group, bucket) }
-  }
+  claim every bucket in result { @is_free(group, bucket) }
 
   var free = List<Bucket>()
   for bucket in 0..bucket_count {
