@@ -89,15 +89,11 @@ pub fn Rule.vacate(edit self, group: Name, wanted: [Bucket], edit free: List<Buc
     staying = experiment.buckets.filter(bucket => not wanted.has(bucket))
     given = copy free[..experiment.buckets.size - staying.size]
     free.retain(bucket => not given.has(bucket))
+
+    // The filter leaves alone all that come before the first wanted bucket.
     spec first =
       experiment.buckets.find_where(bucket => wanted.has(bucket)) else experiment.buckets.size
-    proof filter_join(
-      experiment.buckets[..first],
-      experiment.buckets[first..],
-      bucket => not wanted.has(bucket),
-    )
     proof filter_all(experiment.buckets[..first], bucket => not wanted.has(bucket))
-    prove experiment.buckets[..first] + experiment.buckets[first..] == experiment.buckets
     experiment.buckets = staying + given
   }
 }

@@ -277,6 +277,8 @@ fn Rulebook.vacate(edit self, group: Name, wanted: [Bucket], edit free: List<Buc
     spec before = @rules
     spec spare = free
     @rules[name].vacate(group, wanted, edit free)
+
+    // Each of its buckets was either its own or free, so it still shares none.
     prove every other, rule in before { other == name or before[name].is_apart_from(rule) }
     prove every _, rule in before {
       every bucket in spare { not rule.has_bucket(group, bucket) }
