@@ -131,6 +131,22 @@ test "an experiment that ends or moves frees its buckets" {
   expect members(edited(shop(), [ending, "ramp b 100%"]), "b").size == 2_000
 }
 
+test "an experiment gets its players back from as many rivals as there can be" {
+  published = edited(shop(), ["remove rule a", "ramp b 49%"])
+  rivals = List.filled_by(255, at => "experiment r{at} in shop everyone 0.2% x | y")
+  book = edited(published, ["ramp b 0%"] + rivals + ["ramp b 49%"])
+  expect members(book, "b") == members(published, "b")
+  for number in 0..100 {
+    expect book.rules.count((name, _) => book.includes(name, Player { number: u64(number) })) == 1
+  }
+}
+
+test "a segment that was only tried costs an experiment no players" {
+  published = edited(shop(), ["remove rule a", "segment vips vip=yes"])
+  tried = "experiment b in shop vips 1% x | y"
+  expect edited(published, [tried, experiment("b", "shop", 30)]) == published
+}
+
 test "arms are even, and players keep theirs as the experiment grows" {
   book = shop()
   grown = edited(book, ["ramp a 70%"])
