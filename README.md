@@ -85,7 +85,9 @@ A refused line gets `error CODE explanation`, and a refused first line also clos
 
 There are 1,000 buckets, so percentages go in steps of 0.1. A player's bucket is the SipHash-2-4, with a key of zeros, of `rollout NAME PLAYER` or `group GROUP PLAYER`, modulo 1,000. Their arm is the same hash of `arm NAME PLAYER`, modulo the number of arms.
 
-A rollout has the buckets below its percentage. An experiment grows into its group's lowest free buckets, and shrinks by giving up its newest, so it never disturbs another. A group's experiments can't add up to more than 100%.
+A rollout has the buckets below its percentage. An experiment grows into its group's lowest free buckets, and shrinks by giving up its newest. A group's experiments can't add up to more than 100%.
+
+Buckets are given up for good only when that's published. Until then, an experiment that's raised again, or returns to its group, first takes back the buckets that it was published with. If the draft has given those to another experiment, that one gets free ones instead. So percentages and groups that a draft only tries cost a published experiment no players. One that's removed and written again is new, and takes nothing back.
 
 ## Limits
 
@@ -96,6 +98,7 @@ The broker uses one core. With 10,000 games and 30 experiments, a publish reache
 ## What's proved
 
 - Raising a rollout or an experiment, by `ramp` or by writing it again for the same segment and group, never removes a player from it. That a rule's players get its values is only tested.
+- Whatever a draft tries, a published rule that it leaves in the same group, and never removes, keeps all of its buckets at a higher percentage, and has just the same ones at the same percentage. At a lower one, an experiment keeps its oldest. That the other experiments still get their whole percentages, and that an edit is refused just when its group is full, are only tested.
 - No player is in two experiments from the same group under one set of rules, whatever their traits.
 - Between levels, a player's values depend only on the rules, their number and their traits, so reconnecting changes none.
 - Each update has exactly the settings whose values changed for that game. Writing it as a line and sending it are only tested.
@@ -104,4 +107,4 @@ The broker uses one core. With 10,000 games and 30 experiments, a publish reache
 
 That the version never goes back is checked on every save.
 
-The rest is only tested. Random histories of publishes, levels and reconnections are compared with a plain model, which covers the values that rules give, a preview's count, and that held values never mix two experiments of a group. Other tests cover parsing, conditions, the spread of buckets, sign-in, races, stalled games, crashes and a failing disk. test/run.stet tries the built broker with a crowd and very large rules.
+The rest is only tested. Random histories of publishes, levels and reconnections are compared with a plain model, which covers the values that rules give, a preview's count, and that held values never mix two experiments of a group. Random drafts resize, move and remove experiments. Other tests cover parsing, conditions, the spread of buckets, sign-in, races, stalled games, crashes and a failing disk. test/run.stet tries the built broker with a crowd and very large rules.
