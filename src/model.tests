@@ -11,6 +11,8 @@ data PlainRule {
   group: Text?,
   is_for_vips: Bool,
   gives: List<Text>,
+  arm_count: Size,
+  has_control: Bool,  // whether its first arm gives nothing
   variation: Int,
   quarters: List<Int>,
 }
@@ -35,11 +37,11 @@ pub fn Model.values_for(self, number: u64, tier: Int) -> Map<Text, Text> {
   var values = Map<Text, Text>()
   for setting, fallback in @defaults {
     winner = @rules.last_where(
-      rule => rule.gives.has(setting)
+      rule => rule.value_for(setting, number) is not none
         and rule.has_player(number)
         and (tier == @vip_tier or not rule.is_for_vips)
     )
-    values[setting] = if winner is some(rule) { rule.value_for(number) } else { copy fallback }
+    values[setting] = winner?.value_for(setting, number) else copy fallback
   }
 
   values
@@ -50,24 +52,76 @@ fn PlainRule.has_player(self, number: u64) -> Bool {
   @quarters.has(Int(hash("{salt} {number}") % 1_000 / 250))
 }
 
-fn PlainRule.value_for(self, number: u64) -> Text {
-  @value_in(if @group is none { 0 } else { Int(hash("arm {@name} {number}") % 2) })
+fn PlainRule.value_for(self, setting: Str, number: u64) -> Text? {
+  @value_in(setting, Int(hash("arm {@name} {number}") % u64(@arm_count)))
 }
 
-fn PlainRule.value_in(self, arm: Int) -> Text { "{@name}/{@group else "-"}/{arm + @variation}" }
+fn PlainRule.value_in(self, setting: Str, arm: Int) -> Text? {
+  if not @gives.has(setting) or (arm == 0 and @has_control) { return none }
+  "{@name}/{@group else "-"}/{arm + @variation}"
+}
 
 fn PlainRule.command(self) -> Text {
   audience = "{if @is_for_vips { "vips" } else { "everyone" }} {@quarters.size * 25}%"
-  arms = [0, 1].map(arm => @gives.map(setting => "{setting}={@value_in(arm)}").join(" "))
-  group = @group else return "rollout {@name} {audience} {arms[0]}"
-  "experiment {@name} in {group} {audience} x {arms[0]} | y {arms[1]}"
+  group = @group else return "rollout {@name} {audience} {@pairs_in(0)}"
+  arms = List.filled_by(@arm_count, arm => "arm{arm} {@pairs_in(arm)}")
+  "experiment {@name} in {group} {audience} {arms.join(" | ")}"
 }
+
+fn PlainRule.pairs_in(self, arm: Int) -> Text {
+  @gives.filter_map(setting => "{setting}={try @value_in(setting, arm)}").join(" ")
+}
+
+// ## What a level holds, from NOTES.md
+
+// Whether publishing this in place of `earlier` touches the setting.
+pub fn Model.touches(self, earlier: Model, setting: Str) -> Bool {
+  @defaults.get(setting) != earlier.defaults.get(setting)
+    or @offers(setting) != earlier.offers(setting)
+    or @rules.any(rule => rule.gives.has(setting) and @has_overtaken(earlier, rule.name))
+}
+
+// Each value that a rule gives the setting, in words that say who it's for.
+fn Model.offers(self, setting: Str) -> Set<Text> {
+  var offers = Set<Text>()
+  for rule in @rules {
+    segment: Text = if rule.is_for_vips { "tier {@vip_tier}" } else { "everyone" }
+    audience = "{segment} in {rule.quarters.sorted()} of {rule.group else "-"}"
+    for arm in 0..rule.arm_count {
+      value = rule.value_in(setting, arm) else continue
+      offers.add("{rule.name} gives {value} to arm {arm} of {rule.arm_count} of {audience}")
+    }
+  }
+
+  offers
+}
+
+// Whether the rule now wins over one that it lost to in `earlier`.
+fn Model.has_overtaken(self, earlier: Model, name: Str) -> Bool {
+  was_at = earlier.place_of(name) else return false
+  at = @place_of(name) else return false
+  earlier.rules[was_at + 1..].any(rival => @rules[..at].any(beaten => beaten.name == rival.name))
+}
+
+fn Model.place_of(self, name: Str) -> Size? { @rules.find_where(rule => rule.name == name) }
+
+// Whether an experiment with this setting has started, gained buckets or gained the setting.
+pub fn Model.starts_testing(self, earlier: Model, setting: Str) -> Bool {
+  @rules.any(rule => {
+    if rule.group is none or not rule.gives.has(setting) { return false }
+    was = earlier.rules.first_where(other => other.name == rule.name) else return true
+    not was.gives.has(setting)
+      or rule.quarters.any(quarter => was.group != rule.group or not was.quarters.has(quarter))
+  })
+}
+
+// ## Edits
 
 pub fn Model.begin_draft(edit self) { @published = @rules }
 
 // Makes a random edit, and returns the lines that make it.
 pub fn Model.edit_at_random(edit self, edit rng: random.Rng) -> Text {
-  choice = rng.below(9)
+  choice = rng.below(12)
   if choice == 0 {
     setting = settings[rng.below(3)]
     @defaults[setting] = "{rng.below(2)}"
@@ -76,21 +130,70 @@ pub fn Model.edit_at_random(edit self, edit rng: random.Rng) -> Text {
     @vip_tier = rng.below(2)
     "segment vips tier={@vip_tier}"
   } else if choice <= 3 and not @rules.is_empty() {
-    "remove rule {@remove_random_rule(edit rng).name}"
+    "remove rule {@remove_rule(rng.below(@rules.size)).name}"
   } else if choice == 4 and not @rules.is_empty() {
-    var rule = @remove_random_rule(edit rng)
+    var rule = @remove_rule(rng.below(@rules.size))
     rule.quarters = @take_quarters(rule.name, rule.group, rule.quarters.size)
     @rules.push(rule)
     "remove rule {rule.name}\n{rule.command()}"
+  } else if choice == 5 and not @rules.is_empty() {
+    @ramp_random_rule(edit rng)
+  } else if choice == 6 and not @rules.is_empty() {
+    @revise_random_rule(edit rng)
+  } else if choice == 7 and not @defaults.is_empty() {
+    @remove_setting(copy @defaults.keys()[rng.below(@defaults.size)])
   } else {
     @write_random_rule(edit rng)
   }
 }
 
-fn Model.remove_random_rule(edit self, edit rng: random.Rng) -> PlainRule {
-  rule = @rules.remove(rng.below(@rules.size))
+fn Model.remove_rule(edit self, at: Size) -> PlainRule {
+  rule = @rules.remove(at)
   @published.retain(other => other.name != rule.name)
   rule
+}
+
+// The rules that need the setting go first.
+fn Model.remove_setting(edit self, setting: Str) -> Text {
+  var lines = ""
+  while @rules.find_where(rule => rule.gives.has(setting)) is some(at) {
+    lines.add("remove rule {@remove_rule(at).name}\n")
+  }
+
+  @defaults.swap_remove(setting)
+  "{lines}remove setting {setting}"
+}
+
+// Brings back any of the settings that have been removed.
+fn Model.define(edit self, needed: [Text]) -> Text {
+  missing = needed.filter(setting => not @defaults.has(setting))
+  for setting in missing { @defaults[setting] = "0" }
+
+  missing.map(setting => "setting {setting} 0\n").join("")
+}
+
+fn random_settings(edit rng: random.Rng) -> List<Text> {
+  first = rng.below(3)
+  copy settings[first..].first_items(1 + rng.below(2))
+}
+
+fn Model.ramp_random_rule(edit self, edit rng: random.Rng) -> Text {
+  at = rng.below(@rules.size)
+  rule = copy @rules[at]
+  quarters = @take_quarters(rule.name, rule.group, rng.below(5))
+  @rules[at].quarters = quarters
+  "ramp {rule.name} {quarters.size * 25}%"
+}
+
+// Changes a rule's values, and not who it's for.
+fn Model.revise_random_rule(edit self, edit rng: random.Rng) -> Text {
+  gives = random_settings(edit rng)
+  definitions = @define(gives)
+  edit rule = @rules[rng.below(@rules.size)]
+  rule.gives = gives
+  rule.variation = rng.below(2)
+  rule.has_control = rule.group is not none and rng.below(2) == 0
+  definitions + rule.command()
 }
 
 fn Model.write_random_rule(edit self, edit rng: random.Rng) -> Text {
@@ -101,23 +204,20 @@ fn Model.write_random_rule(edit self, edit rng: random.Rng) -> Text {
     else => "g"
   }
 
-  first = rng.below(3)
   rule = PlainRule {
     name,
     group,
     is_for_vips: rng.below(3) == 0,
-    gives: copy settings[first..].first_items(1 + rng.below(2)),
+    gives: random_settings(edit rng),
+    arm_count: if group is none { 1 } else { 2 + rng.below(2) },
+    has_control: group is not none and rng.below(3) == 0,
     variation: rng.below(2),
     quarters: @take_quarters(name, group, rng.below(5)),
   }
 
-  if @rules.find_where(other => other.name == name) is some(at) {
-    @rules[at] = rule
-  } else {
-    @rules.push(rule)
-  }
+  if @place_of(name) is some(at) { @rules[at] = rule } else { @rules.push(rule) }
 
-  rule.command()
+  @define(rule.gives) + rule.command()
 }
 
 // An experiment's published quarters come first, then any others that it has, and then its group's

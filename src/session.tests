@@ -8,12 +8,31 @@ import ./preview { Preview }
 import ./release { Timing }
 import ./roster { Presence }
 
+// What the model knows of a level that's being played.
+data Level {
+  began: Version,
+  is_disrupted: Bool = false,  // whether there's been a disruptive publish during it
+  touched: Set<Text> = Set(),  // by those publishes
+  tested: Set<Text> = Set(),   // by experiments that started or grew during it
+}
+
+fn Level.holds(self, setting: Str) -> Bool {
+  @touched.has(setting) or (@is_disrupted and @tested.has(setting))
+}
+
+fn Level.note_publish(edit self, earlier: Model, plain: Model, timing: Timing) {
+  @tested.extend(model.settings.filter(setting => plain.starts_testing(earlier, setting)))
+  if timing is :disruptive {
+    @is_disrupted = true
+    @touched.extend(model.settings.filter(setting => plain.touches(earlier, setting)))
+  }
+}
+
 type Game {
   session: Session,
   tier: Int = 0,
   has: Values = Map(),  // built only from the changes that it was sent
-  level: Version? = none,
-  is_disrupted: Bool = false,  // whether there's been a disruptive publish during this level
+  level: Level? = none,
   is_online: Bool = true,
 }
 
@@ -24,35 +43,37 @@ fn Game.due(self, plain: Model) -> Map<Text, Text> {
 }
 
 // Returns how many changes the game was sent.
-fn Game.hear(edit self, current: Release) -> Size {
+fn Game.hear(edit self, current: Release, plain: Model) -> Size {
+  before = @has
   changed = @session.sync(current)
   for name, change in changed {
     expect @has.get(name) != change
     if change is some(value) { @has[name] = value } else { @has.swap_remove(name) }
   }
 
+  @expect_right_values(before, plain)
   changed.size
 }
 
-fn Game.reconnect(edit self, current: Release) {
-  if @level is some(began) {
-    @session = Session.resume(@who(), @has, began, current)
+fn Game.reconnect(edit self, current: Release, plain: Model) {
+  if @level is some(level) {
+    @session = Session.resume(@who(), @has, level.began, current)
   } else {
     @session = Session(@who())
     @has.clear()
   }
 
   @is_online = true
-  _ = @hear(current)
+  _ = @hear(current, plain)
 }
 
-fn Game.act(edit self, edit rng: random.Rng, current: Release) {
-  if not @is_online { return @reconnect(current) }
+fn Game.act(edit self, edit rng: random.Rng, current: Release, plain: Model) {
+  if not @is_online { return @reconnect(current, plain) }
   match rng.below(5) {
     0 => @is_online = false
     1 => {
       before = @has
-      @reconnect(current)
+      @reconnect(current, plain)
       expect @has == before
     }
     2 => {
@@ -62,19 +83,24 @@ fn Game.act(edit self, edit rng: random.Rng, current: Release) {
     3 => {
       @session.finish_level()
       @level = none
-      @is_disrupted = false
     }
     else => if @level is none {
       @session.start_level(current)
-      @level = current.version
+      @level = Level { began: current.version }
     }
   }
 }
 
-fn Game.expect_right_values(self, plain: Model) {
-  if not @is_disrupted {
-    due = @due(plain)
-    expect @has.size == due.size and @has.all((name, value) => due[name] == value)
+// A setting that the level holds is as it was `before`, and every other is up to date.
+fn Game.expect_right_values(self, before: Values, plain: Model) {
+  due = @due(plain)
+  expect @has.all((setting, _) => model.settings.has(setting))
+  for setting in model.settings {
+    if @level?.holds(setting) == true {
+      expect @has.get(setting) == before.get(setting)
+    } else {
+      expect @has.get(setting) == due.get(setting)
+    }
   }
 
   // Even with some held back, its values never come from two experiments of a group.
@@ -108,10 +134,9 @@ fn publish_at_random(
   timing: Timing = if rng.below(3) == 0 { :disruptive } else { :immediate }
   current.publish(draft, timing)
   for edit game in games {
-    if timing is :disruptive and game.level is not none {
-      game.is_disrupted = true
-      if game.is_online { expect game.hear(current) == 0 }
-    }
+    edit level = game.level else continue
+    level.note_publish(earlier, plain, timing)
+    if timing is :disruptive and game.is_online { expect game.hear(current, plain) == 0 }
   }
 }
 
@@ -121,16 +146,14 @@ test "through any history, games have the values that the model gives them" {
   var games = List.filled_by(6, at => Game { session: Session(player_of("{at} tier=0")) })
   for _ in 0..400 {
     for edit game in games {
-      if not game.is_online { continue }
-      _ = game.hear(current)
-      game.expect_right_values(plain)
+      if game.is_online { _ = game.hear(current, plain) }
     }
 
     if rng.below(3) == 0 {
       publish_at_random(edit rng, edit current, edit plain, edit games)
     } else {
       at = rng.below(games.size)
-      games[at].act(edit rng, current)
+      games[at].act(edit rng, current, plain)
     }
   }
 }
