@@ -49,7 +49,7 @@ fn has_same_buckets(was: Rule, now: Rule) -> Bool {
   match (was.kind, now.kind) {
     (:rollout(a), :rollout(b)) => a.share == b.share
     (:experiment(a), :experiment(b)) =>
-      a.group == b.group and a.buckets == b.buckets and a.arms.size == b.arms.size
+      a.group == b.group and Set.of(a.buckets) == Set.of(b.buckets) and a.arms.size == b.arms.size
     else => false
   }
 }

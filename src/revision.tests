@@ -34,3 +34,16 @@ test "an edit touches just the settings that it could change" {
   touched = touched_settings(book, edited(book, edits.split(';').list()))
   expect touched.keys().sorted().join(" ") == expected
 }
+
+test "an experiment that's written again, and gets its buckets in another order, touches nothing" {
+  trial = "experiment trial in shop everyone 20% x | y a=2"
+  crowded = book_of([
+    "setting a 1",
+    "experiment rival in shop everyone 10% x | y",
+    "experiment trial in shop everyone 10% x | y a=2",
+  ])
+  book = edited(crowded, ["remove rule rival", trial])
+  again = edited(book, ["remove rule trial", trial])
+  expect again != book
+  expect touched_settings(book, again).is_empty()
+}
