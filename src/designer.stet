@@ -1,7 +1,6 @@
 // Serves a designer who has signed in. Their edits go into a draft that nobody else sees, and
 // take effect together when it's published.
 import error
-import tasks
 import server/listener
 import server/rules
 import ./draft { Draft }
@@ -65,19 +64,12 @@ fn Desk.apply(edit self, change: Edit) {
   @draft = first
 }
 
-// Counts those who are connected as it begins. Games go on being served meanwhile.
+// Counts those who are connected as it begins.
 fn Desk.preview(self) -> Preview {
   current = current_release()
   draft = @view()
   if draft.base != current.version { fail Refusal.conflict }
-
-  var counts = Preview {}
-  for _, devices in roster.everyone().group_by(presence => presence.player.number) {
-    counts.add_player(devices, current.book, draft.book)
-    if not tasks.yield_now() { fail Refusal.try_later }
-  }
-
-  counts
+  preview.count(roster.everyone(), current.book, draft.book)
 }
 
 // Returns the new version once it's on disk.

@@ -1,5 +1,7 @@
 // Counts the players whose values would differ if a draft were published.
+import tasks
 import ./changes
+import ./refusal { Refusal }
 import ./roster { Presence }
 import ./rulebook { Rulebook }
 import ./words { Name }
@@ -11,8 +13,19 @@ pub data Preview {
   by_setting: Map<Name, Int> = Map(),
 }
 
+// Games go on being served meanwhile.
+pub fn count(connected: [Presence], published: Rulebook, draft: Rulebook) -> Preview {
+  var counts = Preview {}
+  for _, devices in connected.group_by(device => device.player.number) {
+    counts.add_player(devices, published, draft)
+    if not tasks.yield_now() { fail Refusal.try_later }
+  }
+
+  counts
+}
+
 // Counts one player, who may be connected from several devices.
-pub fn Preview.add_player(edit self, devices: [Presence], published: Rulebook, draft: Rulebook) {
+fn Preview.add_player(edit self, devices: [Presence], published: Rulebook, draft: Rulebook) {
   var settings = Set<Name>(), would_wait = false
   for device in devices {
     changed = changes.between(published.values_for(device.player), draft.values_for(device.player))

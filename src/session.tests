@@ -111,6 +111,33 @@ fn Game.expect_right_values(self, before: Values, plain: Model) {
   }
 }
 
+fn Game.presence(self) -> Presence {
+  Presence { player: Frozen.of(@who()), is_in_level: @level is not none }
+}
+
+fn count_players(games: [Game], is_counted: fn(Game) -> Bool) -> Size {
+  Set.of(games.filter(is_counted).map(game => game.session.player.number)).size
+}
+
+fn plain_preview(games: [Game], earlier: Model, plain: Model) -> Preview {
+  by_setting = Map.of(
+    model.settings,
+    setting => (
+      Name.of(setting) else panic("that's no name"),
+      Int(
+        count_players(games, game => game.due(earlier).get(setting) != game.due(plain).get(setting))
+      ),
+    ),
+  )
+  affected = games.filter(game => game.due(earlier) != game.due(plain))
+  Preview {
+    players: count_players(games, _ => true),
+    affected: count_players(affected, _ => true),
+    in_level: count_players(affected, game => game.level is not none),
+    by_setting: by_setting.filter((_, players) => players > 0),
+  }
+}
+
 fn publish_at_random(
   edit rng: random.Rng,
   edit current: Release,
@@ -118,18 +145,15 @@ fn publish_at_random(
   edit games: [Game],
 ) {
   earlier = plain
-  var draft = current.draft(), counts = Preview {}
+  var draft = current.draft()
   plain.begin_draft()
   for _ in 0..=rng.below(3) {
     for line in plain.edit_at_random(edit rng).lines() { draft.apply(edit_of(line)) }
   }
 
-  for game in games {
-    presence = Presence { player: Frozen.of(game.who()), is_in_level: game.level is not none }
-    counts.add_player([presence], current.book, draft.book)
-  }
-
-  expect counts.affected == games.count(game => game.due(earlier) != game.due(plain))
+  online = games.filter(game => game.is_online)
+  counts = preview.count(online.map(game => game.presence()), current.book, draft.book)
+  expect counts == plain_preview(online, earlier, plain)
 
   timing: Timing = if rng.below(3) == 0 { :disruptive } else { :immediate }
   current.publish(draft, timing)
@@ -140,10 +164,13 @@ fn publish_at_random(
   }
 }
 
-test "through any history, games have the values that the model gives them" {
+test "through any history, games and previews agree with the model" {
   var rng = random.new(each(0..60)), current = Release(), plain = Model()
   current.publish(Draft(0, book_of(model.opening)), :immediate)
-  var games = List.filled_by(6, at => Game { session: Session(player_of("{at} tier=0")) })
+
+  // Player 0 has three devices, and player 1 has two.
+  numbers: List<Int> = [0, 1, 2, 0, 3, 4, 1, 5, 0]
+  var games = numbers.map(number => Game { session: Session(player_of("{number} tier=0")) })
   for _ in 0..400 {
     for edit game in games {
       if game.is_online { _ = game.hear(current, plain) }
