@@ -57,10 +57,6 @@ fn has_same_buckets(was: Rule, now: Rule) -> Bool {
 // Whether the rule now wins over one that it lost to, as when it's removed and then written again.
 fn has_moved_later(before: Rulebook, after: Rulebook, name: Name) -> Bool {
   before.rules.any(
-    (other, _) => comes_before(before, name, other) and comes_before(after, other, name)
+    (other, _) => before.comes_before(name, other) and after.comes_before(other, name)
   )
-}
-
-fn comes_before(book: Rulebook, first: Name, second: Name) -> Bool {
-  book.rules.position(first) is some(a) and book.rules.position(second) is some(b) and a < b
 }

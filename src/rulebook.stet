@@ -4,7 +4,7 @@ import ./buckets { Bucket, bucket_count, Share }
 import ./player { Player }
 import ./refusal { Refusal }
 import ./rule { Rule }
-import ./segment { Segment }
+import ./segment { same_conditions_match_alike, Segment }
 import ./words { Name, Value, Values }
 
 pub const max_settings = 256
@@ -45,13 +45,80 @@ pub spec fn Rulebook.carries_on(self, published: Map<Name, Rule>) -> Bool {
 // ## What a player gets
 
 pub fn Rulebook.values_for(self, player: Player) -> Values {
+  claim every setting: Name { result.get(setting) == @value_of(player, setting) }
+
   var values = @defaults
   for name, rule in @rules {
+    invariant every key: Name {
+      values.get(key)
+        == @value_from(@winner_among(@rules.size - _rest.size(), player, key), player, key)
+    }
+
     if not @includes(name, player) { continue }
-    for setting, value in rule.values_for(name, player.number) { values[setting] = value }
+    spec earlier = values
+    given = rule.values_for(name, player.number)
+    for setting, value in given {
+      invariant every key: Name {
+        values.get(key)
+          == if given.has(key) and not _rest.has(key) { given.get(key) } else { earlier.get(key) }
+      }
+
+      values[setting] = value
+    }
   }
 
   values
+}
+
+// A player's value is from the rule that wins, or else it's the default.
+pub spec fn Rulebook.value_of(self, player: Player, setting: Name) -> Value? {
+  @value_from(@winner(player, setting), player, setting)
+}
+
+spec fn Rulebook.value_from(self, source: Name?, player: Player, setting: Name) -> Value? {
+  if source is some(name) { @offer(name, player, setting) } else { @defaults.get(setting) }
+}
+
+// The latest rule that includes the player and gives them a value for the setting.
+pub spec fn Rulebook.winner(self, player: Player, setting: Name) -> Name? {
+  claim if result is some(name) { @offer(name, player, setting) is not none }
+  claim every name, _ in @rules {
+    if @offer(name, player, setting) is not none {
+      result is some(best) and (best == name or @comes_before(name, best))
+    }
+  }
+
+  @winner_among(@rules.size, player, setting)
+}
+
+// The same, of the first `count` rules.
+spec fn Rulebook.winner_among(self, count: Int, player: Player, setting: Name) -> Name? {
+  claim if result is some(name) { @offer(name, player, setting) is not none }
+  claim every name, _ in @rules {
+    if @rules.position(name) is some(at)
+        and at < count <= @rules.size
+        and @offer(name, player, setting) is not none {
+      result is some(best) and (best == name or @comes_before(name, best))
+    }
+  }
+
+  if not (0 < count <= @rules.size) { return none }
+  name = @rules.key_at(count - 1)
+  if @offer(name, player, setting) is none {
+    @winner_among(count - 1, player, setting)
+  } else {
+    name
+  }
+}
+
+// What the rule of this name gives the player for a setting.
+pub spec fn Rulebook.offer(self, name: Name, player: Player, setting: Name) -> Value? {
+  if not @includes(name, player) { return none }
+  @rules[name].values_for(name, player.number).get(setting)
+}
+
+pub fn Rulebook.comes_before(self, first: Name, second: Name) -> Bool {
+  @rules.position(first) is some(a) and @rules.position(second) is some(b) and a < b
 }
 
 // Whether the rule of this name applies to the player.
@@ -59,6 +126,42 @@ pub fn Rulebook.includes(self, name: Name, player: Player) -> Bool {
   @rules.get(name) is some(rule)
     and rule.covers(name, player.number)
     and @is_in_segment(rule.segment, player)
+}
+
+// A player never gets a value from a rule that they aren't in.
+pub proof fn values_come_from_own_rules(book: Rulebook, player: Player, setting: Name) {
+  claim book.values_for(player).get(setting) == book.defaults.get(setting)
+    or any name, _ in book.rules {
+      book.includes(name, player)
+        and book.values_for(player).get(setting) == book.offer(name, player, setting)
+    }
+
+  prove book.values_for(player).get(setting) == book.value_of(player, setting)
+
+  if book.winner(player, setting) is some(name) {
+    prove book.includes(name, player)
+    prove book.values_for(player).get(setting) == book.offer(name, player, setting)
+  }
+}
+
+// A game that reconnects may list the same traits in another order.
+pub proof fn same_traits_get_same_values(
+  book: Rulebook,
+  player: Player,
+  again: Player,
+  setting: Name,
+) {
+  require player.number == again.number, player.traits == again.traits
+
+  claim book.values_for(player).get(setting) == book.values_for(again).get(setting)
+
+  prove every _, segment in book.segments {
+    segment.matches(player.traits) == segment.matches(again.traits)
+  } by {
+    same_conditions_match_alike(segment, segment, player.traits, again.traits)
+  }
+
+  prove every name, _ in book.rules { book.includes(name, player) == book.includes(name, again) }
 }
 
 // No player is in two experiments from the same exclusive group, even if their traits change.

@@ -24,6 +24,22 @@ pub fn Segment.matches(self, traits: Values) -> Bool {
   @conditions.all(condition => condition.is_met(traits))
 }
 
+// The order of a player's traits doesn't matter, and nor does that of a condition's choices.
+pub proof fn same_conditions_match_alike(
+  first: Segment,
+  second: Segment,
+  traits: Values,
+  again: Values,
+) {
+  require first == second, traits == again
+
+  claim first.matches(traits) == second.matches(again)
+
+  prove every at, condition in first.conditions {
+    condition.is_met(traits) == second.conditions[at].is_met(again)
+  }
+}
+
 // A player who lacks the trait meets no condition on it, not even a negative one.
 fn Condition.is_met(self, traits: Values) -> Bool {
   value = traits.get(@name) else return false
