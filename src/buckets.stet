@@ -2,6 +2,7 @@
 // same after any reconnection or restart, and nothing has to be stored.
 import siphash
 import ./player { PlayerNumber }
+import ./words { Name }
 
 pub const bucket_count = 1_000
 
@@ -30,22 +31,25 @@ pub fn share_text(share: Share) -> Text {
 // isn't a secret.
 const key: [u8; 16] = [0; 16]
 
-fn hash(purpose: Str, name: Str, number: PlayerNumber) -> u64 {
+fn hash(purpose: Name, name: Name, number: PlayerNumber) -> u64 {
+  claim never panics
+  claim terminates
+
   siphash.siphash(key, "{purpose} {name} {number}")
 }
 
 // Each rollout shuffles the players anew, so the same few don't get every change first.
-pub fn in_rollout(rollout: Str, number: PlayerNumber) -> Bucket {
+pub fn in_rollout(rollout: Name, number: PlayerNumber) -> Bucket {
   Int(hash("rollout", rollout, number) % bucket_count)
 }
 
 // A player has one bucket for a whole exclusive group, which belongs to one experiment at most.
-pub fn in_group(group: Str, number: PlayerNumber) -> Bucket {
+pub fn in_group(group: Name, number: PlayerNumber) -> Bucket {
   Int(hash("group", group, number) % bucket_count)
 }
 
 // The arm doesn't depend on the bucket, so resizing an experiment moves nobody between arms.
-pub fn arm(experiment: Str, number: PlayerNumber, arm_count: Size) -> Size {
+pub fn arm(experiment: Name, number: PlayerNumber, arm_count: Size) -> Size {
   require arm_count > 0
   claim result < arm_count
 

@@ -26,6 +26,7 @@ pub fn Draft.new(base: Version, book: Rulebook) -> Draft {
 pub fn Draft.apply(edit self, change: Edit) {
   claim if fails { identical(self, old self) }
   claim @base == old @base
+  claim @book.spares_the_rest(old @book, change)
 
   // Only removing a rule makes the draft forget how it was published.
   claim every name, was in old @published {

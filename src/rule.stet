@@ -52,6 +52,16 @@ pub spec fn Rule.carries_on(self, was: Rule) -> Bool {
   now.group != earlier.group or buckets.begin_alike(now.buckets, earlier.buckets)
 }
 
+// Whether the rule is `was`, except perhaps for its buckets.
+pub spec fn Rule.is_resized(self, was: Rule) -> Bool {
+  @segment == was.segment and match (@kind, was.kind) {
+    (:rollout(now), :rollout(earlier)) => identical(now.values, earlier.values)
+    (:experiment(now), :experiment(earlier)) =>
+      now.group == earlier.group and identical(now.arms, earlier.arms)
+    else => false
+  }
+}
+
 // Whether the rule is `was`, but with some buckets from `free` in place of as many of its own.
 // Those before its first `wanted` one haven't moved.
 pub spec fn Rule.is_moved_from(
@@ -64,7 +74,7 @@ pub spec fn Rule.is_moved_from(
   :experiment(earlier) = was.kind else return identical(self, was)
   if earlier.group != group { return identical(self, was) }
   :experiment(now) = @kind else return false
-  now.group == group
+  @is_resized(was)
     and now.buckets.size == earlier.buckets.size
     and (every bucket in now.buckets { earlier.buckets.has(bucket) or free.has(bucket) })
     and every at in 0..(earlier.buckets.find_where(bucket => wanted.has(bucket))
@@ -112,8 +122,18 @@ pub fn Rule.covers(self, name: Name, number: PlayerNumber) -> Bool {
   }
 }
 
+// The name of the player's arm.
+pub spec fn Experiment.arm_of(self, name: Name, number: PlayerNumber) -> Name {
+  @arms.key_at(buckets.arm(name, number, @arms.size))
+}
+
 // What the rule gives a player that it includes.
 pub fn Rule.values_for(self, name: Name, number: PlayerNumber) -> read Values {
+  claim match @kind {
+    :rollout(rollout) => identical(result, rollout.values)
+    :experiment(experiment) => identical(result, experiment.arms[experiment.arm_of(name, number)])
+  }
+
   match @kind {
     :rollout(rollout) => rollout.values
     :experiment(experiment) =>

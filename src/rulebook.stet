@@ -179,7 +179,7 @@ pub proof fn groups_are_exclusive(
   claim not (book.includes(first, player) and book.includes(second, later))
 }
 
-fn Rulebook.is_in_segment(self, name: Name, player: Player) -> Bool {
+pub fn Rulebook.is_in_segment(self, name: Name, player: Player) -> Bool {
   name == everyone or (@segments.get(name) is some(found) and found.matches(player.traits))
 }
 
@@ -194,12 +194,37 @@ pub type Edit =
   | ramp(name: Name, share: Share)
   | remove_rule(name: Name)
 
+// Whether the edit writes or removes the rule of this name. A `ramp` does neither.
+pub spec fn Edit.replaces_rule(self, name: Name) -> Bool {
+  self is :put_rule(other, _, _) | :remove_rule(other) and other == name
+}
+
+pub spec fn Edit.replaces_segment(self, name: Name) -> Bool {
+  self is :put_segment(other, _) | :remove_segment(other) and other == name
+}
+
+// Whether the edit, which led here from `before`, changed no rule or segment that it doesn't name,
+// apart from moving buckets.
+pub spec fn Rulebook.spares_the_rest(self, before: Rulebook, change: Edit) -> Bool {
+  (every name, was in before.rules {
+    change.replaces_rule(name) or (@rules.get(name) is some(now) and now.is_resized(was))
+  })
+    and every name: Name {
+      change.replaces_segment(name) or identical(@segments.get(name), before.segments.get(name))
+    }
+}
+
 // `published` has the rules whose buckets an experiment of the same name may take back.
 pub fn Rulebook.apply(edit self, change: Edit, published: Map<Name, Rule>) {
   claim if are_apart(published) and (old self).carries_on(published) { @carries_on(published) }
   claim if fails { identical(self, old self) }
   claim every name, _ in old @rules {
     @rules.has(name) or (change is :remove_rule(removed) and removed == name)
+  }
+
+  claim @spares_the_rest(old self, change)
+  claim if succeeds and change is :put_rule(name, rule, share) {
+    @rules.get(name) is some(now) and now.is_resized(rule) and now.share() == share
   }
 
   match change {
@@ -291,9 +316,13 @@ fn Rulebook.place(
   published: Map<Name, Rule>,
 ) {
   // The rule gets its whole percentage, and every other keeps its own.
-  claim if succeeds { @rules.get(name) is some(now) and now.share() == share }
+  claim if succeeds {
+    @rules.get(name) is some(now) and now.share() == share and now.is_resized(old rule)
+  }
+
   claim every other, was in old @rules {
-    other == name or (@rules.get(other) is some(now) and now.share() == was.share())
+    other == name
+      or (@rules.get(other) is some(now) and now.share() == was.share() and now.is_resized(was))
   }
 
   match edit rule.kind {

@@ -1,0 +1,91 @@
+// Proves what holds from one published version to the next, whatever the draft tried on the way.
+// The broker never runs this code.
+import ./player { Player }
+import ./release { Release, Timing }
+import ./rulebook { Edit, Rulebook }
+import ./words { Name }
+
+// What a designer does: begins a draft, tries any edits, of which some may be refused, and
+// publishes.
+pub fn next_release(current: Release, edits: [Edit], timing: Timing) -> Release {
+  claim succeeds and result.version == current.version + 1
+
+  // Raising a percentage removes no player who is in the rule's segment. An experiment that changes
+  // group, or is removed on the way, is a new one.
+  claim succeeds and every name, was in current.book.rules {
+    if result.book.rules.get(name) is some(now)
+        and now.share() >= was.share()
+        and now.group() == was.group()
+        and (was.kind is :rollout(_)
+          or not edits.any(change => change is :remove_rule(removed) and removed == name)) {
+      every player: Player {
+        if current.book.includes(name, player) and result.book.is_in_segment(now.segment, player) {
+          result.book.includes(name, player)
+        }
+      }
+    }
+  }
+
+  // If a rule is only ramped, and ends no lower, its players stay and it gives them the same
+  // values.
+  claim succeeds and every name, was in current.book.rules {
+    if every change in edits {
+      not change.replaces_rule(name) and not change.replaces_segment(was.segment)
+    } {
+      result.book.rules.get(name) is some(now) and every player: Player {
+        if now.share() >= was.share() and current.book.includes(name, player) {
+          result.book.includes(name, player) and every setting: Name {
+            result.book.offer(name, player, setting) == current.book.offer(name, player, setting)
+          }
+        }
+      }
+    }
+  }
+
+  var tried = current.draft()
+  for at, change in edits {
+    invariant tried.base == current.version
+    invariant every name, was in current.book.rules {
+      edits[..at].any(done => done is :remove_rule(removed) and removed == name)
+        or (tried.published.get(name) is some(still) and identical(still, was))
+    }
+
+    invariant every name, was in current.book.rules {
+      (any done in edits[..at] { done.replaces_rule(name) })
+        or (tried.book.rules.get(name) is some(now) and now.is_resized(was))
+    }
+
+    invariant every name: Name {
+      (any done in edits[..at] { done.replaces_segment(name) })
+        or identical(tried.book.segments.get(name), current.book.segments.get(name))
+    }
+
+    tried.apply(change) catch _ {}
+  }
+
+  var next = current
+  next.publish(tried, timing)
+  next
+}
+
+// While an experiment has the same arms in the same order, a player who is in it gets the values of
+// the same arm. Its percentage, its segment, its values and the player's traits may all change.
+pub proof fn players_keep_their_arm(
+  before: Rulebook,
+  after: Rulebook,
+  name: Name,
+  player: Player,
+  later: Player,
+) {
+  require player.number == later.number, before.includes(name, player), after.includes(name, later)
+
+  claim if before.rules[name].kind is :experiment(was)
+      and after.rules[name].kind is :experiment(now)
+      and was.arms.keys() == now.arms.keys() {
+    arm = was.arm_of(name, player.number)
+    every setting: Name {
+      before.offer(name, player, setting) == was.arms[arm].get(setting)
+        and after.offer(name, later, setting) == now.arms[arm].get(setting)
+    }
+  }
+}
