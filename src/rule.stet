@@ -2,7 +2,7 @@
 // the rule's own.
 import ./buckets { Bucket, Share }
 import ./player { PlayerNumber }
-import ./words { Name, Values }
+import ./words { Name, Value, Values }
 
 pub const max_values = 32
 pub const max_arms = 8
@@ -21,6 +21,11 @@ pub data Rule { segment: Name, kind: Kind }
 
 // Each set of values that the rule can give a player. A rollout has just one.
 pub fn Rule.arms(self) -> List<Values> {
+  claim result.size == @arm_count()
+  claim every at, values in result {
+    every setting: Name { values.get(setting) == @value_in(at, setting) }
+  }
+
   match @kind {
     :rollout(rollout) => [rollout.values]
     :experiment(experiment) => experiment.arms.values()
@@ -28,7 +33,27 @@ pub fn Rule.arms(self) -> List<Values> {
 }
 
 // Every setting that the rule gives anyone a value for. One may be listed twice.
-pub fn Rule.settings(self) -> List<Name> { @arms().flat_map(values => values.keys()) }
+pub fn Rule.settings(self) -> List<Name> {
+  claim every setting: Name { result.has(setting) == @gives(setting) }
+
+  @arms().flat_map(values => values.keys())
+}
+
+pub spec fn Rule.gives(self, setting: Name) -> Bool {
+  any arm in 0..@arm_count() { @value_in(arm, setting) is not none }
+}
+
+pub spec fn Rule.arm_count(self) -> Int {
+  if @kind is :experiment(experiment) { experiment.arms.size } else { 1 }
+}
+
+pub spec fn Rule.value_in(self, arm: Int, setting: Name) -> Value? {
+  if not (0 <= arm < @arm_count()) { return none }
+  match @kind {
+    :rollout(rollout) => rollout.values.get(setting)
+    :experiment(experiment) => experiment.arms.value_at(arm).get(setting)
+  }
+}
 
 pub fn Rule.share(self) -> Size {
   match @kind {

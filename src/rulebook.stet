@@ -24,6 +24,9 @@ pub type Rulebook {
   claim every name, rule in @rules {
     every other_name, other in @rules { name == other_name or rule.is_apart_from(other) }
   }
+  // No rule names a segment that doesn't exist.
+  claim every _, rule in @rules { rule.segment == everyone or @segments.has(rule.segment) }
+  claim not @segments.has(everyone)
 
 pub Rulebook is store.Row
 
@@ -315,6 +318,8 @@ fn Rulebook.place(
   share: Share,
   published: Map<Name, Rule>,
 ) {
+  proved require rule.segment == everyone or @segments.has(rule.segment)
+
   // The rule gets its whole percentage, and every other keeps its own.
   claim if succeeds {
     @rules.get(name) is some(now) and now.share() == share and now.is_resized(old rule)
