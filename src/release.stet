@@ -51,9 +51,17 @@ pub fn Release.publish(edit self, draft: Draft, timing: Timing) {
 
   claim every name, was in old @held_before { @held_before.get(name) is some(now) and now >= was }
 
+  // That includes every setting whose value it changes for anyone.
+  claim if succeeds and timing is :disruptive {
+    every name: Name {
+      revision.is_same_for_all(old @book, @book, name) or @held_before.get(name) == @version
+    }
+  }
+
   if draft.base != @version { fail Refusal.conflict }
   @version += 1
   if timing is :disruptive {
+    proof revision.every_change_is_touched(@book, draft.book)
     @last_disruptive = @version
     for name in revision.touched_settings(@book, draft.book) { @held_before[name] = @version }
   }

@@ -1,22 +1,94 @@
 // Compares two rulebooks, to find the settings that a publish could change for some player.
+part revision_proofs
+
+import ./buckets { Bucket }
 import ./changes
+import ./player { Player }
 import ./rule { Rule }
 import ./rulebook { Rulebook }
-import ./words { Name, Values }
+import ./segment
+import ./words { Name }
 
 pub fn touched_settings(before: Rulebook, after: Rulebook) -> Set<Name> {
+  claim every setting: Name { result.has(setting) == touches(before, after, setting) }
+
   var touched = Set.of(changes.between(before.defaults, after.defaults).keys())
-  for name in Set.of(before.rules.keys() + after.rules.keys()) {
-    old_arms = arms_of(before, name)
-    new_arms = arms_of(after, name)
-    if has_same_audience(before, after, name) and not has_moved_later(before, after, name) {
-      for at, values in old_arms { touched.extend(changes.between(values, new_arms[at]).keys()) }
-    } else {
-      for values in old_arms + new_arms { touched.extend(values.keys()) }
+  names = Set.of(before.rules.keys() + after.rules.keys())
+  for name in names {
+    invariant every setting: Name {
+      touched.has(setting)
+        == (before.defaults.get(setting) != after.defaults.get(setting) or any done in names {
+          not _rest.has(done) and rule_touches(before, after, done, setting)
+        })
     }
+
+    touched.add_all(touched_by_rule(before, after, name))
   }
 
   touched
+}
+
+fn touched_by_rule(before: Rulebook, after: Rulebook, name: Name) -> Set<Name> {
+  claim every setting: Name {
+    result.has(setting) == rule_touches(before, after, name, setting)
+  }
+
+  if not has_same_audience(before, after, name) or has_moved_later(before, after, name) {
+    return Set.of(settings_of(before, name) + settings_of(after, name))
+  }
+
+  var touched = Set<Name>()
+  new_arms = after.rules[name].arms()
+  for at, values in before.rules[name].arms() {
+    invariant every setting: Name {
+      touched.has(setting) == any arm in 0..at {
+        before.rules[name].value_in(arm, setting) != after.rules[name].value_in(arm, setting)
+      }
+    }
+
+    touched.extend(changes.between(values, new_arms[at]).keys())
+  }
+
+  touched
+}
+
+pub spec fn is_same_for_all(before: Rulebook, after: Rulebook, setting: Name) -> Bool {
+  every player: Player {
+    before.value_of(player, setting) == after.value_of(player, setting)
+  }
+}
+
+pub spec fn touches(before: Rulebook, after: Rulebook, setting: Name) -> Bool {
+  before.defaults.get(setting) != after.defaults.get(setting)
+    or any name: Name { rule_touches(before, after, name, setting) }
+}
+
+spec fn rule_touches(before: Rulebook, after: Rulebook, name: Name, setting: Name) -> Bool {
+  if keeps_audience(before, after, name) and not has_moved_later(before, after, name) {
+    was = before.rules[name]
+    any arm in 0..was.arm_count() {
+      was.value_in(arm, setting) != after.rules[name].value_in(arm, setting)
+    }
+  } else {
+    (before.rules.get(name) is some(was) and was.gives(setting))
+      or (after.rules.get(name) is some(now) and now.gives(setting))
+  }
+}
+
+// Whether the rule is in both books, with the same players in the same arms.
+spec fn keeps_audience(before: Rulebook, after: Rulebook, name: Name) -> Bool {
+  was = before.rules.get(name) else return false
+  now = after.rules.get(name) else return false
+  before.segments.get(was.segment) == after.segments.get(now.segment)
+    and was.group() == now.group()
+    and was.arm_count() == now.arm_count()
+    and if was.group() is some(group) {
+      every bucket: Bucket {
+        was.has_bucket(group, bucket) == now.has_bucket(group, bucket)
+      }
+    } else {
+      was.share() == now.share()
+    }
 }
 
 // The settings through which an experiment could reach a bucket that it didn't before.
@@ -36,10 +108,13 @@ pub fn newly_tested_settings(before: Rulebook, after: Rulebook) -> Set<Name> {
   tested
 }
 
-fn arms_of(book: Rulebook, name: Name) -> List<Values> { book.rules.get(name)?.arms() else [] }
+fn settings_of(book: Rulebook, name: Name) -> List<Name> {
+  book.rules.get(name)?.settings() else []
+}
 
-// Whether the rule is in both books, with the same players in the same arms.
 fn has_same_audience(before: Rulebook, after: Rulebook, name: Name) -> Bool {
+  claim result == keeps_audience(before, after, name)
+
   was = before.rules.get(name) else return false
   now = after.rules.get(name) else return false
   before.segments.get(was.segment) == after.segments.get(now.segment) and has_same_buckets(was, now)
