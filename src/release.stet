@@ -18,11 +18,18 @@ pub type Release {
   // outlives its setting, since a removal can be disruptive too.
   pub readonly held_before: Map<Name, Version> = Map(),
   // The latest version in which an experiment took each setting to new buckets.
-  tested_since: Map<Name, Version> = Map(),
-  last_disruptive: Version = 0,
+  pub readonly tested_since: Map<Name, Version> = Map(),
+  pub readonly last_disruptive: Version = 0,
 }
   claim @last_disruptive <= @version
-  claim every _, version in @held_before { version <= @version }
+  // A level holds nothing until there's a disruptive publish during it. Then it also holds whatever
+  // has been newly tested since it began.
+  claim every _, version in @held_before { version <= @last_disruptive }
+  claim every name, since in @tested_since {
+    since <= @version
+      and @held_before.get(name) is some(version)
+      and version >= min(since, @last_disruptive)
+  }
 
 pub Release is store.Row
 
@@ -32,6 +39,15 @@ pub fn Release.draft(self) -> Draft {
   claim result.base == @version and identical(result.published, @book.rules)
 
   Draft(@version, @book)
+}
+
+// Whether the setting can't change in a level that began with this version.
+pub spec fn Release.holds(self, name: Name, began: Version) -> Bool {
+  @held_before.get(name) is some(version) and began < version
+}
+
+pub spec fn Release.is_newly_tested(self, name: Name, began: Version) -> Bool {
+  @tested_since.get(name) is some(since) and began < since
 }
 
 pub fn Release.publish(edit self, draft: Draft, timing: Timing) {
@@ -58,6 +74,31 @@ pub fn Release.publish(edit self, draft: Draft, timing: Timing) {
     }
   }
 
+  // Nothing is held for any other reason, apart from new experiments in a disrupted level.
+  claim if succeeds {
+    @last_disruptive == if timing is :disruptive { @version } else { old @last_disruptive }
+  }
+
+  claim if succeeds {
+    every name: Name {
+      @tested_since.get(name)
+        == if revision.starts_testing(old @book, @book, name) {
+          @version
+        } else {
+          (old @tested_since).get(name)
+        }
+    }
+  }
+
+  claim every name: Name {
+    every began: Version {
+      if @holds(name, began) and not (old self).holds(name, began) {
+        (timing is :disruptive and revision.touches(old @book, @book, name))
+          or (began < @last_disruptive and @is_newly_tested(name, began))
+      }
+    }
+  }
+
   if draft.base != @version { fail Refusal.conflict }
   @version += 1
   if timing is :disruptive {
@@ -81,8 +122,13 @@ fn hold_new_experiments(
   last_disruptive: Version,
 ) {
   claim every name, was in old held_before { held_before.get(name) is some(now) and now >= was }
+  claim every name, since in tested_since {
+    held_before.get(name) is some(now) and now >= min(since, last_disruptive)
+  }
+
   claim every name, now in held_before {
-    now <= last_disruptive or (old held_before).get(name) == now
+    (old held_before).get(name) == now
+      or (tested_since.get(name) is some(since) and now == min(since, last_disruptive))
   }
 
   for name, since in tested_since {

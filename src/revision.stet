@@ -93,19 +93,53 @@ spec fn keeps_audience(before: Rulebook, after: Rulebook, name: Name) -> Bool {
 
 // The settings through which an experiment could reach a bucket that it didn't before.
 pub fn newly_tested_settings(before: Rulebook, after: Rulebook) -> Set<Name> {
+  claim every setting: Name {
+    result.has(setting) == starts_testing(before, after, setting)
+  }
+
   var tested = Set<Name>()
-  for name, rule in after.rules {
-    :experiment(experiment) = rule.kind else continue
-    var settings = Set.of(rule.settings())
-    if before.rules.get(name) is some(was)
-        and experiment.buckets.all(bucket => was.has_bucket(experiment.group, bucket)) {
-      settings.remove_all(Set.of(was.settings()))
+  for name, _ in after.rules {
+    invariant every setting: Name {
+      tested.has(setting) == any done, _ in after.rules {
+        not _rest.has(done) and rule_starts_testing(before, after, done, setting)
+      }
     }
 
-    tested.add_all(settings)
+    tested.add_all(newly_tested_by_rule(before, after, name))
   }
 
   tested
+}
+
+fn newly_tested_by_rule(before: Rulebook, after: Rulebook, name: Name) -> Set<Name> {
+  require after.rules.has(name)
+  claim every setting: Name {
+    result.has(setting) == rule_starts_testing(before, after, name, setting)
+  }
+
+  rule = after.rules[name]
+  :experiment(experiment) = rule.kind else return Set()
+  var settings = Set.of(rule.settings())
+  if before.rules.get(name) is some(was)
+      and experiment.buckets.all(bucket => was.has_bucket(experiment.group, bucket)) {
+    settings.remove_all(Set.of(was.settings()))
+  }
+
+  settings
+}
+
+// Whether an experiment with this setting has started, gained buckets or gained the setting.
+pub spec fn starts_testing(before: Rulebook, after: Rulebook, setting: Name) -> Bool {
+  any name, _ in after.rules { rule_starts_testing(before, after, name, setting) }
+}
+
+spec fn rule_starts_testing(before: Rulebook, after: Rulebook, name: Name, setting: Name) -> Bool {
+  now = after.rules.get(name) else return false
+  :experiment(experiment) = now.kind else return false
+  was = before.rules.get(name) else return now.gives(setting)
+  now.gives(setting)
+    and (not was.gives(setting)
+      or any bucket in experiment.buckets { not was.has_bucket(experiment.group, bucket) })
 }
 
 fn settings_of(book: Rulebook, name: Name) -> List<Name> {

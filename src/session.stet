@@ -51,7 +51,7 @@ pub fn Session.finish_level(edit self) {
 }
 
 spec fn Session.is_holding(self, name: Name, current: Release) -> Bool {
-  @level_began is some(began) and current.held_before.get(name) is some(version) and began < version
+  @level_began is some(began) and current.holds(name, began)
 }
 
 // Brings the session up to date, and returns what to send the game.
