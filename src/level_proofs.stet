@@ -1,9 +1,12 @@
 // Proves what holds for a game during a level. The broker never runs this code.
+import ./buckets
 import ./changes { Changes }
 import ./draft { Draft }
-import ./release { Release }
+import ./player { Player }
+import ./release { Release, Timing, Version }
+import ./rulebook { Rulebook }
 import ./session { Session }
-import ./words { Name }
+import ./words { Name, Values }
 
 // What a game that's up to date is sent for a disruptive publish, and then for finishing its level.
 pub fn disrupt(take current: Release, take game: Session, draft: Draft) -> (Changes, Session) {
@@ -22,4 +25,125 @@ pub fn disrupt(take current: Release, take game: Session, draft: Draft) -> (Chan
   game.finish_level()
   _ = game.sync(current)
   (pushed, game)
+}
+
+// ## A level never mixes two experiments of a group
+
+// The rules and traits from which a game last got a setting.
+data Trace { setting: Name, book: Rulebook, player: Player }
+
+// A game in a level, with any two of its settings traced. The methods are all that can happen
+// during one, and the claims hold after any number of them, in any order.
+pub type Level { current: Release, game: Session, began: Version, first: Trace, second: Trace }
+  claim @first.explains(@game) and @second.explains(@game)
+  claim not @first.clashes_with(@second)
+  // The rest says why.
+  claim @game.level_began == @began and @began <= @current.version
+  claim @first.has_only_new_rivals(@current, @began)
+  claim @second.has_only_new_rivals(@current, @began)
+
+spec fn Trace.explains(self, game: Session) -> Bool {
+  @player.number == game.player.number
+    and game.values.get(@setting) == @book.value_of(@player, @setting)
+}
+
+// Whether the value is from the experiment of this name, in this group.
+spec fn Trace.is_from(self, name: Name, group: Name) -> Bool {
+  @book.winner(@player, @setting) == name
+    and @book.rules.get(name) is some(rule)
+    and rule.group() == group
+}
+
+spec fn Trace.clashes_with(self, other: Trace) -> Bool {
+  any name: Name {
+    any rival: Name {
+      any group: Name {
+        name != rival and @is_from(name, group) and other.is_from(rival, group)
+      }
+    }
+  }
+}
+
+// If another experiment has the player's bucket by now, all of its settings are newly tested. So
+// if the level holds anything, it holds those.
+spec fn Trace.has_only_new_rivals(self, current: Release, began: Version) -> Bool {
+  every name: Name {
+    every group: Name {
+      if @is_from(name, group) {
+        every rival, rule in current.book.rules {
+          if rival != name and rule.has_bucket(group, buckets.in_group(group, @player.number)) {
+            every setting: Name {
+              if rule.gives(setting) { current.is_newly_tested(setting, began) }
+            }
+          }
+        }
+      }
+    }
+  }
+}
+
+pub fn Level.start(current: Release, take game: Session, first: Name, second: Name) -> Level {
+  claim succeeds == ((old game).level_began is none)
+
+  game.start_level(current)
+  _ = game.sync(current)
+  Level {
+    current,
+    began: current.version,
+    first: Trace { setting: first, book: current.book, player: game.player },
+    second: Trace { setting: second, book: current.book, player: game.player },
+    game,
+  }
+}
+
+// The game needn't hear of it, as when it's slow or offline.
+pub fn Level.publish(edit self, draft: Draft, timing: Timing) { @current.publish(draft, timing) }
+
+pub fn Level.set_traits(edit self, traits: Values) { @game.set_traits(traits) }
+
+pub fn Level.resume(edit self) {
+  claim succeeds
+
+  @game = Session.resume(copy @game.player, copy @game.values, @began, @current)
+}
+
+pub fn Level.hear(edit self) {
+  _ = @game.sync(@current)
+  first = @first.updated(@current, @game.player, @began)
+  second = @second.updated(@current, @game.player, @began)
+  proof if @current.holds(first.setting, @began) and not @current.holds(second.setting, @began) {
+    held_and_fresh_agree(first, second, @current, @began)
+  }
+
+  proof if @current.holds(second.setting, @began) and not @current.holds(first.setting, @began) {
+    held_and_fresh_agree(second, first, @current, @began)
+  }
+
+  (@first, @second) = (first, second)
+}
+
+fn Trace.updated(self, current: Release, player: Player, began: Version) -> Trace {
+  if (current.held_before.get(@setting) else 0) > began { return self }
+  Trace { setting: @setting, book: current.book, player }
+}
+
+proof fn held_and_fresh_agree(held: Trace, fresh: Trace, current: Release, began: Version) {
+  require current.holds(held.setting, began), held.has_only_new_rivals(current, began)
+  require not current.holds(fresh.setting, began), identical(fresh.book, current.book)
+  require held.player.number == fresh.player.number
+
+  claim not held.clashes_with(fresh) and not fresh.clashes_with(held)
+
+  prove not current.is_newly_tested(fresh.setting, began)
+
+  if fresh.book.winner(fresh.player, fresh.setting) is some(rival) {
+    prove current.book.offer(rival, fresh.player, fresh.setting) is not none
+    prove current.book.rules[rival].gives(fresh.setting)
+    if current.book.rules[rival].group() is some(group) {
+      prove current.book.rules[rival].has_bucket(group, buckets.in_group(group, held.player.number))
+      prove every name: Name {
+        if held.is_from(name, group) { name == rival }
+      }
+    }
+  }
 }

@@ -27,14 +27,9 @@ proof fn untouched_values_stay(before: Rulebook, after: Rulebook, player: Player
 
   if before.winner(player, setting) is some(was) and after.winner(player, setting) is some(now) {
     prove not rule_touches(before, after, now, setting)
-    offers_are_given(after, now, player, setting)
     prove not has_moved_later(before, after, now)
     prove was == now
   }
-}
-
-proof fn offers_are_given(book: Rulebook, name: Name, player: Player, setting: Name) {
-  claim if book.offer(name, player, setting) is not none { book.rules[name].gives(setting) }
 }
 
 proof fn untouched_offers_stay(
@@ -48,8 +43,6 @@ proof fn untouched_offers_stay(
 
   claim before.offer(name, player, setting) == after.offer(name, player, setting)
 
-  offers_are_given(before, name, player, setting)
-  offers_are_given(after, name, player, setting)
   if keeps_audience(before, after, name) and not has_moved_later(before, after, name) {
     was = before.rules[name]
     now = after.rules[name]

@@ -106,7 +106,7 @@ spec fn Rulebook.winner_among(self, count: Int, player: Player, setting: Name) -
   }
 
   if not (0 < count <= @rules.size) { return none }
-  name = @rules.key_at(count - 1)
+  name = @rules.entry_list()[count - 1].key
   if @offer(name, player, setting) is none {
     @winner_among(count - 1, player, setting)
   } else {
@@ -116,6 +116,8 @@ spec fn Rulebook.winner_among(self, count: Int, player: Player, setting: Name) -
 
 // What the rule of this name gives the player for a setting.
 pub spec fn Rulebook.offer(self, name: Name, player: Player, setting: Name) -> Value? {
+  claim if result is not none { @rules.get(name) is some(rule) and rule.gives(setting) }
+
   if not @includes(name, player) { return none }
   @rules[name].values_for(name, player.number).get(setting)
 }
