@@ -1,8 +1,10 @@
 // Serves a designer who has signed in. Their edits go into a draft that nobody else sees, and
 // take effect together when it's published.
 import error
+import shared_state
 import server/listener
 import server/rules
+import server/saved_state
 import ./draft { Draft }
 import ./listing
 import ./preview { Preview }
@@ -66,6 +68,11 @@ fn Desk.apply(edit self, change: Edit) {
 
 // Counts those who are connected as it begins.
 fn Desk.preview(self) -> Preview {
+  // It changes nothing, and sends nothing to any game.
+  claim never uses saved_state.Database.change
+  claim never uses shared_state.change
+  claim never uses network
+
   current = current_release()
   draft = @view()
   if draft.base != current.version { fail Refusal.conflict }
