@@ -6,12 +6,21 @@ import cli
 import net
 import system
 import tasks
+import server/auth_throttle
 import server/config
 import server/listener
 import server/saved_state
+import ./designer
 import ./roster { Roster }
 import ./state { database }
 import ./talk
+
+// Only a connection that has given a designer's token saves anything, and only by publishing.
+claim before saved_state.Database.change(_, _, _) inside talk.handle_connection {
+  auth_throttle.verify_token_text returned :valid(_)
+}
+
+claim never uses saved_state.Database.change except [designer.Desk.publish]
 
 data Options is cli.Cli {
   listen: net.Address,  // where games and designers connect

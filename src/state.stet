@@ -20,6 +20,12 @@ pub State is saved_state.Stored {
       "the version never goes back",
       after.release().version >= before.release().version,
     )
+
+    // A draft names the rules that it was made from by their version.
+    tx.guard_rule(
+      "the rules change only with the version",
+      after.release().version != before.release().version or after.release() == before.release(),
+    )
   }
 }
 
