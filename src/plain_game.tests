@@ -1,0 +1,77 @@
+// What the model expects one game to have, and a preview to say of several. Like the model, it
+// calls none of the broker's code.
+import ./model { Model }
+
+pub data Level {
+  began: Int,
+  is_disrupted: Bool = false,  // whether there's been a disruptive publish during it
+  touched: Set<Text> = Set(),  // by those publishes
+  tested: Set<Text> = Set(),   // by experiments that started or grew during it
+}
+
+fn Level.holds(self, setting: Str) -> Bool {
+  @touched.has(setting) or (@is_disrupted and @tested.has(setting))
+}
+
+pub data PlainGame {
+  number: u64,
+  tier: Int = 0,
+  has: Map<Text, Text> = Map(),  // built only from the changes that it was sent
+  level: Level? = none,
+  is_online: Bool = true,
+}
+
+// Its number and traits, in the protocol's words.
+pub fn PlainGame.who(self) -> Text { "{@number} tier={@tier}" }
+
+fn PlainGame.due(self, plain: Model) -> Map<Text, Text> { plain.values_for(@number, @tier) }
+
+pub fn PlainGame.note_publish(edit self, earlier: Model, plain: Model, is_disruptive: Bool) {
+  edit level = @level else return
+  level.tested.extend(model.settings.filter(setting => plain.starts_testing(earlier, setting)))
+  if is_disruptive {
+    level.is_disrupted = true
+    level.touched.extend(model.settings.filter(setting => plain.touches(earlier, setting)))
+  }
+}
+
+// Takes an update's `SETTING=VALUE` words. They have to bring every setting up to date, except
+// those that the level holds, and repeat nothing.
+pub fn PlainGame.hear(edit self, pairs: [Str], plain: Model) {
+  for pair in pairs {
+    (setting, some(value)) = pair.cut('=') else panic("that's no pair")
+    expect model.settings.has(setting) and not @is_holding(setting)
+    expect (@has.get(setting) else "") != value
+    if value.is_empty() { @has.swap_remove(setting) } else { @has[setting] = value }
+  }
+
+  due = @due(plain)
+  for setting in model.settings {
+    if not @is_holding(setting) { expect @has.get(setting) == due.get(setting) }
+  }
+
+  // Even with some held back, its values never come from two experiments of a group.
+  for group in ["/g/", "/h/"] {
+    experiments =
+      @has.values().filter(value => value.contains(group)).map(value => Text(value.cut('/').0))
+    expect Set.of(experiments).size <= 1
+  }
+}
+
+fn PlainGame.is_holding(self, setting: Str) -> Bool { @level?.holds(setting) else false }
+
+// The reply to `preview`, if `plain` is the draft.
+pub fn preview_of(games: [PlainGame], earlier: Model, plain: Model) -> Text {
+  online = games.filter(game => game.is_online)
+  var lines = ""
+  for setting in model.settings {
+    changed = online.filter(game => game.due(earlier).get(setting) != game.due(plain).get(setting))
+    if not changed.is_empty() { lines.add("changes {setting} {players(changed)}\n") }
+  }
+
+  affected = online.filter(game => game.due(earlier) != game.due(plain))
+  playing = affected.filter(game => game.level is not none)
+  "{lines}ok players={players(online)} affected={players(affected)} in_level={players(playing)}\n"
+}
+
+fn players(games: [PlainGame]) -> Size { Set.of(games.map(game => game.number)).size }
