@@ -1,8 +1,11 @@
 // These tests run the real main on a simulated network, disk and clock.
+import random
 import tasks
 import server/scenarios {
   checkpoint, close, power_loss, send_sigterm, set_disk_fault, start, wait, write_bytes,
 }
+import ./model { Model }
+import ./plain_game { Level, PlainGame, preview_of }
 
 with scenarios
 
@@ -439,6 +442,105 @@ test "an experiment that's removed and written again is a new one" {
       "9: push 3 price=30",
       "12: push 3 price=50",
     ]
+  })
+}
+
+// ## Random histories
+
+// What the model expects of a running broker. A game's connection is named for its position.
+type History { plain: Model = Model(), version: Int = 1, games: List<PlainGame> }
+
+// Sends a game's line, and checks the reply against the model.
+fn History.ask(edit self, at: Size, line: Str) {
+  reply = send("game-{at}", line)
+  words = reply.words().list()
+  expect words.first_items(2).join(" ") == "ok {@version}"
+  @games[at].hear(words[2..], @plain)
+}
+
+fn History.connect(edit self, at: Size) {
+  @games[at].is_online = true
+  game = copy @games[at]
+  if game.level is some(level) {
+    values = game.has.map((setting, value) => "{setting}={value}").join(" ")
+    @ask(at, "resume {game.number} {level.began} tier={game.tier} | {values}")
+  } else {
+    @games[at].has.clear()
+    @ask(at, "subscribe {game.who()}")
+  }
+}
+
+fn History.disconnect(edit self, at: Size) {
+  close("game-{at}")
+  @games[at].is_online = false
+}
+
+fn History.play(edit self, edit rng: random.Rng) {
+  at = rng.below(@games.size)
+  if not @games[at].is_online { return @connect(at) }
+  match rng.below(5) {
+    0 => @disconnect(at)
+    1 => {
+      @games[at].tier = rng.below(2)
+      @ask(at, "traits tier={@games[at].tier}")
+    }
+    2 => {
+      @games[at].level = none
+      @ask(at, "finish")
+    }
+    else => if @games[at].level is none {
+      @games[at].level = Level { began: @version }
+      @ask(at, "start")
+    }
+  }
+}
+
+fn History.publish(edit self, edit rng: random.Rng) {
+  earlier = @plain
+  @plain.begin_draft()
+  for _ in 0..=rng.below(3) { draft(@plain.edit_at_random(edit rng).lines()) }
+
+  expect send("ann", "preview") == preview_of(@games, earlier, @plain).trim_end()
+
+  is_disruptive = rng.below(3) == 0
+  @version += 1
+  expect send("ann", if is_disruptive { "publish disruptive" } else { "publish" })
+    == "ok {@version}"
+  for at, edit game in @games {
+    game.note_publish(earlier, @plain, is_disruptive)
+    if not game.is_online { continue }
+    heard = receive("game-{at}")
+    pairs = heard.trim_prefix("push {@version} ").words().list()
+    expect heard.is_empty() or heard.starts_with("push {@version} ")
+    game.hear(pairs, @plain)
+  }
+}
+
+fn History.cut_the_power(edit self) {
+  power_loss()
+  start([])
+  close("ann")
+  login("ann")
+  for at in 0..@games.size {
+    if @games[at].is_online { @disconnect(at) }
+    @connect(at)
+  }
+}
+
+test "through any history, with power cuts, the broker's lines agree with the model" {
+  seed = each(0..8)
+  with_broker(() => {
+    numbers: List<u64> = [0, 1, 0, 2]
+    var rng = random.new(seed)
+    var history = History { games: numbers.map(number => PlainGame { number, is_online: false }) }
+    publish(model.opening)
+    for _ in 0..150 {
+      match rng.below(20) {
+        0 => history.cut_the_power()
+        1..=7 => history.publish(edit rng)
+        else => history.play(edit rng)
+      }
+    }
   })
 }
 
