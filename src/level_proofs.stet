@@ -4,6 +4,7 @@ import ./changes { Changes }
 import ./draft { Draft }
 import ./player { Player }
 import ./release { Release, Timing, Version }
+import ./revision
 import ./rulebook { Rulebook }
 import ./session { Session }
 import ./words { Name, Values }
@@ -55,6 +56,7 @@ spec fn Trace.is_from(self, name: Name, group: Name) -> Bool {
 }
 
 spec fn Trace.clashes_with(self, other: Trace) -> Bool {
+  opaque
   any name: Name {
     any rival: Name {
       any group: Name {
@@ -67,6 +69,7 @@ spec fn Trace.clashes_with(self, other: Trace) -> Bool {
 // If another experiment has the player's bucket by now, all of its settings are newly tested. So
 // if the level holds anything, it holds those.
 spec fn Trace.has_only_new_rivals(self, current: Release, began: Version) -> Bool {
+  opaque
   every name: Name {
     every group: Name {
       if @is_from(name, group) {
@@ -97,7 +100,14 @@ pub fn Level.start(current: Release, take game: Session, first: Name, second: Na
 }
 
 // The game needn't hear of it, as when it's slow or offline.
-pub fn Level.publish(edit self, draft: Draft, timing: Timing) { @current.publish(draft, timing) }
+pub fn Level.publish(edit self, draft: Draft, timing: Timing) {
+  spec before = @current
+  @current.publish(draft, timing)
+
+  // An experiment that's given the player's bucket has its settings marked.
+  proof rivals_stay_new(@first, before, @current, @began)
+  proof rivals_stay_new(@second, before, @current, @began)
+}
 
 pub fn Level.set_traits(edit self, traits: Values) { @game.set_traits(traits) }
 
@@ -111,20 +121,40 @@ pub fn Level.hear(edit self) {
   _ = @game.sync(@current)
   first = @first.updated(@current, @game.player, @began)
   second = @second.updated(@current, @game.player, @began)
-  proof if @current.holds(first.setting, @began) and not @current.holds(second.setting, @began) {
-    held_and_fresh_agree(first, second, @current, @began)
-  }
-
-  proof if @current.holds(second.setting, @began) and not @current.holds(first.setting, @began) {
-    held_and_fresh_agree(second, first, @current, @began)
+  proof {
+    match (@current.holds(first.setting, @began), @current.holds(second.setting, @began)) {
+      (true, true) => {}
+      (true, false) => held_and_fresh_agree(first, second, @current, @began)
+      (false, true) => held_and_fresh_agree(second, first, @current, @began)
+      (false, false) => fresh_values_agree(first, second)
+    }
   }
 
   (@first, @second) = (first, second)
 }
 
 fn Trace.updated(self, current: Release, player: Player, began: Version) -> Trace {
+  claim if @has_only_new_rivals(current, began) { result.has_only_new_rivals(current, began) }
+
   if (current.held_before.get(@setting) else 0) > began { return self }
   Trace { setting: @setting, book: current.book, player }
+}
+
+proof fn rivals_stay_new(trace: Trace, before: Release, after: Release, began: Version) {
+  require trace.has_only_new_rivals(before, began)
+  require every setting: Name {
+    after.is_newly_tested(setting, began)
+      == (before.is_newly_tested(setting, began)
+        or revision.starts_testing(before.book, after.book, setting))
+  }
+
+  claim trace.has_only_new_rivals(after, began)
+}
+
+proof fn fresh_values_agree(first: Trace, second: Trace) {
+  require identical(first.book, second.book), first.player.number == second.player.number
+
+  claim not first.clashes_with(second)
 }
 
 proof fn held_and_fresh_agree(held: Trace, fresh: Trace, current: Release, began: Version) {
@@ -134,6 +164,8 @@ proof fn held_and_fresh_agree(held: Trace, fresh: Trace, current: Release, began
 
   claim not held.clashes_with(fresh) and not fresh.clashes_with(held)
 
+  // The fresh value's experiment has had the player's bucket since the level began, so a held value
+  // can't be from another.
   prove not current.is_newly_tested(fresh.setting, began)
 
   if fresh.book.winner(fresh.player, fresh.setting) is some(rival) {
@@ -141,9 +173,6 @@ proof fn held_and_fresh_agree(held: Trace, fresh: Trace, current: Release, began
     prove current.book.rules[rival].gives(fresh.setting)
     if current.book.rules[rival].group() is some(group) {
       prove current.book.rules[rival].has_bucket(group, buckets.in_group(group, held.player.number))
-      prove every name: Name {
-        if held.is_from(name, group) { name == rival }
-      }
     }
   }
 }

@@ -22,9 +22,7 @@ pub fn count(connected: [Presence], published: Rulebook, draft: Rulebook) -> Pre
 
   var counts = Preview {}
   groups = by_player(connected).values()
-  for at, devices in groups {
-    invariant counts.is_count_of(groups[..at], published, draft)
-
+  for devices in groups {
     counts.add_player(devices, published, draft)
     if not tasks.yield_now() { fail Refusal.try_later }
   }

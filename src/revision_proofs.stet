@@ -51,6 +51,7 @@ proof fn untouched_offers_stay(
       segment.same_conditions_match_alike(first, second, player.traits, player.traits)
     }
 
+    // The player is in both rules or neither, and their arm gives the same value.
     prove before.is_in_segment(was.segment, player) == after.is_in_segment(now.segment, player)
     prove was.covers(name, player.number) == now.covers(name, player.number)
     prove was.values_for(name, player.number).get(setting)

@@ -141,8 +141,6 @@ pub proof fn values_come_from_own_rules(book: Rulebook, player: Player, setting:
         and book.values_for(player).get(setting) == book.offer(name, player, setting)
     }
 
-  prove book.values_for(player).get(setting) == book.value_of(player, setting)
-
   if book.winner(player, setting) is some(name) {
     prove book.includes(name, player)
     prove book.values_for(player).get(setting) == book.offer(name, player, setting)
