@@ -27,6 +27,9 @@ pub fn Draft.apply(edit self, change: Edit) {
   claim if fails { identical(self, old self) }
   claim @base == old @base
   claim @book.spares_the_rest(old @book, change)
+  claim if succeeds and change is :put_rule(name, _, share) | :ramp(name, share) {
+    @book.rules.get(name) is some(now) and now.share() == share
+  }
 
   // Only removing a rule makes the draft forget how it was published.
   claim every name, was in old @published {

@@ -230,6 +230,10 @@ pub fn Rulebook.apply(edit self, change: Edit, published: Map<Name, Rule>) {
     @rules.get(name) is some(now) and now.is_resized(rule) and now.share() == share
   }
 
+  claim if succeeds and change is :ramp(name, share) {
+    @rules.get(name) is some(now) and now.share() == share
+  }
+
   match change {
     :put_setting(name, value) => @put_setting(name, value)
     :remove_setting(name) => @remove_setting(name)
