@@ -73,7 +73,7 @@ Defining a name again replaces it. If two rules give a player the same setting, 
 | Command | Meaning |
 |-|-|
 | `show` | Lists the draft, or else the published rules, and ends with `ok VERSION`. |
-| `preview` | Counts the connected players whose values the draft would change: a `changes SETTING COUNT` line for each setting, and then totals. `in_level` is how many of the affected are in a level. |
+| `preview` | Counts the connected players whose values the draft would change: a `changes SETTING COUNT` line for each setting, and then totals. `in_level` is how many of them are in a level on a device that's affected. |
 | `publish` | Saves the whole draft, and pushes it. It's refused with `error conflict` if anyone has published since the draft's first edit. |
 | `publish disruptive` | The same, but each setting that it touches stays as it is for players in a level, until they finish. Later changes to those settings wait with it. |
 | `discard` | Drops the draft. |
@@ -97,14 +97,37 @@ The broker uses one core. With 10,000 games and 30 experiments, a publish reache
 
 ## What's proved
 
-- Raising a rollout or an experiment, by `ramp` or by writing it again for the same segment and group, never removes a player from it. That a rule's players get its values is only tested.
-- Whatever a draft tries, a published rule that it leaves in the same group, and never removes, keeps all of its buckets at a higher percentage, and has just the same ones at the same percentage. At a lower one, an experiment keeps its oldest. That the other experiments still get their whole percentages, and that an edit is refused just when its group is full, are only tested.
-- No player is in two experiments from the same group under one set of rules, whatever their traits.
-- Between levels, a player's values depend only on the rules, their number and their traits, so reconnecting changes none.
+**Values**
+- Each of a player's values is from the latest rule that includes them and gives one, or else it's the default. So they never get a value from a rule that they aren't in. Whether traits meet a condition, and how the hash spreads players, are only tested.
+- Between levels, a player's values depend only on the rules, their number and their traits, in any order, so reconnecting changes none.
 - Each update has exactly the settings whose values changed for that game. Writing it as a line and sending it are only tested.
-- The settings that a disruptive publish is found to touch don't change in a level that began before it, whatever is published later, and they catch up once the level is finished. Finding those settings is only tested.
-- A refused edit leaves the draft's rules as they were, and a draft can't be published over a version that it wasn't made from.
 
-That the version never goes back is checked on every save.
+**Raising a percentage**
+- From one published version to the next, whatever the draft tried, a rule whose percentage is no lower still includes each of its players who is in its segment. That leaves out a rule that ends in another group or as another kind, and an experiment that was removed on the way.
+- If the draft only ramps that rule, and leaves its segment alone, all of its players stay and it gives them the same values.
+- A player who stays in an experiment keeps their arm, as long as it has the same arms in the same order.
+- A published rule that a draft leaves in the same group, and never removes, has just the same buckets at the same percentage. At a lower one, an experiment keeps its oldest. That the other experiments still get their whole percentages, and that an edit is refused just when its group is full, are only tested.
 
-The rest is only tested. Random histories of publishes, levels and reconnections are compared with a plain model, which covers the values that rules give, a preview's count, and that held values never mix two experiments of a group. Random drafts resize, move and remove experiments. Other tests cover parsing, conditions, the spread of buckets, sign-in, races, stalled games, crashes and a failing disk. test/run.stet tries the built broker with a crowd and very large rules.
+**Exclusive groups**
+- No player is in two experiments from the same group under one set of rules, whatever their traits.
+- During a level, a game never has values from two experiments of a group, whatever is published, held or missed, and however its traits change. That tells experiments apart by name, and takes a game's word for what it has when it resumes.
+
+**Disruptive changes**
+- A disruptive publish holds every setting whose value it changes for anyone, so a game that's up to date in a level is sent nothing for it. Those settings don't change in a level that began before it, whatever is published later, and they catch up once the level is finished.
+- A level holds a setting only if a disruptive publish touched it, or if the level has seen one and an experiment has newly tested the setting, as NOTES.md describes. A setting isn't touched if its default is the same, and so are the rules that give it, their segments and their places among the other rules. Exactly which other edits touch it is only tested.
+
+**Previews**
+- Given the connected devices, every count is exact, and a player counts once. Keeping the list of devices, and writing the lines, are only tested.
+- A preview saves nothing, changes nothing in that list, and sends nothing to a game.
+
+**Publishing**
+- Only a connection whose token was accepted saves anything. A publish is one change to the store, and succeeds only if the store says that it's saved. Stet's store and its check of tokens are trusted. That the change holds the whole draft, and survives a crash, is only tested.
+- A refused edit leaves the draft's rules as they were, no rule names a missing segment, and a draft can't be published over a version that it wasn't made from.
+
+Every save checks that the version never goes back, and that the rules change only with the version.
+
+The proofs about a whole draft or a whole level, in src/version_proofs.stet and src/level_proofs.stet, call the broker's own functions in the order that a connection does. That the connections do call them that way is only tested.
+
+## What's tested
+
+Random histories of edits, publishes, levels and reconnections are compared with a plain model. It checks every value of every game after each step, held or not, and all of each preview, with players on several devices. Shorter histories run against the whole broker, with power cuts. Random drafts resize, move and remove experiments. Other tests cover parsing, conditions, the spread of buckets, sign-in, races, stalled games, crashes and a failing disk. test/run.stet tries the built broker with a crowd and very large rules.
