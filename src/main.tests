@@ -295,6 +295,18 @@ test "one experiment replaces another at once, unless a game misses that until s
   })
 }
 
+test "a player who still has a removed experiment's values doesn't get its namesake's" {
+  with_broker(() => {
+    first = "experiment trial in fun everyone 100% a board=hard lives=1 | b board=hard lives=1"
+    second = "experiment trial in fun everyone 100% a board=tiny lives=9 | b board=tiny lives=9"
+    publish(["setting board easy", "setting lives 3", first])
+    expect send("game", "subscribe 7\nstart") == "ok 1 board=hard lives=1\nok 1"
+    publish(["setting board medium"], "publish disruptive")
+    publish(["remove rule trial", second])
+    expect send("game", "ping\nfinish") == "ok 3\nok 3 board=tiny lives=9"
+  })
+}
+
 // ## Previews
 
 test "a preview counts the players whose values would change, and sends them nothing" {
