@@ -23,6 +23,11 @@ pub fn Draft.new(base: Version, book: Rulebook) -> Draft {
   Draft { base, book, published: book.rules }
 }
 
+// Whether the draft has a new rule of this name, perhaps in place of one that it removed.
+pub fn Draft.creates(self, name: Name) -> Bool {
+  @book.rules.has(name) and not @published.has(name)
+}
+
 pub fn Draft.apply(edit self, change: Edit) {
   claim if fails { identical(self, old self) }
   claim @base == old @base
@@ -35,6 +40,12 @@ pub fn Draft.apply(edit self, change: Edit) {
   claim every name, was in old @published {
     (change is :remove_rule(removed) and removed == name)
       or (@published.get(name) is some(still) and identical(still, was))
+  }
+
+  // And it never remembers one again, so whatever takes a removed rule's name is new.
+  claim every name, _ in @published {
+    (old @published).has(name)
+      and not (succeeds and change is :remove_rule(removed) and removed == name)
   }
 
   @book.apply(change, @published)

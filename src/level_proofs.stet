@@ -30,18 +30,29 @@ pub fn disrupt(take current: Release, take game: Session, draft: Draft) -> (Chan
 
 // ## A level never mixes two experiments of a group
 
+// The version that created each rule, if that was during the level. It tells an experiment from an
+// earlier one of the same name.
+type Births = Map<Name, Version>
+
 // The rules and traits from which a game last got a setting.
-data Trace { setting: Name, book: Rulebook, player: Player }
+data Trace { setting: Name, book: Rulebook, births: Births, player: Player }
 
 // A game in a level, with any two of its settings traced. The methods are all that can happen
 // during one, and the claims hold after any number of them, in any order.
-pub type Level { current: Release, game: Session, began: Version, first: Trace, second: Trace }
+pub type Level {
+  current: Release,
+  births: Births,
+  game: Session,
+  began: Version,
+  first: Trace,
+  second: Trace,
+}
   claim @first.explains(@game) and @second.explains(@game)
   claim not @first.clashes_with(@second)
   // The rest says why.
   claim @game.level_began == @began and @began <= @current.version
-  claim @first.has_only_new_rivals(@current, @began)
-  claim @second.has_only_new_rivals(@current, @began)
+  claim @first.has_only_new_rivals(@current, @births, @began)
+  claim @second.has_only_new_rivals(@current, @births, @began)
 
 spec fn Trace.explains(self, game: Session) -> Bool {
   @player.number == game.player.number
@@ -55,12 +66,19 @@ spec fn Trace.is_from(self, name: Name, group: Name) -> Bool {
     and rule.group() == group
 }
 
+// Whether `rival` is another experiment than the one that had this name in the trace's rules.
+spec fn Trace.tells_apart(self, name: Name, rival: Name, births: Births) -> Bool {
+  name != rival or @births.get(name) != births.get(rival)
+}
+
 spec fn Trace.clashes_with(self, other: Trace) -> Bool {
   opaque
   any name: Name {
     any rival: Name {
       any group: Name {
-        name != rival and @is_from(name, group) and other.is_from(rival, group)
+        @tells_apart(name, rival, other.births)
+          and @is_from(name, group)
+          and other.is_from(rival, group)
       }
     }
   }
@@ -68,13 +86,14 @@ spec fn Trace.clashes_with(self, other: Trace) -> Bool {
 
 // If another experiment has the player's bucket by now, all of its settings are newly tested. So
 // if the level holds anything, it holds those.
-spec fn Trace.has_only_new_rivals(self, current: Release, began: Version) -> Bool {
+spec fn Trace.has_only_new_rivals(self, current: Release, births: Births, began: Version) -> Bool {
   opaque
   every name: Name {
     every group: Name {
       if @is_from(name, group) {
         every rival, rule in current.book.rules {
-          if rival != name and rule.has_bucket(group, buckets.in_group(group, @player.number)) {
+          if @tells_apart(name, rival, births)
+              and rule.has_bucket(group, buckets.in_group(group, @player.number)) {
             every setting: Name {
               if rule.gives(setting) { current.is_newly_tested(setting, began) }
             }
@@ -92,9 +111,10 @@ pub fn Level.start(current: Release, take game: Session, first: Name, second: Na
   _ = game.sync(current)
   Level {
     current,
+    births: Map(),
     began: current.version,
-    first: Trace { setting: first, book: current.book, player: game.player },
-    second: Trace { setting: second, book: current.book, player: game.player },
+    first: Trace { setting: first, book: current.book, births: Map(), player: game.player },
+    second: Trace { setting: second, book: current.book, births: Map(), player: game.player },
     game,
   }
 }
@@ -102,11 +122,25 @@ pub fn Level.start(current: Release, take game: Session, first: Name, second: Na
 // The game needn't hear of it, as when it's slow or offline.
 pub fn Level.publish(edit self, draft: Draft, timing: Timing) {
   spec before = @current
+  spec earlier = @births
   @current.publish(draft, timing)
+  @births = births_after(@births, draft, @current.version)
 
   // An experiment that's given the player's bucket has its settings marked.
-  proof rivals_stay_new(@first, before, @current, @began)
-  proof rivals_stay_new(@second, before, @current, @began)
+  proof rivals_stay_new(@first, before, earlier, draft, @current, @births, @began)
+  proof rivals_stay_new(@second, before, earlier, draft, @current, @births, @began)
+}
+
+fn births_after(take births: Births, draft: Draft, version: Version) -> Births {
+  claim every name: Name {
+    result.get(name) == if draft.creates(name) { version } else { (old births).get(name) }
+  }
+
+  for name, _ in draft.book.rules {
+    if draft.creates(name) { births[name] = version }
+  }
+
+  births
 }
 
 pub fn Level.set_traits(edit self, traits: Values) { @game.set_traits(traits) }
@@ -119,8 +153,8 @@ pub fn Level.resume(edit self) {
 
 pub fn Level.hear(edit self) {
   _ = @game.sync(@current)
-  first = @first.updated(@current, @game.player, @began)
-  second = @second.updated(@current, @game.player, @began)
+  first = @first.updated(@current, @births, @game.player, @began)
+  second = @second.updated(@current, @births, @game.player, @began)
   proof {
     match (@current.holds(first.setting, @began), @current.holds(second.setting, @began)) {
       (true, true) => {}
@@ -133,32 +167,44 @@ pub fn Level.hear(edit self) {
   (@first, @second) = (first, second)
 }
 
-fn Trace.updated(self, current: Release, player: Player, began: Version) -> Trace {
-  claim if @has_only_new_rivals(current, began) { result.has_only_new_rivals(current, began) }
+fn Trace.updated(self, current: Release, births: Births, player: Player, began: Version) -> Trace {
+  claim if @has_only_new_rivals(current, births, began) {
+    result.has_only_new_rivals(current, births, began)
+  }
 
   if (current.held_before.get(@setting) else 0) > began { return self }
-  Trace { setting: @setting, book: current.book, player }
+  Trace { setting: @setting, book: current.book, births, player }
 }
 
-proof fn rivals_stay_new(trace: Trace, before: Release, after: Release, began: Version) {
-  require trace.has_only_new_rivals(before, began)
+proof fn rivals_stay_new(
+  trace: Trace,
+  before: Release,
+  earlier: Births,
+  draft: Draft,
+  after: Release,
+  births: Births,
+  began: Version,
+) {
+  require trace.has_only_new_rivals(before, earlier, began), identical(after.book, draft.book)
+  require every name: Name { draft.creates(name) or births.get(name) == earlier.get(name) }
   require every setting: Name {
     after.is_newly_tested(setting, began)
       == (before.is_newly_tested(setting, began)
         or revision.starts_testing(before.book, after.book, setting))
   }
 
-  claim trace.has_only_new_rivals(after, began)
+  claim trace.has_only_new_rivals(after, births, began)
 }
 
 proof fn fresh_values_agree(first: Trace, second: Trace) {
-  require identical(first.book, second.book), first.player.number == second.player.number
+  require identical(first.book, second.book), identical(first.births, second.births)
+  require first.player.number == second.player.number
 
   claim not first.clashes_with(second)
 }
 
 proof fn held_and_fresh_agree(held: Trace, fresh: Trace, current: Release, began: Version) {
-  require current.holds(held.setting, began), held.has_only_new_rivals(current, began)
+  require current.holds(held.setting, began), held.has_only_new_rivals(current, fresh.births, began)
   require not current.holds(fresh.setting, began), identical(fresh.book, current.book)
   require held.player.number == fresh.player.number
 

@@ -105,11 +105,12 @@ fn Model.has_overtaken(self, earlier: Model, name: Str) -> Bool {
 
 fn Model.place_of(self, name: Str) -> Size? { @rules.find_where(rule => rule.name == name) }
 
-// Whether an experiment with this setting has started, gained buckets or gained the setting.
-pub fn Model.starts_testing(self, earlier: Model, setting: Str) -> Bool {
+// Whether an experiment with this setting has started, gained buckets or gained the setting in
+// this draft. One that was removed and written again has started.
+pub fn Model.starts_testing(self, setting: Str) -> Bool {
   @rules.any(rule => {
     if rule.group is none or not rule.gives.has(setting) { return false }
-    was = earlier.rules.first_where(other => other.name == rule.name) else return true
+    was = @published.first_where(other => other.name == rule.name) else return true
     not was.gives.has(setting)
       or rule.quarters.any(quarter => was.group != rule.group or not was.quarters.has(quarter))
   })

@@ -28,7 +28,7 @@ fn PlainGame.due(self, plain: Model) -> Map<Text, Text> { plain.values_for(@numb
 
 pub fn PlainGame.note_publish(edit self, earlier: Model, plain: Model, is_disruptive: Bool) {
   edit level = @level else return
-  level.tested.extend(model.settings.filter(setting => plain.starts_testing(earlier, setting)))
+  level.tested.extend(model.settings.filter(setting => plain.starts_testing(setting)))
   if is_disruptive {
     level.is_disrupted = true
     level.touched.extend(model.settings.filter(setting => plain.touches(earlier, setting)))
