@@ -20,7 +20,7 @@ None.
 - When two rules give a player the same setting, the one that was created later wins, whatever its kind.
 - A publish touches a setting if it changes its default, a value that a rule gives it, or who such a rule reaches or wins over. A disruptive one holds that setting for everyone who is in a level, even those whose own value it didn't change.
 - Who a rule reaches is judged by its segment's list of conditions, its group, its buckets in any order, and its number of arms. So an edit to a rule at 0% can touch its settings too. A rule that moves past another touches all of its own settings.
-- A level during which there's been a disruptive publish also holds the settings that were newly tested during it: all those of an experiment that started or got new buckets, and any that an experiment gained. Otherwise a player could have values from two experiments of one group.
+- A level during which there's been a disruptive publish also holds the settings that were newly tested during it: all those of an experiment that started, was removed and written again, or got new buckets, and any that an experiment gained. Otherwise a player could have values from two experiments of one group.
 - New traits take effect at once, even in a level, except on settings that are held.
 - A player who lacks a trait meets no condition on it, not even `!=`. A trait that isn't a whole number meets no comparison.
 - Values are compared as text, so `30` and `030` differ.

@@ -110,7 +110,7 @@ The broker uses one core. With 10,000 games and 30 experiments, a publish reache
 
 **Exclusive groups**
 - No player is in two experiments from the same group under one set of rules, whatever their traits.
-- During a level, a game never has values from two experiments of a group, whatever is published, held or missed, and however its traits change. That tells experiments apart by name, and takes a game's word for what it has when it resumes.
+- During a level, a game never has values from two experiments of a group, whatever is published, held or missed, and however its traits change. An experiment that's removed and written again counts as another. That takes a game's word for what it has when it resumes.
 
 **Disruptive changes**
 - A disruptive publish holds every setting whose value it changes for anyone, so a game that's up to date in a level is sent nothing for it. Those settings don't change in a level that began before it, whatever is published later, and they catch up once the level is finished.

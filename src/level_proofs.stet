@@ -190,7 +190,7 @@ proof fn rivals_stay_new(
   require every setting: Name {
     after.is_newly_tested(setting, began)
       == (before.is_newly_tested(setting, began)
-        or revision.starts_testing(before.book, after.book, setting))
+        or revision.starts_testing(before.book, draft, setting))
   }
 
   claim trace.has_only_new_rivals(after, births, began)

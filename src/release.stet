@@ -82,7 +82,7 @@ pub fn Release.publish(edit self, draft: Draft, timing: Timing) {
   claim if succeeds {
     every name: Name {
       @tested_since.get(name)
-        == if revision.starts_testing(old @book, @book, name) {
+        == if revision.starts_testing(old @book, draft, name) {
           @version
         } else {
           (old @tested_since).get(name)
@@ -107,7 +107,7 @@ pub fn Release.publish(edit self, draft: Draft, timing: Timing) {
     for name in revision.touched_settings(@book, draft.book) { @held_before[name] = @version }
   }
 
-  for name in revision.newly_tested_settings(@book, draft.book) { @tested_since[name] = @version }
+  for name in revision.newly_tested_settings(@book, draft) { @tested_since[name] = @version }
 
   hold_new_experiments(edit @held_before, @tested_since, @last_disruptive)
   @book = draft.book

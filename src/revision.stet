@@ -3,6 +3,7 @@ part revision_proofs
 
 import ./buckets { Bucket }
 import ./changes
+import ./draft { Draft }
 import ./player { Player }
 import ./rule { Rule }
 import ./rulebook { Rulebook }
@@ -92,35 +93,36 @@ spec fn keeps_audience(before: Rulebook, after: Rulebook, name: Name) -> Bool {
 }
 
 // The settings through which an experiment could reach a bucket that it didn't before.
-pub fn newly_tested_settings(before: Rulebook, after: Rulebook) -> Set<Name> {
+pub fn newly_tested_settings(before: Rulebook, draft: Draft) -> Set<Name> {
   claim every setting: Name {
-    result.has(setting) == starts_testing(before, after, setting)
+    result.has(setting) == starts_testing(before, draft, setting)
   }
 
   var tested = Set<Name>()
-  for name, _ in after.rules {
+  for name, _ in draft.book.rules {
     invariant every setting: Name {
-      tested.has(setting) == any done, _ in after.rules {
-        not _rest.has(done) and rule_starts_testing(before, after, done, setting)
+      tested.has(setting) == any done, _ in draft.book.rules {
+        not _rest.has(done) and rule_starts_testing(before, draft, done, setting)
       }
     }
 
-    tested.add_all(newly_tested_by_rule(before, after, name))
+    tested.add_all(newly_tested_by_rule(before, draft, name))
   }
 
   tested
 }
 
-fn newly_tested_by_rule(before: Rulebook, after: Rulebook, name: Name) -> Set<Name> {
-  require after.rules.has(name)
+fn newly_tested_by_rule(before: Rulebook, draft: Draft, name: Name) -> Set<Name> {
+  require draft.book.rules.has(name)
   claim every setting: Name {
-    result.has(setting) == rule_starts_testing(before, after, name, setting)
+    result.has(setting) == rule_starts_testing(before, draft, name, setting)
   }
 
-  rule = after.rules[name]
+  rule = draft.book.rules[name]
   :experiment(experiment) = rule.kind else return Set()
   var settings = Set.of(rule.settings())
-  if before.rules.get(name) is some(was)
+  if not draft.creates(name)
+      and before.rules.get(name) is some(was)
       and experiment.buckets.all(bucket => was.has_bucket(experiment.group, bucket)) {
     settings.remove_all(Set.of(was.settings()))
   }
@@ -128,17 +130,19 @@ fn newly_tested_by_rule(before: Rulebook, after: Rulebook, name: Name) -> Set<Na
   settings
 }
 
-// Whether an experiment with this setting has started, gained buckets or gained the setting.
-pub spec fn starts_testing(before: Rulebook, after: Rulebook, setting: Name) -> Bool {
-  any name, _ in after.rules { rule_starts_testing(before, after, name, setting) }
+// Whether an experiment with this setting has started, gained buckets or gained the setting. One
+// that takes a removed rule's name has started, even if it gets the same buckets.
+pub spec fn starts_testing(before: Rulebook, draft: Draft, setting: Name) -> Bool {
+  any name, _ in draft.book.rules { rule_starts_testing(before, draft, name, setting) }
 }
 
-spec fn rule_starts_testing(before: Rulebook, after: Rulebook, name: Name, setting: Name) -> Bool {
-  now = after.rules.get(name) else return false
+spec fn rule_starts_testing(before: Rulebook, draft: Draft, name: Name, setting: Name) -> Bool {
+  now = draft.book.rules.get(name) else return false
   :experiment(experiment) = now.kind else return false
   was = before.rules.get(name) else return now.gives(setting)
   now.gives(setting)
-    and (not was.gives(setting)
+    and (draft.creates(name)
+      or not was.gives(setting)
       or any bucket in experiment.buckets { not was.has_bucket(experiment.group, bucket) })
 }
 
