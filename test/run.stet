@@ -6,6 +6,7 @@ import exec
 import net
 import settings
 import streams
+import tasks
 
 const token = "0123456789abcdef0123456789abcdef"
 const crowd_size = 500  // This fits under the usual limit of 1,024 open files.
@@ -134,9 +135,40 @@ fn read_the_largest_rules_back(port: net.Port) {
   for edit other in games { compare(other.receive(), "push 4 {word(255)}=2") }
 }
 
+fn subscribe(port: net.Port, number: Int) -> Client {
+  var game = Client(port)
+  compare(game.ask("subscribe {number} {pairs(64, 1)}").first_bytes(3), "ok ")
+  game
+}
+
+// With the largest rules, a crowd's preview takes far longer than a game's round trips. Here the
+// crowd is the devices of `players` players.
+fn serve_games_during_a_preview(port: net.Port, players: Size) {
+  var designer = sign_in(port, 4), crowd = List<Client>()
+  for at in 0..crowd_size { crowd.push(subscribe(port, at % players)) }
+
+  compare(designer.ask("setting {word(255)} 3"), "ok")
+  (previewed, pinged) = tasks.all(
+    () => {
+      compare(designer.ask("preview"), "changes {word(255)} {players}")
+      Clock.monotonic()
+    },
+    () => {
+      var game = subscribe(port, 0)
+      for _ in 0..10 { compare(game.ask("ping"), "ok 4") }
+
+      Clock.monotonic()
+    },
+  )
+  if previewed < pinged { panic("a game had to wait for the preview") }
+}
+
 fn main() {
   port = settings.port("PORT") else panic("PORT isn't set")
   with_broker(port, () => push_to_a_crowd(port))
   with_broker(port, () => publish_the_largest_rules(port))
   with_broker(port, () => read_the_largest_rules_back(port))
+  for players in [crowd_size, 1] {
+    with_broker(port, () => serve_games_during_a_preview(port, players))
+  }
 }
