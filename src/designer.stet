@@ -1,5 +1,6 @@
 // Serves a designer who has signed in. Their edits go into a draft that nobody else sees, and
 // take effect together when it's published.
+import cores
 import error
 import shared_state
 import server/listener
@@ -66,7 +67,7 @@ fn Desk.apply(edit self, change: Edit) {
   @draft = first
 }
 
-// Counts those who are connected as it begins.
+// Counts those who are connected as it begins. Games go on being served meanwhile.
 fn Desk.preview(self) -> Preview {
   // It changes nothing, and sends nothing to any game.
   claim never uses saved_state.Database.change
@@ -76,7 +77,9 @@ fn Desk.preview(self) -> Preview {
   current = current_release()
   draft = @view()
   if draft.base != current.version { fail Refusal.conflict }
-  preview.count(roster.everyone(), current.book, draft.book)
+  connected = roster.everyone()
+  cores.compute(() => preview.count(connected, current.book, draft.book))
+    else fail Refusal.try_later
 }
 
 // Returns the new version once it's on disk.

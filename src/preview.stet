@@ -1,8 +1,6 @@
 // Counts the players whose values would differ if a draft were published.
-import tasks
 import ./changes
 import ./player { Player, PlayerNumber }
-import ./refusal { Refusal }
 import ./roster { Presence }
 import ./rulebook { Rulebook }
 import ./words { Name }
@@ -14,18 +12,12 @@ pub data Preview {
   by_setting: Map<Name, Int> = Map(),
 }
 
-// Games go on being served meanwhile.
 pub fn count(connected: [Presence], published: Rulebook, draft: Rulebook) -> Preview {
-  claim if succeeds {
-    result.is_count_of(by_player(connected).values(), published, draft)
-  }
+  claim result.is_count_of(by_player(connected).values(), published, draft)
 
   var counts = Preview {}
   groups = by_player(connected).values()
-  for devices in groups {
-    counts.add_player(devices, published, draft)
-    if not tasks.yield_now() { fail Refusal.try_later }
-  }
+  for devices in groups { counts.add_player(devices, published, draft) }
 
   counts
 }
