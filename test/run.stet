@@ -37,11 +37,11 @@ fn compare(actual: Str, expected: Str) {
 }
 
 // Runs `scene` against a broker of its own. Each one starts on the data that the last one left.
-fn with_broker(port: net.Port, scene: fn() fails error.Error) {
+fn with_broker(port: net.Port, scene: fn() fails error.Error, memory_limit: Setting = "2GB") {
   program = Env.get("PROGRAM") else panic("PROGRAM isn't set")
   command = exec.any_program(program, ["--listen", "127.0.0.1:{port}"])
   designers = exec.EnvVar { name: "DESIGNERS", value: "ann:0123456789abcdef0123456789abcdef" }
-  memory = exec.EnvVar { name: "STET_MEMORY", value: "2GB" }
+  memory = exec.EnvVar { name: "STET_MEMORY", value: memory_limit }
   :started(broker) = exec.start(command, exec.Start {
     output: :pipe,
     error: :inherit,
@@ -86,6 +86,25 @@ fn push_to_a_crowd(port: net.Port) {
 
   compare(designer.ask("remove setting board"), "ok")
   compare(designer.ask("publish"), "ok 2")
+}
+
+// Connects games until one is turned away.
+fn fill_with_games(port: net.Port, first_line: Str) -> List<Client> {
+  var games = List<Client>()
+  for _ in 0..crowd_size {
+    var game = Client(port)
+    reply = game.ask(first_line)
+    if reply == "bye full" { return games }
+    compare(reply, "ok 2")
+    games.push(game)
+  }
+
+  panic("the broker never filled up")
+}
+
+fn sign_in_to_a_full_broker(port: net.Port) {
+  _games = fill_with_games(port, "subscribe 7")
+  _ = sign_in(port, 2)
 }
 
 // A name or a value of the greatest length.
@@ -166,6 +185,7 @@ fn serve_games_during_a_preview(port: net.Port, players: Size) {
 fn main() {
   port = settings.port("PORT") else panic("PORT isn't set")
   with_broker(port, () => push_to_a_crowd(port))
+  with_broker(port, () => sign_in_to_a_full_broker(port), memory_limit: "128MB")
   with_broker(port, () => publish_the_largest_rules(port))
   with_broker(port, () => read_the_largest_rules_back(port))
   for players in [crowd_size, 1] {
