@@ -36,10 +36,15 @@ fn compare(actual: Str, expected: Str) {
   panic("wrong reply")
 }
 
-// Runs `scene` against a broker of its own. Each one starts on the data that the last one left.
-fn with_broker(port: net.Port, scene: fn() fails error.Error, memory_limit: Setting = "2GB") {
+// Runs `scene` against a broker of its own, which starts on the data that's been left in `folder`.
+fn with_broker(
+  port: net.Port,
+  scene: fn() fails error.Error,
+  folder: Str = "data",
+  memory_limit: Setting = "2GB",
+) {
   program = Env.get("PROGRAM") else panic("PROGRAM isn't set")
-  command = exec.any_program(program, ["--listen", "127.0.0.1:{port}"])
+  command = exec.any_program(program, ["--listen", "127.0.0.1:{port}", "--data", "{folder}"])
   designers = exec.EnvVar { name: "DESIGNERS", value: "ann:0123456789abcdef0123456789abcdef" }
   memory = exec.EnvVar { name: "STET_MEMORY", value: memory_limit }
   :started(broker) = exec.start(command, exec.Start {
@@ -95,16 +100,31 @@ fn fill_with_games(port: net.Port, first_line: Str) -> List<Client> {
     var game = Client(port)
     reply = game.ask(first_line)
     if reply == "bye full" { return games }
-    compare(reply, "ok 2")
+    compare(reply, "ok 0")
     games.push(game)
   }
 
   panic("the broker never filled up")
 }
 
-fn sign_in_to_a_full_broker(port: net.Port) {
-  _games = fill_with_games(port, "subscribe 7")
-  _ = sign_in(port, 2)
+// Callers without a token take all the room that they can, in each way that there is to stay.
+fn publish_on_a_full_broker(port: net.Port) {
+  var games = fill_with_games(port, "subscribe 7"), loiterers = List<Client>()
+  games.append(fill_with_games(port, "resume 7 0 |"))
+  if games.size < 200 { panic("too few games were let in") }  // There are 256 connections in all.
+  for opening in ["", "subscribe 7", "subscribe 7\n", "login wrong\n"] {
+    for _ in 0..32 {
+      loiterer = Client(port)
+      loiterer.socket.add(opening.bytes)
+      loiterers.push(loiterer)
+    }
+  }
+
+  _ = tasks.sleep(6s)  // A caller's place is safe for 5 s while they send their first line.
+  var designer = sign_in(port, 0)
+  compare(designer.ask("setting lives 3"), "ok")
+  compare(designer.ask("publish"), "ok 1")
+  for edit game in games { compare(game.receive(), "push 1 lives=3") }
 }
 
 // A name or a value of the greatest length.
@@ -185,7 +205,7 @@ fn serve_games_during_a_preview(port: net.Port, players: Size) {
 fn main() {
   port = settings.port("PORT") else panic("PORT isn't set")
   with_broker(port, () => push_to_a_crowd(port))
-  with_broker(port, () => sign_in_to_a_full_broker(port), memory_limit: "128MB")
+  with_broker(port, () => publish_on_a_full_broker(port), folder: "full", memory_limit: "128MB")
   with_broker(port, () => publish_the_largest_rules(port))
   with_broker(port, () => read_the_largest_rules_back(port))
   for players in [crowd_size, 1] {
