@@ -93,6 +93,8 @@ Buckets are given up for good only when that's published. Until then, an experim
 
 There may be 256 each of settings, segments and rules, 16 conditions in a segment, 256 choices in a condition, 8 arms, 32 values in a rollout or an arm, and 64 traits. Names and values have up to 64 characters, and a line up to 128 KB. A name is made of `a-z 0-9 _ . -`, and a value of printable ASCII without spaces or `= , |`. A player's number is from 0 to 2^64 - 1.
 
+The broker takes a connection for each 512 KB of its memory (`STET_MEMORY`, or else the machine's), up to about two thirds of its limit on open files. Games get `bye full` when only 16 are left, so that designers can still sign in.
+
 The broker serves on one core, and counts previews on another thread. With 10,000 games and 30 experiments, a publish reached everyone in 0.3 s, using 250 MB. With every limit reached, that took 7 s, during which other replies waited, and 1.8 GB.
 
 ## What's proved

@@ -8,8 +8,11 @@ import ./roster { Presence }
 import ./session { Session }
 import ./state { current_release, database }
 
-pub fn serve(edit connection: listener.Connection, take game: Session) {
-  if not config.has_memory_for_growth() { fail listener.EndReason.full }
+pub fn serve(edit connection: listener.Connection, take game: Session, max_games: Int) {
+  if roster.size() >= max_games or not config.has_memory_for_growth() {
+    fail listener.EndReason.full
+  }
+
   seat = roster.join(presence_of(game))
   connection.idle_timeout = forever  // A game may only listen. TCP keepalive drops a dead one.
   var version = send_changes(edit connection, edit game, :ok)

@@ -1,4 +1,4 @@
-// Who is connected, which only a preview needs to know. It isn't saved.
+// Who is connected, for previews and for the limit on games. It isn't saved.
 import shared_state { SharedState, Table, Visitor }
 import ./player { Player }
 
@@ -33,6 +33,8 @@ pub fn Seat.update(self, presence: Presence) {
 fn leave(id: Int) {
   shared_state.change(Roster, (seats, _) => seats.taken.remove(id))
 }
+
+pub fn size() -> Size { shared_state.read(Roster, seats => seats.taken.size()) }
 
 pub fn everyone() -> List<Presence> {
   shared_state.read(Roster, seats => seats.taken.keys().map(id => copy seats.taken.at(id)))

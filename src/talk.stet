@@ -17,6 +17,11 @@ pub const options: listener.Options = listener.Options {
   memory_per_connection: 256 << 10,  // a game with every setting and trait, and a full line
 }
 
+// Games may stay for ever, so they have to leave some connections for designers.
+const reserved_connections = 16
+
+fn max_games() -> Int { options.effective_max_connections() - reserved_connections }
+
 pub fn handle_connection(edit connection: listener.Connection, tokens: config.Tokens) {
   connection.mark_idle()
   line = connection.read_line(max_line_size)
@@ -24,13 +29,13 @@ pub fn handle_connection(edit connection: listener.Connection, tokens: config.To
   // A bad first line closes the connection, since the client may be speaking some other protocol.
   greeting = protocol.parse_greeting(line) catch reason { return connection.send(reason.reply()) }
   match greeting {
-    :subscribe(player) => game.serve(edit connection, Session(player))
+    :subscribe(player) => game.serve(edit connection, Session(player), max_games())
     :resume(player, values, began) => {
       resumed = Session.resume(player, values, began, current_release()) catch reason {
         return connection.send(reason.reply())
       }
 
-      game.serve(edit connection, resumed)
+      game.serve(edit connection, resumed, max_games())
     }
     :login(token) => match auth_throttle.verify_token_text(connection.socket, token, tokens) {
       :valid(name) => designer.serve(edit connection, name)
