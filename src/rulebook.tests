@@ -20,6 +20,12 @@ test "a segment has the players who meet all of its conditions" {
     ("level<10", "level=10", false),
     ("level<10", "level=-2", true),
     ("level<10", "level=low", false),
+    ("score>=1000", "score=18446744073709551615", true),
+    ("score<=9223372036854775807", "score=9223372036854775808", false),
+    ("score>9223372036854775807", "score=+9223372036854775808", true),
+    ("score<-9223372036854775808", "score=-9223372036854775809", true),
+    ("score>=-9223372036854775808", "score=-9223372036854775809", false),
+    ("score>=1000", "score=99999999999999999999x", false),
     ("level>=10 level<20 vip=yes", "vip=yes level=15", true),
     ("level>=10 level<20 vip=yes", "vip=yes level=20", false),
   )
