@@ -46,9 +46,21 @@ fn Condition.is_met(self, traits: Values) -> Bool {
   match @must_be {
     :one_of(choices) => choices.has(value)
     :none_of(choices) => not choices.has(value)
-    :compare(comparison, bound) =>
-      value.to_int() is some(number) and comparison.holds(number, bound)
+    :compare(comparison, bound) => comparison.is_met(value, bound)
   }
+}
+
+fn Comparison.is_met(self, value: Value, bound: Int) -> Bool {
+  // Any whole number is compared exactly, however many digits it has, and nothing else is.
+  claim match (parsed_int(value), self) {
+    (some(number), :at_most) => result == (number <= bound)
+    (some(number), :at_least) => result == (number >= bound)
+    (some(number), :below) => result == (number < bound)
+    (some(number), :above) => result == (number > bound)
+    (none, _) => not result
+  }
+
+  value.to_int() is some(number) and @holds(number, bound)
 }
 
 fn Comparison.holds(self, number: Int, bound: Int) -> Bool {
