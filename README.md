@@ -91,7 +91,7 @@ Buckets are given up for good only when that's published. Until then, an experim
 
 ## Limits
 
-There may be 256 each of settings, segments and rules, 16 conditions in a segment, 256 choices in a condition, 8 arms, 32 values in a rollout or an arm, and 64 traits. Names and values have up to 64 characters, and a line up to 128 KB. A name is made of `a-z 0-9 _ . -`, and a value of printable ASCII without spaces or `= , |`. A player's number is from 0 to 2^64 - 1.
+There may be 256 each of settings, segments and rules, 16 conditions in a segment, 256 choices in a condition, 8 arms, 32 values in a rollout or an arm, and 64 traits. Names and values have up to 64 characters, and a line up to 128 KB. A name is made of `a-z 0-9 _ . -`, and a value of printable ASCII without spaces or `= , |`. A player's number is from 0 to 2^64 - 1, and the number in a comparison from -2^63 to 2^63 - 1, though the trait that it's compared with may be larger.
 
 The broker takes a connection for each 512 KB of its memory (`STET_MEMORY`, or else the machine's), up to about two thirds of its limit on open files. Games get `bye full` when only 16 are left, so that designers can still sign in.
 

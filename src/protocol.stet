@@ -147,7 +147,8 @@ fn parse_test(text: Str) -> Test {
   if text.strip_prefix("!=") is some(choices) { return :none_of(parse_choices(choices)) }
   for comparison in Comparison.all {
     bound = text.strip_prefix(comparison.symbol) else continue
-    return :compare(comparison, bound.to_int() else fail Refusal.expected("a whole number"))
+    number = bound.to_int() else fail Refusal.expected("a whole number from -2^63 to 2^63 - 1")
+    return :compare(comparison, number)
   }
 
   fail Refusal.expected("one of = != < <= > >=")

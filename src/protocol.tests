@@ -3,6 +3,7 @@ test "a malformed edit is refused" {
     "setting Price 1",
     "segment some level",
     "segment some level>ten",
+    "segment some level>9223372036854775808",
     "segment some level!3",
     "segment some =3",
     "segment some country=ca,",

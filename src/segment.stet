@@ -60,7 +60,12 @@ fn Comparison.is_met(self, value: Value, bound: Int) -> Bool {
     (none, _) => not result
   }
 
-  value.to_int() is some(number) and @holds(number, bound)
+  number = value.parse_int() catch reason {
+    // A number that's too large for an Int is beyond any bound, so its sign decides.
+    return reason is :too_large and @holds(if value.starts_with("-") { -1 } else { 1 }, 0)
+  }
+
+  @holds(number, bound)
 }
 
 fn Comparison.holds(self, number: Int, bound: Int) -> Bool {
