@@ -18,7 +18,9 @@ pub fn Session.new(player: Player) -> Session { Session { player } }
 pub fn Session.resume(player: Player, values: Values, began: Version, current: Release) -> Session {
   claim succeeds == (began <= current.version)
   claim if succeeds {
-    result.level_began == began and identical(result.values, values)
+    identical(result.player, player)
+      and result.level_began == began
+      and identical(result.values, values)
   }
 
   if began > current.version { fail Refusal.unknown_version }
@@ -26,6 +28,7 @@ pub fn Session.resume(player: Player, values: Values, began: Version, current: R
 }
 
 pub fn Session.set_traits(edit self, traits: Values) {
+  claim @player.number == old @player.number and identical(@player.traits, traits)
   claim @level_began == old @level_began and identical(@values, old @values)
 
   @player.traits = traits
