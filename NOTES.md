@@ -1,7 +1,14 @@
 # Notes
 
 ## Open questions
-None.
+1. **Should strangers be able to fill the broker?** Games aren't signed in and may stay silent for ever, so one caller behind the proxy can take every game's place, and real players get `bye full`. Designers still get in. The alternatives are a limit for each address at the proxy, or tokens for games.
+2. **Is "no two experiments of a group" about a player or a device?** It's kept for each device. A phone in a level can hold a removed experiment's values while the same player's tablet gets those of the next one. To prevent that, the tablet would have to wait for the phone.
+3. **May a level mix two arms of one experiment?** If a level holds one of an experiment's settings, and an ordinary publish reorders its arms or changes their number, the game keeps that setting from its old arm and gets the others from its new one. The alternative is to hold them all, as for a new experiment.
+4. **Should a preview count what levels are holding?** It doesn't. If a draft takes back a disruptive change, the players who are still waiting for that change count as affected, though they'll be sent nothing. To be exact, the roster would need each game's values.
+5. **Should `level=>10` be refused?** It's read as "level is the text `>10`", so that slip for `>=` gives a segment with nobody in it, and no error. Refusing it would rule out choices that begin with `<` or `>`.
+6. **Is 512 values enough for `resume`?** A level keeps the settings that were disruptively removed during it, so a game can have more if over 256 were. It's then refused, and has to `subscribe`, which ends its level. A higher limit costs memory for each connection.
+7. **Should an edit to a rule at 0% hold its settings?** Published as disruptive, it does, so later changes to them wait for levels to end although the edit reached nobody. The alternative is to ignore a rule that's at 0% before and after.
+8. **Are pauses acceptable with the largest rules?** With 10,000 games, a publish then holds up every reply, including its own `ok`, for 7 to 14 s. The alternative is to send pushes in batches between replies, so that they arrive a little later.
 
 ## What must always hold
 1. From one published version to the next, raising the percentage of a rollout or an experiment never removes a player who was included, whatever percentages the draft tried on the way.

@@ -95,12 +95,13 @@ There may be 256 each of settings, segments and rules, 16 conditions in a segmen
 
 The broker takes a connection for each 512 KB of its memory (`STET_MEMORY`, or else the machine's), up to about two thirds of its limit on open files. Games get `bye full` when only 16 are left, so that designers can still sign in.
 
-The broker serves on one core, and counts previews on another thread. With 10,000 games and 30 experiments, a publish reached everyone in 0.3 s, using 250 MB. With every limit reached, that took 7 s, during which other replies waited, and 1.8 GB.
+The broker serves on one core, and counts previews on another thread. With 10,000 games and 30 experiments, a publish reached everyone in 0.3 s, using 250 MB. With every limit reached, that took 7 to 14 s, during which other replies waited, and 1.8 GB.
 
 ## What's proved
 
 **Values**
-- Each of a player's values is from the latest rule that includes them and gives one, or else it's the default. So they never get a value from a rule that they aren't in. Whether traits meet a condition, and how the hash spreads players, are only tested.
+- Unless a level is holding it, each of a player's values is from the latest rule that includes them and gives one, or else it's the default. So they're never sent a value from a rule that they aren't in.
+- `<`, `<=`, `>` and `>=` are exact for a trait of any size. The rest of who a rule includes is only tested: the other conditions, and which bucket and arm a player gets.
 - Between levels, a player's values depend only on the rules, their number and their traits, in any order, so reconnecting changes none.
 - Each update has exactly the settings whose values changed for that game. Writing it as a line and sending it are only tested.
 
@@ -112,7 +113,7 @@ The broker serves on one core, and counts previews on another thread. With 10,00
 
 **Exclusive groups**
 - No player is in two experiments from the same group under one set of rules, whatever their traits.
-- During a level, a game never has values from two experiments of a group, whatever is published, held or missed, and however its traits change. An experiment that's removed and written again counts as another. That takes a game's word for what it has when it resumes.
+- During a level, a game never has values from two experiments of a group, whatever is published, held or missed, and however its traits change. One that's removed and written again counts as another. This is about each device by itself, and takes its word for what it has when it resumes.
 
 **Disruptive changes**
 - A disruptive publish holds every setting whose value it changes for anyone, so a game that's up to date in a level is sent nothing for it. Those settings don't change in a level that began before it, whatever is published later, and they catch up once the level is finished.
@@ -132,4 +133,4 @@ The proofs about a whole draft or a whole level, in src/version_proofs.stet and 
 
 ## What's tested
 
-Random histories of edits, publishes, levels and reconnections are compared with a plain model. It checks every value of every game after each step, held or not, and all of each preview, with players on several devices. Shorter histories run against the whole broker, with power cuts. Random drafts resize, move and remove experiments. Other tests cover parsing, conditions, the spread of buckets, sign-in, races, stalled games, crashes and a failing disk. test/run.stet tries the built broker with a crowd and very large rules.
+Random histories of edits, publishes, levels and reconnections are compared with a plain model. It checks every value of every game after each step, held or not, and all of each preview, with players on several devices. Shorter histories run against the whole broker, with power cuts. Random drafts resize, move and remove experiments. Other tests cover parsing, conditions, the spread of buckets, sign-in, races, stalled games, crashes and a failing disk. test/run.stet tries the built broker with a crowd and very large rules, and checks that games are served during a preview and that a designer can publish when it's full.
