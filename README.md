@@ -8,7 +8,7 @@ A broker that works out each connected player's settings from the rules that des
     TOKEN=$(od -An -N16 -tx1 /dev/urandom | tr -d ' ')
     DESIGNERS=ann:$TOKEN tmp/main --listen 127.0.0.1:7000 --data data
 
-`DESIGNERS` is `name:token` pairs, with commas between them. Games aren't signed in and nothing is encrypted, so outside a trusted network, put the broker behind a TLS proxy.
+`DESIGNERS` is `name:token` pairs, with commas between them. Games aren't signed in and nothing is encrypted, so outside a trusted network, put the broker behind a TLS proxy. It's also the proxy's job to keep strangers from taking the games' places, as by limiting each address's connections. The broker lets anyone subscribe, and stay for as long as they like.
 
 Games and designers send lines of text to the same TCP port, so `nc 127.0.0.1 7000` will do for a client. Here are one of each, where `>` is sent and `<` is received:
 
@@ -92,6 +92,8 @@ Buckets are given up for good only when that's published. Until then, an experim
 ## Limits
 
 There may be 256 each of settings, segments and rules, 16 conditions in a segment, 256 choices in a condition, 8 arms, 32 values in a rollout or an arm, and 64 traits. Names and values have up to 64 characters, and a line up to 128 KB. A name is made of `a-z 0-9 _ . -`, and a value of printable ASCII without spaces or `= , |`. A player's number is from 0 to 2^64 - 1, and the number in a comparison from -2^63 to 2^63 - 1, though the trait that it's compared with may be larger.
+
+`resume` takes 512 values at most. A game can have more if its level holds settings that were removed, and it then has to `subscribe`, which ends the level.
 
 The broker takes a connection for each 512 KB of its memory (`STET_MEMORY`, or else the machine's), up to about two thirds of its limit on open files. Games get `bye full` when only 16 are left, so that designers can still sign in.
 

@@ -31,6 +31,12 @@ test "each list is accepted up to its limit, and no further" {
   expect parse_designer_request(opening + items.join(separator)) fails :too_many(_, _)
 }
 
+test "resume takes 512 values at most" {
+  pairs = List.filled_by(513, at => "s{at}=1")
+  expect parse_greeting("resume 7 1 | {pairs[..512].join(" ")}") is :resume(_, _, _)
+  expect parse_greeting("resume 7 1 | {pairs.join(" ")}") fails :too_many(_, 512)
+}
+
 test "no line makes a parser panic" (rest: List<u8>) {
   for opening in [
     "",

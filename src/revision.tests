@@ -35,6 +35,12 @@ test "an edit touches just the settings that it could change" {
   expect touched.keys().sorted().join(" ") == expected
 }
 
+test "an edit to a rule at 0% touches its settings, though it reaches nobody" {
+  book = book_of(["setting a 1", "setting b 1", "rollout paused everyone 0% a=2"])
+  line = each("rollout paused everyone 0% a=3", "remove rule paused")
+  expect touched_settings(book, edited(book, [line])).keys() == ["a"]
+}
+
 test "an experiment that's written again, and gets its buckets in another order, touches nothing" {
   trial = "experiment trial in shop everyone 20% x | y a=2"
   crowded = book_of([
