@@ -307,6 +307,94 @@ test "a player who still has a removed experiment's values doesn't get its names
   })
 }
 
+// ## Levels that meet a change of arms
+
+const gentle = "gentle difficulty=easy moves=15"
+const tough = "tough difficulty=hard moves=30"
+
+fn boards(arms: [Str]) -> Text { "experiment boards in play everyone 100% {arms.join(" | ")}" }
+
+// Players 1 and 2 are in `tough`, and 4 is in `gentle`. Players 1 and 4 are in a level.
+fn with_boards(scene: fn()) {
+  with_broker(() => {
+    draft(["setting difficulty normal", "setting moves 20", "setting price 50"])
+    publish([boards([gentle, tough])])
+    expect send("1", "subscribe 1\nstart") == "ok 1 difficulty=hard moves=30 price=50\nok 1"
+    expect send("2", "subscribe 2") == "ok 1 difficulty=hard moves=30 price=50"
+    expect send("4", "subscribe 4\nstart") == "ok 1 difficulty=easy moves=15 price=50\nok 1"
+    scene()
+  })
+}
+
+fn hold_difficulty() { publish(["setting difficulty medium"], "publish disruptive") }
+
+fn swap_arms() { publish([boards([tough, gentle])]) }
+
+// What has been pushed to players 1, 2 and 4.
+fn pushes() -> List<Text> { ["1", "2", "4"].map(name => receive(name)) }
+
+test "a level that holds one of an experiment's settings holds them all if its arms are swapped" {
+  with_boards(() => {
+    hold_difficulty()
+    swap_arms()
+    expect pushes() == ["", "push 3 difficulty=easy moves=15", ""]
+    expect send("1", "finish") == "ok 3 difficulty=easy moves=15"
+    expect send("4", "finish") == "ok 3 difficulty=hard moves=30"
+  })
+}
+
+test "a level holds an experiment's settings when it gains an arm, but no others" {
+  with_boards(() => {
+    hold_difficulty()
+    publish([boards([gentle, tough, "wild difficulty=chaos moves=5"]), "setting price 40"])
+    expect pushes()
+      == ["push 3 price=40", "push 3 difficulty=easy moves=15 price=40", "push 3 price=40"]
+    expect send("1", "finish") == "ok 3 difficulty=easy moves=15"
+    expect send("4", "finish") == "ok 3 difficulty=chaos moves=5"
+  })
+}
+
+test "a level holds an experiment's settings when an arm is renamed, even another player's" {
+  with_boards(() => {
+    hold_difficulty()
+    publish([boards(["mild difficulty=easy moves=15", "tough difficulty=hard moves=35"])])
+    expect pushes() == ["", "push 3 moves=35", ""]
+    expect send("1", "finish") == "ok 3 moves=35"
+    expect send("4", "finish") == "ok 3"
+  })
+}
+
+test "swapped arms reach a level at once if it has seen no disruptive publish" {
+  with_boards(() => {
+    swap_arms()
+    easy = "push 2 difficulty=easy moves=15"
+    expect pushes() == [easy, easy, "push 2 difficulty=hard moves=30"]
+  })
+}
+
+test "a new value in the same arms reaches a level that holds another of their settings" {
+  with_boards(() => {
+    hold_difficulty()
+    publish([boards([gentle, "tough difficulty=hard moves=35"])])
+    expect pushes() == ["push 3 moves=35", "push 3 moves=35", ""]
+  })
+}
+
+test "a game that missed a swap of arms resumes in its old arm, even after a restart" {
+  with_boards(() => {
+    close("1")
+    swap_arms()
+    hold_difficulty()
+    expect receive("2") == "push 2 difficulty=easy moves=15"
+    expect receive("4") == "push 2 difficulty=hard moves=30"
+
+    power_loss()
+    start([])
+    expect send("again", "resume 1 1 | difficulty=hard moves=30 price=50") == "ok 3"
+    expect send("again", "finish") == "ok 3 difficulty=easy moves=15"
+  })
+}
+
 // ## Previews
 
 test "a preview counts the players whose values would change, and sends them nothing" {
