@@ -28,7 +28,7 @@ pub fn disrupt(take current: Release, take game: Session, draft: Draft) -> (Chan
   (pushed, game)
 }
 
-// ## A level never mixes two experiments of a group
+// ## A level never mixes two experiments of a group, or two arms of an experiment
 
 // The version that created each rule, if that was during the level. It tells an experiment from an
 // earlier one of the same name.
@@ -49,10 +49,12 @@ pub type Level {
 }
   claim @first.explains(@game) and @second.explains(@game)
   claim not @first.clashes_with(@second)
+  claim not @first.mixes_arms_with(@second)
   // The rest says why.
   claim @game.level_began == @began and @began <= @current.version
   claim @first.has_only_new_rivals(@current, @births, @began)
   claim @second.has_only_new_rivals(@current, @births, @began)
+  claim @first.has_only_new_arms(@current, @began) and @second.has_only_new_arms(@current, @began)
 
 spec fn Trace.explains(self, game: Session) -> Bool {
   @player.number == game.player.number
@@ -104,6 +106,37 @@ spec fn Trace.has_only_new_rivals(self, current: Release, births: Births, began:
   }
 }
 
+// The name of the arm that the value is from, if it's from the experiment of this name.
+spec fn Trace.arm_in(self, name: Name) -> Name? {
+  if @book.winner(@player, @setting) != name { return none }
+  rule = @book.rules.get(name) else return none
+  :experiment(experiment) = rule.kind else return none
+  experiment.arm_of(name, @player.number)
+}
+
+spec fn Trace.mixes_arms_with(self, other: Trace) -> Bool {
+  opaque
+  any name: Name {
+    @arm_in(name) is some(arm) and other.arm_in(name) is some(other_arm) and arm != other_arm
+  }
+}
+
+// Likewise, if the value's experiment has the player in another arm by now, all of its settings are
+// newly tested.
+spec fn Trace.has_only_new_arms(self, current: Release, began: Version) -> Bool {
+  opaque
+  every name, rule in current.book.rules {
+    if @arm_in(name) is some(arm)
+        and rule.kind is :experiment(experiment)
+        and rule.covers(name, @player.number)
+        and experiment.arm_of(name, @player.number) != arm {
+      every setting: Name {
+        if rule.gives(setting) { current.is_newly_tested(setting, began) }
+      }
+    }
+  }
+}
+
 pub fn Level.start(current: Release, take game: Session, first: Name, second: Name) -> Level {
   claim succeeds == ((old game).level_began is none)
 
@@ -129,6 +162,10 @@ pub fn Level.publish(edit self, draft: Draft, timing: Timing) {
   // An experiment that's given the player's bucket has its settings marked.
   proof rivals_stay_new(@first, before, earlier, draft, @current, @births, @began)
   proof rivals_stay_new(@second, before, earlier, draft, @current, @births, @began)
+
+  // So does one that gives the player another arm.
+  proof arms_stay_new(@first, before, draft, @current, @began)
+  proof arms_stay_new(@second, before, draft, @current, @began)
 }
 
 fn births_after(take births: Births, draft: Draft, version: Version) -> Births {
@@ -172,6 +209,8 @@ fn Trace.updated(self, current: Release, births: Births, player: Player, began: 
     result.has_only_new_rivals(current, births, began)
   }
 
+  claim if @has_only_new_arms(current, began) { result.has_only_new_arms(current, began) }
+
   if (current.held_before.get(@setting) else 0) > began { return self }
   Trace { setting: @setting, book: current.book, births, player }
 }
@@ -196,22 +235,40 @@ proof fn rivals_stay_new(
   claim trace.has_only_new_rivals(after, births, began)
 }
 
+proof fn arms_stay_new(
+  trace: Trace,
+  before: Release,
+  draft: Draft,
+  after: Release,
+  began: Version,
+) {
+  require trace.has_only_new_arms(before, began), identical(after.book, draft.book)
+  require every setting: Name {
+    after.is_newly_tested(setting, began)
+      == (before.is_newly_tested(setting, began)
+        or revision.starts_testing(before.book, draft, setting))
+  }
+
+  claim trace.has_only_new_arms(after, began)
+}
+
 proof fn fresh_values_agree(first: Trace, second: Trace) {
   require identical(first.book, second.book), identical(first.births, second.births)
   require first.player.number == second.player.number
 
-  claim not first.clashes_with(second)
+  claim not first.clashes_with(second) and not first.mixes_arms_with(second)
 }
 
 proof fn held_and_fresh_agree(held: Trace, fresh: Trace, current: Release, began: Version) {
   require current.holds(held.setting, began), held.has_only_new_rivals(current, fresh.births, began)
   require not current.holds(fresh.setting, began), identical(fresh.book, current.book)
-  require held.player.number == fresh.player.number
+  require held.player.number == fresh.player.number, held.has_only_new_arms(current, began)
 
   claim not held.clashes_with(fresh) and not fresh.clashes_with(held)
+  claim not held.mixes_arms_with(fresh) and not fresh.mixes_arms_with(held)
 
-  // The fresh value's experiment has had the player's bucket since the level began, so a held value
-  // can't be from another.
+  // The fresh value's experiment has had the player's bucket, and the same arms, since the level
+  // began. So a held value can't be from another experiment or arm.
   prove not current.is_newly_tested(fresh.setting, began)
 
   if fresh.book.winner(fresh.player, fresh.setting) is some(rival) {

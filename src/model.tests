@@ -5,13 +5,16 @@ import siphash
 
 pub const settings: List<Text> = ["a", "b", "c"]
 
-// A rollout if it has no group. Its values begin with its name, so a test can trace them.
+const arm_names: List<Text> = ["x", "y", "z"]
+
+// A rollout if it has no group, and then it has one arm. Its values are RULE/GROUP/ARM/VARIATION,
+// so a test can trace them.
 data PlainRule {
   name: Text,
   group: Text?,
   is_for_vips: Bool,
   gives: List<Text>,
-  arm_count: Size,
+  arms: List<Text>,
   has_control: Bool,  // whether its first arm gives nothing
   variation: Int,
   quarters: List<Int>,
@@ -53,18 +56,18 @@ fn PlainRule.has_player(self, number: u64) -> Bool {
 }
 
 fn PlainRule.value_for(self, setting: Str, number: u64) -> Text? {
-  @value_in(setting, Int(hash("arm {@name} {number}") % u64(@arm_count)))
+  @value_in(setting, Int(hash("arm {@name} {number}") % u64(@arms.size)))
 }
 
 fn PlainRule.value_in(self, setting: Str, arm: Int) -> Text? {
   if not @gives.has(setting) or (arm == 0 and @has_control) { return none }
-  "{@name}/{@group else "-"}/{arm + @variation}"
+  "{@name}/{@group else "-"}/{@arms[arm]}/{@variation}"
 }
 
 fn PlainRule.command(self) -> Text {
   audience = "{if @is_for_vips { "vips" } else { "everyone" }} {@quarters.size * 25}%"
   group = @group else return "rollout {@name} {audience} {@pairs_in(0)}"
-  arms = List.filled_by(@arm_count, arm => "arm{arm} {@pairs_in(arm)}")
+  arms = List.filled_by(@arms.size, arm => "{@arms[arm]} {@pairs_in(arm)}")
   "experiment {@name} in {group} {audience} {arms.join(" | ")}"
 }
 
@@ -87,9 +90,9 @@ fn Model.offers(self, setting: Str) -> Set<Text> {
   for rule in @rules {
     segment: Text = if rule.is_for_vips { "tier {@vip_tier}" } else { "everyone" }
     audience = "{segment} in {rule.quarters.sorted()} of {rule.group else "-"}"
-    for arm in 0..rule.arm_count {
+    for arm in 0..rule.arms.size {
       value = rule.value_in(setting, arm) else continue
-      offers.add("{rule.name} gives {value} to arm {arm} of {rule.arm_count} of {audience}")
+      offers.add("{rule.name} gives {value} to arm {arm} of {rule.arms.size} of {audience}")
     }
   }
 
@@ -106,12 +109,14 @@ fn Model.has_overtaken(self, earlier: Model, name: Str) -> Bool {
 fn Model.place_of(self, name: Str) -> Size? { @rules.find_where(rule => rule.name == name) }
 
 // Whether an experiment with this setting has started, gained buckets or gained the setting in
-// this draft. One that was removed and written again has started.
+// this draft. One that was removed and written again has started, and so has one whose list of
+// arms has changed.
 pub fn Model.starts_testing(self, setting: Str) -> Bool {
   @rules.any(rule => {
     if rule.group is none or not rule.gives.has(setting) { return false }
     was = @published.first_where(other => other.name == rule.name) else return true
     not was.gives.has(setting)
+      or (was.group is not none and was.arms != rule.arms)
       or rule.quarters.any(quarter => was.group != rule.group or not was.quarters.has(quarter))
   })
 }
@@ -122,7 +127,7 @@ pub fn Model.begin_draft(edit self) { @published = @rules }
 
 // Makes a random edit, and returns the lines that make it.
 pub fn Model.edit_at_random(edit self, edit rng: random.Rng) -> Text {
-  choice = rng.below(12)
+  choice = rng.below(13)
   if choice == 0 {
     setting = settings[rng.below(3)]
     @defaults[setting] = "{rng.below(2)}"
@@ -143,6 +148,8 @@ pub fn Model.edit_at_random(edit self, edit rng: random.Rng) -> Text {
     @revise_random_rule(edit rng)
   } else if choice == 7 and not @defaults.is_empty() {
     @remove_setting(copy @defaults.keys()[rng.below(@defaults.size)])
+  } else if choice == 8 and @rules.any(rule => rule.group is not none) {
+    @rearrange_random_arms(edit rng)
   } else {
     @write_random_rule(edit rng)
   }
@@ -197,6 +204,16 @@ fn Model.revise_random_rule(edit self, edit rng: random.Rng) -> Text {
   definitions + rule.command()
 }
 
+// Changes the number, order or names of an experiment's arms, and not its buckets or settings.
+fn Model.rearrange_random_arms(edit self, edit rng: random.Rng) -> Text {
+  places = List.filled_by(@rules.size, at => at).filter(at => @rules[at].group is not none)
+  edit rule = @rules[places[rng.below(places.size)]]
+  rule.arms = arm_names
+  rng.shuffle(edit rule.arms)
+  rule.arms.truncate(2 + rng.below(2))
+  rule.command()
+}
+
 fn Model.write_random_rule(edit self, edit rng: random.Rng) -> Text {
   name = "r{rng.below(3)}"
   group: Text? = match rng.below(5) {
@@ -210,7 +227,7 @@ fn Model.write_random_rule(edit self, edit rng: random.Rng) -> Text {
     group,
     is_for_vips: rng.below(3) == 0,
     gives: random_settings(edit rng),
-    arm_count: if group is none { 1 } else { 2 + rng.below(2) },
+    arms: copy arm_names.first_items(if group is none { 1 } else { 2 + rng.below(2) }),
     has_control: group is not none and rng.below(3) == 0,
     variation: rng.below(2),
     quarters: @take_quarters(name, group, rng.below(5)),

@@ -56,6 +56,13 @@ pub fn PlainGame.hear(edit self, pairs: [Str], plain: Model) {
       @has.values().filter(value => value.contains(group)).map(value => Text(value.cut('/').0))
     expect Set.of(experiments).size <= 1
   }
+
+  // Nor do they come from two arms of one experiment, even if it has moved to another group.
+  var arms = Map<Text, Text>()
+  for _, value in @has {
+    [experiment, "g" | "h", arm, _] = value.split('/').list() else continue
+    expect arms.get_or_insert(experiment, arm) == arm
+  }
 }
 
 fn PlainGame.is_holding(self, setting: Str) -> Bool { @level?.holds(setting) else false }

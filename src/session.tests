@@ -43,6 +43,16 @@ fn Game.reconnect(edit self, current: Release, plain: Model) {
   _ = @hear(current, plain)
 }
 
+fn Game.start_level(edit self, current: Release) {
+  @session.start_level(current)
+  @seen.level = Level { began: current.version }
+}
+
+fn Game.finish_level(edit self) {
+  @session.finish_level()
+  @seen.level = none
+}
+
 fn Game.act(edit self, edit rng: random.Rng, current: Release, plain: Model) {
   if not @seen.is_online { return @reconnect(current, plain) }
   match rng.below(5) {
@@ -56,14 +66,8 @@ fn Game.act(edit self, edit rng: random.Rng, current: Release, plain: Model) {
       @seen.tier = rng.below(2)
       @session.set_traits(@who().traits)
     }
-    3 => {
-      @session.finish_level()
-      @seen.level = none
-    }
-    else => if @seen.level is none {
-      @session.start_level(current)
-      @seen.level = Level { began: current.version }
-    }
+    3 => @finish_level()
+    else => if @seen.level is none { @start_level(current) }
   }
 }
 
@@ -111,6 +115,33 @@ test "through any history, games and previews agree with the model" {
     } else {
       at = rng.below(games.size)
       games[at].act(edit rng, current, plain)
+    }
+  }
+}
+
+// A long level soon holds every setting. A short one often holds only some of an experiment's.
+test "through many short levels, games agree with the model" {
+  var rng = random.new(each(0..20)), current = Release(), plain = Model()
+  current.publish(Draft(0, book_of(model.opening)), :immediate)
+  var games = List.filled_by(8, number => Game(u64(number)))
+  for _ in 0..200 {
+    for edit game in games {
+      game.start_level(current)
+      _ = game.hear(current, plain)
+      game.seen.is_online = rng.below(2) == 0
+    }
+
+    for _ in 0..3 {
+      publish_at_random(edit rng, edit current, edit plain, edit games)
+      for edit game in games {
+        if game.seen.is_online { _ = game.hear(current, plain) }
+      }
+    }
+
+    for edit game in games {
+      if not game.seen.is_online { game.reconnect(current, plain) }
+      game.finish_level()
+      _ = game.hear(current, plain)
     }
   }
 }
