@@ -1,17 +1,17 @@
 # Notes
 
 ## Open questions
-1. **May a level mix two arms of one experiment?** If a level holds one of an experiment's settings, and an ordinary publish reorders its arms or changes their number, the game keeps that setting from its old arm and gets the others from its new one. The alternative is to hold them all, as for a new experiment.
-2. **Should `level=>10` be refused?** It's read as "level is the text `>10`", so that slip for `>=` gives a segment with nobody in it, and no error. Refusing it would rule out choices that begin with `<` or `>`.
+1. **Should `level=>10` be refused?** It's read as "level is the text `>10`", so that slip for `>=` gives a segment with nobody in it, and no error. Refusing it would rule out choices that begin with `<` or `>`.
 
 ## What must always hold
 1. From one published version to the next, raising the percentage of a rollout or an experiment never removes a player who was included, whatever percentages the draft tried on the way.
 2. No player is in two experiments from the same exclusive group. While levels hold values, that's kept for each device.
 3. A player with unchanged traits gets the same values after reconnecting, unless the rules changed.
 4. A game is sent every setting whose value changed for its player, and no other.
-5. A disruptive change doesn't reach a player in the middle of a level, and does when they finish.
+5. A disruptive change doesn't reach a player in the middle of a level, and whatever a level held reaches the game when it finishes.
 6. A preview counts the players that publishing would affect, and changes nothing for them.
 7. Only a designer can change the rules, and a confirmed publish is never lost or half applied.
+8. During a level, a game never has values from two arms of one experiment.
 
 ## Other rules
 - "Disruptive" marks a publish, and not a setting or a rule.
@@ -21,7 +21,8 @@
 - When two rules give a player the same setting, the one that was created later wins, whatever its kind.
 - A publish touches a setting if it changes its default, a value that a rule gives it, or who such a rule reaches or wins over. A disruptive one holds that setting for everyone who is in a level, even those whose own value it didn't change.
 - Who a rule reaches is judged by its segment's list of conditions, its group, its buckets in any order, and its number of arms. So an edit to a rule at 0% touches its settings as it would at any other percentage. A rule that moves past another touches all of its own settings.
-- A level during which there's been a disruptive publish also holds the settings that were newly tested during it: all those of an experiment that started, was removed and written again, or got new buckets, and any that an experiment gained. Otherwise a player could have values from two experiments of one group.
+- A level during which there's been a disruptive publish also holds the settings that were newly tested during it: all those of an experiment that started, was removed and written again, got new buckets or changed its list of arm names (their number, their order or any name), and any that an experiment gained. Otherwise a player could have values from two experiments of one group, or from two arms of one experiment.
+- An arm is known by its name. A publish that only changes values in the same arms newly tests nothing but the settings that it adds, so a level can hold one of an arm's old values beside another that's new.
 - New traits take effect at once, even in a level, except on settings that are held.
 - A player who lacks a trait meets no condition on it, not even `!=`. A trait that isn't a whole number meets no comparison.
 - Values are compared as text, so `30` and `030` differ.

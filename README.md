@@ -117,6 +117,9 @@ The broker serves on one core, and counts previews on another thread. With 10,00
 - No player is in two experiments from the same group under one set of rules, whatever their traits.
 - During a level, a game never has values from two experiments of a group, whatever is published, held or missed, and however its traits change. One that's removed and written again counts as another. This is about each device by itself, and takes its word for what it has when it resumes.
 
+**Arms**
+- During a level, a game never has values from two arms of one experiment, whatever is published, held or missed, and however its traits change. Arms are told apart by name, so an arm's old and new values count as one arm's. This too is about each device, and takes its word when it resumes.
+
 **Disruptive changes**
 - A disruptive publish holds every setting whose value it changes for anyone, so a game that's up to date in a level is sent nothing for it. Those settings don't change in a level that began before it, whatever is published later, and they catch up once the level is finished.
 - A level holds a setting only if a disruptive publish touched it, or if the level has seen one and an experiment has newly tested the setting, as NOTES.md describes. A setting isn't touched if its default is the same, and so are the rules that give it, their segments and their places among the other rules. Exactly which other edits touch it is only tested.
@@ -135,4 +138,4 @@ The proofs about a whole draft or a whole level, in src/version_proofs.stet and 
 
 ## What's tested
 
-Random histories of edits, publishes, levels and reconnections are compared with a plain model. It checks every value of every game after each step, held or not, and all of each preview, with players on several devices. Shorter histories run against the whole broker, with power cuts. Random drafts resize, move and remove experiments. Other tests cover parsing, conditions, the spread of buckets, sign-in, races, stalled games, crashes and a failing disk. test/run.stet tries the built broker with a crowd and very large rules, and checks that games are served during a preview and that a designer can publish when it's full.
+Random histories of edits, publishes, levels and reconnections are compared with a plain model. It checks every value of every game after each step, held or not, and all of each preview, with players on several devices, long and short levels, and arms that are reordered, renamed, added and dropped. Shorter histories run against the whole broker, with power cuts. Random drafts resize, move and remove experiments. Other tests cover parsing, conditions, the spread of buckets, sign-in, races, stalled games, crashes and a failing disk. test/run.stet tries the built broker with a crowd and very large rules, and checks that games are served during a preview and that a designer can publish when it's full.

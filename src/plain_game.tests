@@ -6,7 +6,7 @@ pub data Level {
   began: Int,
   is_disrupted: Bool = false,  // whether there's been a disruptive publish during it
   touched: Set<Text> = Set(),  // by those publishes
-  tested: Set<Text> = Set(),   // by experiments that started or grew during it
+  tested: Set<Text> = Set(),   // by experiments that started, grew or changed their arms during it
 }
 
 fn Level.holds(self, setting: Str) -> Bool {

@@ -17,7 +17,7 @@ pub type Release {
   // A setting can't change in a level that began before the version listed for it. An entry
   // outlives its setting, since a removal can be disruptive too.
   pub readonly held_before: Map<Name, Version> = Map(),
-  // The latest version in which an experiment took each setting to new buckets.
+  // The latest version in which an experiment took each setting to new buckets or arms.
   pub readonly tested_since: Map<Name, Version> = Map(),
   pub readonly last_disruptive: Version = 0,
 }
@@ -113,9 +113,10 @@ pub fn Release.publish(edit self, draft: Draft, timing: Timing) {
   @book = draft.book
 }
 
-// A held value may come from an experiment that has since given the player's bucket to another. If
-// the new one's values went out, the player would be playing both. So a level that began before
-// the latest disruptive publish also holds whatever experiments have started or grown during it.
+// A held value may come from an experiment that has since given the player's bucket to another, or
+// put them in another arm. If the new values went out, the player would be playing both. So a level
+// that began before the latest disruptive publish also holds whatever experiments have started,
+// grown or changed their arms during it.
 fn hold_new_experiments(
   edit held_before: Map<Name, Version>,
   tested_since: Map<Name, Version>,

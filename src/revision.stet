@@ -92,7 +92,8 @@ spec fn keeps_audience(before: Rulebook, after: Rulebook, name: Name) -> Bool {
     }
 }
 
-// The settings through which an experiment could reach a bucket that it didn't before.
+// The settings through which an experiment could reach a bucket that it didn't before, or put a
+// player in another arm.
 pub fn newly_tested_settings(before: Rulebook, draft: Draft) -> Set<Name> {
   claim every setting: Name {
     result.has(setting) == starts_testing(before, draft, setting)
@@ -123,6 +124,7 @@ fn newly_tested_by_rule(before: Rulebook, draft: Draft, name: Name) -> Set<Name>
   var settings = Set.of(rule.settings())
   if not draft.creates(name)
       and before.rules.get(name) is some(was)
+      and not rule.has_other_arms(was)
       and experiment.buckets.all(bucket => was.has_bucket(experiment.group, bucket)) {
     settings.remove_all(Set.of(was.settings()))
   }
@@ -131,7 +133,8 @@ fn newly_tested_by_rule(before: Rulebook, draft: Draft, name: Name) -> Set<Name>
 }
 
 // Whether an experiment with this setting has started, gained buckets or gained the setting. One
-// that takes a removed rule's name has started, even if it gets the same buckets.
+// that takes a removed rule's name has started, even if it gets the same buckets, and so has one
+// whose list of arms has changed.
 pub spec fn starts_testing(before: Rulebook, draft: Draft, setting: Name) -> Bool {
   any name, _ in draft.book.rules { rule_starts_testing(before, draft, name, setting) }
 }
@@ -142,6 +145,7 @@ spec fn rule_starts_testing(before: Rulebook, draft: Draft, name: Name, setting:
   was = before.rules.get(name) else return now.gives(setting)
   now.gives(setting)
     and (draft.creates(name)
+      or now.has_other_arms(was)
       or not was.gives(setting)
       or any bucket in experiment.buckets { not was.has_bucket(experiment.group, bucket) })
 }

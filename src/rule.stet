@@ -70,6 +70,13 @@ pub fn Rule.has_bucket(self, group: Name, bucket: Bucket) -> Bool {
   @kind is :experiment(experiment) and experiment.group == group and experiment.buckets.has(bucket)
 }
 
+// Whether both are experiments, and their arms differ in number, order or names.
+pub fn Rule.has_other_arms(self, was: Rule) -> Bool {
+  :experiment(now) = @kind else return false
+  :experiment(earlier) = was.kind else return false
+  now.arms.keys() != earlier.arms.keys()
+}
+
 // Whether the rule's buckets in a group begin as those of `was` do, as far as both lists go.
 pub spec fn Rule.carries_on(self, was: Rule) -> Bool {
   :experiment(now) = @kind else return true
