@@ -12,11 +12,16 @@ with scenarios
 const token = "0123456789abcdef0123456789abcdef"
 
 // Starts the broker, with a designer signed in on the connection "ann".
-fn with_broker(scene: fn()) {
-  scenarios.run(main, settings: ["DESIGNERS=ann:{token}", "--listen", "127.0.0.1:8090"], () => {
-    login("ann")
-    scene()
-  })
+fn with_broker(files: [(Str, [u8])] = [], scene: fn()) {
+  scenarios.run(
+    main,
+    settings: ["DESIGNERS=ann:{token}", "--listen", "127.0.0.1:8090"],
+    files: files,
+    () => {
+      login("ann")
+      scene()
+    },
+  )
 }
 
 // Sends lines on the named connection, which stays open, and returns what arrives.
@@ -392,6 +397,39 @@ test "a game that missed a swap of arms resumes in its old arm, even after a res
     start([])
     expect send("again", "resume 1 1 | difficulty=hard moves=30 price=50") == "ok 3"
     expect send("again", "finish") == "ok 3 difficulty=easy moves=15"
+  })
+}
+
+// ## Slips in conditions
+
+test "a condition with a mistyped operator is refused, and the right spellings are shown" {
+  with_boards(() => {
+    before = send("ann", "show")
+    slip = each("level=>10", "level=<10", "os=!ios", "level!=>10", "level=5,>10", "level=>=10")
+    reply = send("ann", "segment v {slip}")
+    expect reply.starts_with("error syntax ")
+    expect [">=", "<=", "!="].all(operator => reply.contains(operator))
+    expect send("ann", "show") == before
+  })
+}
+
+test "an operator's characters may come later in a choice, or begin a trait or a value" {
+  with_boards(() => {
+    publish(["segment v level>=10 tag=a>b,c!", "target sale v price=<5"])
+    expect send("2", "traits level=10 tag=a>b age=<13") == "ok 2 price=<5"
+  })
+}
+
+// The log of an older broker, less its padding. Version 1 has the rules of `with_boards`, and
+// version 2 adds `segment v level=>10` and `target sale v price=30`.
+const log_with_slip: [u8] = embed "saved_slip.bin"
+
+test "a slip that's already saved is shown, means what it did, and doesn't stop a publish" {
+  with_broker(files: [("data/state.1", log_with_slip)], () => {
+    expect send("ann", "show").lines().has("segment v level=>10")
+    expect send("text", "subscribe 2 level=>10") == "ok 2 difficulty=hard moves=30 price=30"
+    expect send("number", "subscribe 2 level=11") == "ok 2 difficulty=hard moves=30 price=50"
+    expect send("ann", "setting moves 25\npublish") == "ok\nok 3"
   })
 }
 
