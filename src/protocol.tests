@@ -19,6 +19,43 @@ test "a malformed edit is refused" {
   expect parse_designer_request(line) fails :expected(_)
 }
 
+fn is_accepted(condition: Str) -> Bool {
+  _ = parse_designer_request("segment some {condition}") catch reason {
+    expect reason.reply().starts_with("error syntax ")
+    return false
+  }
+
+  true
+}
+
+test "of all the ways to spell an operator, just the six in README.md are accepted" {
+  marks = ["", "=", "!", "<", ">"]
+  for at in 0..marks.size.pow(4) {
+    spelling = List.filled_by(4, place => marks[at / marks.size.pow(place) % marks.size]).join("")
+    is_operator = spelling is "=" | "!=" | "<" | "<=" | ">" | ">="
+    for operand in ["10", "-3"] {
+      expect is_accepted("level{spelling}{operand}") == is_operator
+    }
+
+    for operand in ["ios", "ca,us"] {
+      expect is_accepted("os{spelling}{operand}") == (spelling is "=" | "!=")
+    }
+  }
+}
+
+test "a choice is any value that doesn't begin as an operator does, wherever it is in the list" {
+  form = each("t=#", "t!=#", "t=#,b", "t!=a,#", "t=a,#,b")
+  for byte in u8('!')..='~' {
+    mark = "{Char(byte)}"
+    if mark == "," { continue }  // That would make two choices.
+    fits_a_value = not "=|".contains(mark)
+    expect is_accepted(form.replace("#", "x{mark}")) == fits_a_value
+    for choice in [mark, "{mark}x"] {
+      expect is_accepted(form.replace("#", choice)) == (fits_a_value and not "<>!".contains(mark))
+    }
+  }
+}
+
 test "each list is accepted up to its limit, and no further" {
   (opening, item, separator, limit) = each(
     ("segment some ", "t#=1", " ", 16),
