@@ -1,7 +1,7 @@
 # Notes
 
 ## Open questions
-1. **Should `level=>10` be refused?** It's read as "level is the text `>10`", so that slip for `>=` gives a segment with nobody in it, and no error. Refusing it would rule out choices that begin with `<` or `>`.
+None.
 
 ## What must always hold
 1. From one published version to the next, raising the percentage of a rollout or an experiment never removes a player who was included, whatever percentages the draft tried on the way.
@@ -25,6 +25,7 @@
 - An arm is known by its name. A publish that only changes values in the same arms newly tests nothing but the settings that it adds, so a level can hold one of an arm's old values beside another that's new.
 - New traits take effect at once, even in a level, except on settings that are held.
 - A player who lacks a trait meets no condition on it, not even `!=`. A trait that isn't a whole number meets no comparison.
+- A saved segment may have a choice that begins with `<`, `>` or `!`. It's shown, is compared as text and doesn't stop a publish, but its line is refused if it's sent again.
 - Values are compared as text, so `30` and `030` differ.
 - A rule that's written again keeps its place in the order. One that's removed and then written again goes last, and if it's an experiment, may get other buckets.
 - Publishing an experiment in another group, or with another number or order of arms, reassigns its players.

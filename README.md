@@ -93,6 +93,8 @@ Buckets are given up for good only when that's published. Until then, an experim
 
 There may be 256 each of settings, segments and rules, 16 conditions in a segment, 256 choices in a condition, 8 arms, 32 values in a rollout or an arm, and 64 traits. Names and values have up to 64 characters, and a line up to 128 KB. A name is made of `a-z 0-9 _ . -`, and a value of printable ASCII without spaces or `= , |`. A player's number is from 0 to 2^64 - 1, and the number in a comparison from -2^63 to 2^63 - 1, though the trait that it's compared with may be larger.
 
+In a condition with `=` or `!=`, no choice may begin with `<`, `>` or `!`, so a slip such as `level=>10` gets `error syntax`. The right spellings are `>=`, `<=` and `!=`. Those characters may come later in a choice, and may begin a trait's or a setting's value.
+
 `resume` takes 512 values at most. A game can have more if its level holds settings that were removed, and it then has to `subscribe`, which ends the level.
 
 The broker takes a connection for each 512 KB of its memory (`STET_MEMORY`, or else the machine's), up to about two thirds of its limit on open files. Games get `bye full` when only 16 are left, so that designers can still sign in.
@@ -138,4 +140,4 @@ The proofs about a whole draft or a whole level, in src/version_proofs.stet and 
 
 ## What's tested
 
-Random histories of edits, publishes, levels and reconnections are compared with a plain model. It checks every value of every game after each step, held or not, and all of each preview, with players on several devices, long and short levels, and arms that are reordered, renamed, added and dropped. Shorter histories run against the whole broker, with power cuts. Random drafts resize, move and remove experiments. Other tests cover parsing, conditions, the spread of buckets, sign-in, races, stalled games, crashes and a failing disk. test/run.stet tries the built broker with a crowd and very large rules, and checks that games are served during a preview and that a designer can publish when it's full.
+Random histories of edits, publishes, levels and reconnections are compared with a plain model. It checks every value of every game after each step, held or not, and all of each preview, with players on several devices, long and short levels, and arms that are reordered, renamed, added and dropped. Shorter histories run against the whole broker, with power cuts. Random drafts resize, move and remove experiments. Other tests cover parsing, every spelling of an operator in up to four characters, conditions, an older broker's data, the spread of buckets, sign-in, races, stalled games, crashes and a failing disk. test/run.stet tries the built broker with a crowd and very large rules, and checks that games are served during a preview and that a designer can publish when it's full.

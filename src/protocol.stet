@@ -156,7 +156,17 @@ fn parse_test(text: Str) -> Test {
 
 fn parse_choices(text: Str) -> Set<Value> {
   if text.split(',').count() > max_choices { fail Refusal.too_many("choices", max_choices) }
-  Set.of(text.split(',').map(choice => parse_value(choice)))
+  Set.of(text.split(',').map(choice => parse_choice(choice)))
+}
+
+// Refuses a slip such as "level=>10", which would compare with the text ">10". A saved segment may
+// have such a choice, so this can't be a rule of the type.
+fn parse_choice(word: Str) -> Value {
+  if word.get(0) is some('<' | '>' | '!') {
+    fail Refusal.expected(">= or <= or != as the operator, since a choice can't begin with < > !")
+  }
+
+  parse_value(word)
 }
 
 fn split_words(line: [u8]) -> List<Str> {
