@@ -145,7 +145,7 @@ spec fn rule_starts_testing(before: Rulebook, draft: Draft, name: Name, setting:
   was = before.rules.get(name) else return now.gives(setting)
   now.gives(setting)
     and (draft.creates(name)
-      or now.has_other_arms(was)
+      or (was.kind is :experiment(earlier) and earlier.arms.keys() != experiment.arms.keys())
       or not was.gives(setting)
       or any bucket in experiment.buckets { not was.has_bucket(experiment.group, bucket) })
 }
