@@ -1,7 +1,7 @@
 # Notes
 
 ## Open questions
-None.
+1. **Should a level that began under an older broker hold every experiment's settings?** A broker from before rule 8 saved no record of a change of arms. So a game that missed such a change, and resumes its level after the upgrade, can still get values from two arms. That ends with those levels. The alternative is to hold every experiment's settings in them, which would delay changes that needn't wait.
 
 ## What must always hold
 1. From one published version to the next, raising the percentage of a rollout or an experiment never removes a player who was included, whatever percentages the draft tried on the way.

@@ -120,7 +120,7 @@ The broker serves on one core, and counts previews on another thread. With 10,00
 - During a level, a game never has values from two experiments of a group, whatever is published, held or missed, and however its traits change. One that's removed and written again counts as another. This is about each device by itself, and takes its word for what it has when it resumes.
 
 **Arms**
-- During a level, a game never has values from two arms of one experiment, whatever is published, held or missed, and however its traits change. Arms are told apart by name, so an arm's old and new values count as one arm's. This too is about each device, and takes its word when it resumes.
+- During a level, a game never has values from two arms of one experiment, whatever is published, held or missed, and however its traits change. Arms are told apart by name, so an arm's old and new values count as one arm's. This too is about each device, and takes its word when it resumes. It leaves out a change of arms that an older broker published, as NOTES.md describes.
 
 **Disruptive changes**
 - A disruptive publish holds every setting whose value it changes for anyone, so a game that's up to date in a level is sent nothing for it. Those settings don't change in a level that began before it, whatever is published later, and they catch up once the level is finished.
