@@ -1,10 +1,10 @@
 # Notes
 
 ## Open questions
-1. **Should a level that began under an older broker hold every experiment's settings?** A broker from before rule 8 saved no record of a change of arms. So a game that missed such a change, and resumes its level after the upgrade, can still get values from two arms. That ends with those levels. The alternative is to hold every experiment's settings in them, which would delay changes that needn't wait.
+None.
 
 ## What must always hold
-1. From one published version to the next, raising the percentage of a rollout or an experiment never removes a player who was included, whatever percentages the draft tried on the way.
+1. From one published version to the next, raising the percentage of a rollout or an experiment never removes a player who was included, whatever percentages the draft tried on the way. An experiment that's removed and written again, or that a restore restarts, is a new one.
 2. No player is in two experiments from the same exclusive group. While levels hold values, that's kept for each device.
 3. A player with unchanged traits gets the same values after reconnecting, unless the rules changed.
 4. A game is sent every setting whose value changed for its player, and no other.
@@ -12,6 +12,9 @@
 6. A preview counts the players that publishing would affect, and changes nothing for them.
 7. Only a designer can change the rules, and a confirmed publish is never lost or half applied.
 8. During a level, a game never has values from two arms of one experiment.
+9. Once a restored version is published unedited, every player who is between levels has exactly the values that it gave for their number and traits.
+10. A confirmed publish is in the history, even after a crash, and what's listed for it never changes while it's kept.
+11. Going back never releases what a level is holding, nor gives a level values from two experiments of a group or two arms of an experiment.
 
 ## Other rules
 - "Disruptive" marks a publish, and not a setting or a rule.
@@ -21,7 +24,8 @@
 - When two rules give a player the same setting, the one that was created later wins, whatever its kind.
 - A publish touches a setting if it changes its default, a value that a rule gives it, or who such a rule reaches or wins over. A disruptive one holds that setting for everyone who is in a level, even those whose own value it didn't change.
 - Who a rule reaches is judged by its segment's list of conditions, its group, its buckets in any order, and its number of arms. So an edit to a rule at 0% touches its settings as it would at any other percentage. A rule that moves past another touches all of its own settings.
-- A level during which there's been a disruptive publish also holds the settings that were newly tested during it: all those of an experiment that started, was removed and written again, got new buckets or changed its list of arm names (their number, their order or any name), and any that an experiment gained. Otherwise a player could have values from two experiments of one group, or from two arms of one experiment.
+- A level during which there's been a disruptive publish also holds the settings that were newly tested during it: all those of an experiment that started, was removed and written again, was restarted by a restore, got new buckets or changed its list of arm names (their number, their order or any name), and any that an experiment gained. Otherwise a player could have values from two experiments of one group, or from two arms of one experiment.
+- A level that began under a broker from before rule 8 holds nothing extra. That broker saved no record of a change of arms, so a game that missed one, and resumes that level after the upgrade, can still get values from two arms.
 - An arm is known by its name. A publish that only changes values in the same arms newly tests nothing but the settings that it adds, so a level can hold one of an arm's old values beside another that's new.
 - New traits take effect at once, even in a level, except on settings that are held.
 - A player who lacks a trait meets no condition on it, not even `!=`. A trait that isn't a whole number meets no comparison.
@@ -30,6 +34,11 @@
 - A rule that's written again keeps its place in the order. One that's removed and then written again goes last, and if it's an experiment, may get other buckets.
 - Publishing an experiment in another group, or with another number or order of arms, reassigns its players.
 - An experiment that ends a draft in its published group gets its published buckets back, even if its segment has changed or the draft tried it as a rollout.
+- An experiment that a restore restarts keeps the restored version's place in the order. The restart alone touches no setting, so `touched` can be empty though levels count the experiment as new.
+- Only a removal or a restart ends an experiment. One that spent some versions in another group, or as a rollout, carries on in a restore if it's back in its group and its buckets begin alike.
+- Restoring a rollout over a published experiment of the same name is like writing it again. If the draft then makes it an experiment in its published group, it gets its published buckets back.
+- The current version can be restored too, and publishing that makes a new version that touches nothing.
+- A version number is read as `resume` reads it, from 0 to 2^63 - 1. `error syntax` comes before `error has_draft`, and `error disruptive` after `incomplete` and `conflict`.
 - Experiments in a group never share a bucket, even if their segments don't overlap.
 - A player may connect from several devices. Each has its own traits and level, and a preview counts the player once. So a phone in a level can hold one experiment's values while a tablet gets those of the next in its group.
 - `start` in a level is refused, and `finish` between levels does nothing.
