@@ -48,6 +48,8 @@ fn Desk.answer(edit self, request: DesignerRequest) -> Text {
       view = @view()
       return "{listing.of_rulebook(view.book)}ok {view.base}\n"
     }
+    :show_version(version) =>
+      return "{listing.of_rulebook(database.state().book(version))}ok {version}\n"
     :preview => return listing.of_preview(@preview())
     :publish(timing) => return "ok {@publish(timing)}\n"
     :keep => @has_refused_line = false

@@ -44,7 +44,7 @@ fn main() {
   options = cli.read<Options>("broker")
   tokens = config.tokens_from_env("DESIGNERS")
   folder: Path = options.data?.path() else "data"
-  with saved_state.Store = database.open_in(folder), Roster = roster.new() {
+  with saved_state.Store = database.open_in(folder, state.options), Roster = roster.new() {
     database.upkeep().run(() => run_listener(options.listen, tokens))
   }
 }

@@ -583,6 +583,86 @@ test "an experiment that's removed and written again is a new one" {
   })
 }
 
+// ## History
+
+const first_rules: [Str] = [
+  "setting difficulty normal",
+  "setting moves 20",
+  "setting price 50",
+  "experiment hints in play everyone 50% full | cheap price=40",
+  "experiment boards in play everyone 50% gentle difficulty=easy moves=15"
+    + " | tough difficulty=hard moves=30",
+]
+
+// Player 1 (bucket 97) is in `full`, 3 (415) in `cheap`, 2 (799) in `tough` and 4 (997) in
+// `gentle`. Each one's connection is named for their number.
+fn with_four_players(scene: fn()) {
+  with_broker(() => {
+    publish(first_rules)
+    expect send("1", "subscribe 1") == "ok 1 difficulty=normal moves=20 price=50"
+    expect send("2", "subscribe 2") == "ok 1 difficulty=hard moves=30 price=50"
+    expect send("3", "subscribe 3") == "ok 1 difficulty=normal moves=20 price=40"
+    expect send("4", "subscribe 4") == "ok 1 difficulty=easy moves=15 price=50"
+    scene()
+  })
+}
+
+fn restart_after_power_loss() {
+  power_loss()
+  start([])
+  close("ann")
+  login("ann")
+}
+
+test "a version is shown as it was then, even after a restart, and the draft is left alone" {
+  with_four_players(() => {
+    publish(["remove rule hints", "segment vips vip=yes", first_rules[3]])
+    second = send("ann", "show")
+    publish(["remove rule boards", "remove setting moves"])
+    third = send("ann", "show")
+    restart_after_power_loss()
+
+    draft(["setting price 45"])
+    expect send("ann", "show 1") == "{first_rules.join("\n")}\nok 1"
+    expect send("ann", "show 2") == second
+    expect send("ann", "show 3") == third
+    expect send("ann", "show") == third.replace("setting price 50", "setting price 45")
+  })
+}
+
+test "a version that isn't kept can't be shown, and that stops a publish as any error does" {
+  with_broker(() => {
+    expect send("ann", "show 0").starts_with("error unknown_version ")
+    draft(["discard"])
+    for price in ["50", "40"] { publish(["setting price {price}"]) }
+
+    draft(["setting price 45"])
+    (version, code) = each(
+      ("0", "unknown_version"),
+      ("3", "unknown_version"),
+      ("9223372036854775807", "unknown_version"),
+      ("last", "syntax"),
+      ("-1", "syntax"),
+      ("1.0", "syntax"),
+      ("1 2", "syntax"),
+    )
+    expect send("ann", "show {version}").starts_with("error {code} ")
+    expect send("ann", "publish").starts_with("error incomplete ")
+  })
+}
+
+test "the latest 100 versions are kept" {
+  with_broker(() => {
+    for version in 1..=101 { publish(["setting price {version}"]) }
+
+    restart_after_power_loss()
+    expect send("ann", "show 1").starts_with("error unknown_version ")
+    for version in 2..=101 {
+      expect send("ann", "show {version}") == "setting price {version}\nok {version}"
+    }
+  })
+}
+
 // ## Random histories
 
 // What the model expects of a running broker. A game's connection is named for its position.
@@ -655,10 +735,7 @@ fn History.publish(edit self, edit rng: random.Rng) {
 }
 
 fn History.cut_the_power(edit self) {
-  power_loss()
-  start([])
-  close("ann")
-  login("ann")
+  restart_after_power_loss()
   for at in 0..@games.size {
     if @games[at].is_online { @disconnect(at) }
     @connect(at)

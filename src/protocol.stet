@@ -25,7 +25,14 @@ pub type Greeting =
 
 pub type GameRequest = ping | set_traits(Values) | start_level | finish_level
 
-pub type DesignerRequest = change(Edit) | show | preview | publish(Timing) | keep | discard
+pub type DesignerRequest =
+  | change(Edit)
+  | show
+  | show_version(Version)
+  | preview
+  | publish(Timing)
+  | keep
+  | discard
 
 // Whether a line answers a request, or comes of a publish.
 pub type UpdateKind = ok | push
@@ -53,13 +60,16 @@ pub fn parse_greeting(line: [u8]) -> Greeting {
 
 // `rest` is the player's traits, then "|", and then the values that the game has.
 fn parse_resume(number: Str, version: Str, rest: [Str]) -> Greeting {
-  began = parse_version(version) else fail Refusal.expected("a version")
+  began = parse_version(version)
   bar = rest.find("|") else fail Refusal.expected("| after the traits")
   values = parse_values(rest[bar + 1..], "values", max_resumed_values)
   :resume(parse_player(number, rest[..bar]), values, began)
 }
 
-fn parse_version(word: Str) -> Version? { Version.of(try word.to_int()) }
+fn parse_version(word: Str) -> Version {
+  if word.to_int() is some(number) and number >= 0 { return number }
+  fail Refusal.expected("a version")
+}
 
 pub fn parse_game_request(line: [u8]) -> GameRequest {
   parts = split_words(line)
@@ -76,6 +86,7 @@ pub fn parse_designer_request(line: [u8]) -> DesignerRequest {
   parts = split_words(line)
   match parts {
     ["show"] => :show
+    ["show", version] => :show_version(parse_version(version))
     ["preview"] => :preview
     ["publish"] => :publish(:immediate)
     ["publish", "disruptive"] => :publish(:disruptive)

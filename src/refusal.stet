@@ -12,6 +12,7 @@ pub type Refusal =
   | group_full(room: Share)
   | in_level
   | unknown_version
+  | not_kept
   | denied
   | no_draft
   | incomplete
@@ -31,6 +32,7 @@ pub fn Refusal.reply(self) -> Text {
     :group_full(room) => "group_full the group can give this experiment {share_text(room)} at most"
     :in_level => "in_level finish this level first"
     :unknown_version => "unknown_version that version was never published, so subscribe instead"
+    :not_kept => "unknown_version that version isn't in the history"
     :denied => "denied that isn't a designer's token"
     :no_draft => "no_draft nothing has been edited"
     :incomplete => "incomplete a line was refused, so keep or discard the draft first"

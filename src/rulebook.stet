@@ -1,5 +1,5 @@
 // Everything that designers have written. An edit that's refused leaves it as it was.
-import server/store
+import bytes { Bytes }
 import ./buckets { Bucket, bucket_count, Share }
 import ./player { Player }
 import ./refusal { Refusal }
@@ -28,7 +28,7 @@ pub type Rulebook {
   claim every _, rule in @rules { rule.segment == everyone or @segments.has(rule.segment) }
   claim not @segments.has(everyone)
 
-pub Rulebook is store.Row
+pub Rulebook is Bytes
 
 pub fn Rulebook.new() -> Rulebook { Rulebook {} }
 

@@ -1,18 +1,28 @@
-// What's saved, which is just the published rules. Connections only ever see what's on disk.
+// What's saved, which is the published rules and their history. Connections only ever see what's on
+// disk.
 import server/saved_state
 import server/store
 import ./draft { Draft }
+import ./history { History }
+import ./refusal { Refusal }
 import ./release { Release, Timing, Version }
+import ./rulebook { Rulebook }
 
 const only_row = "current"
 
-// A publish replaces the whole release, and every game reads all of it, so it's one shared row. It
-// mustn't be a plain field, because then each game's `database.watch` would keep a copy.
-pub type State { releases: store.Table<Text, Frozen<Release>> = store.Table(max_rows: 1) }
+pub type State {
+  // A publish replaces the whole release, and every game reads all of it, so it's one shared row.
+  // It mustn't be a plain field, because then each game's `database.watch` would keep a copy.
+  releases: store.Table<Text, Frozen<Release>> = store.Table(max_rows: 1),
+  history: History = History(),
+}
 
 pub State is store.Tables
 
 pub const database = saved_state.Database<State>.new()
+
+// A publish writes the new rules and those that they replace, so it needs twice the usual limit.
+pub const options = saved_state.Options { max_change_bytes: 128 << 20 }
 
 pub State is saved_state.Stored {
   fn rules(before: State, after: State, edit tx: saved_state.Tx) {
@@ -32,10 +42,18 @@ pub State is saved_state.Stored {
 // Until the first publish, that's the empty version 0.
 pub fn State.release(self) -> Frozen<Release> { @releases.get(only_row) else Frozen.of(Release()) }
 
+// The rules of a version that's kept.
+pub fn State.book(self, version: Version) -> Rulebook {
+  current = @release()
+  if version == current.version and version > 0 { return current.book }
+  @history.book(version) else fail Refusal.not_kept
+}
+
 pub fn State.publish(edit self, draft: Draft, timing: Timing) -> Version {
   var next = @release().into_owned()
   next.publish(draft, timing)
   version = next.version
+  @history.retire(@release())
   @releases.put(only_row, Frozen.of(next))
   version
 }
