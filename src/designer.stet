@@ -50,6 +50,10 @@ fn Desk.answer(edit self, request: DesignerRequest) -> Text {
     }
     :show_version(version) =>
       return "{listing.of_rulebook(database.state().book(version))}ok {version}\n"
+    :history => {
+      saved = database.state()
+      return "{listing.of_history(saved.versions())}ok {saved.release().version}\n"
+    }
     :preview => return listing.of_preview(@preview())
     :publish(timing) => return "ok {@publish(timing)}\n"
     :keep => @has_refused_line = false
@@ -93,7 +97,7 @@ fn Desk.publish(edit self, timing: Timing) -> Version fails Refusal {
   draft = @draft else fail Refusal.no_draft
   if @has_refused_line { fail Refusal.incomplete }
   version = database.change(rules.no_caller(), (state, tx) => {
-    next = state.publish(draft, timing)
+    next = state.publish(draft, timing, @designer, tx.now)
     tx.log_after_commit("{@designer} published version {next}")
     next
   }) catch error.Error(failure) {

@@ -1,19 +1,23 @@
 import ./helpers { edit_of }
 
+fn anns_publish() -> Publish {
+  Publish { designer: "ann", at: Moment.epoch(), timing: :immediate, touched: Set() }
+}
+
 // Publishes each line by itself, and lists the earlier versions that are then kept.
-fn kept_after(lines: [Text], max_bytes: Size) -> List<Int> {
+fn kept_after(lines: [Text], max_bytes: Size) -> List<Version> {
   var history = History(), current = Release()
   for line in lines {
     replaced = current
     var draft = current.draft()
     draft.apply(edit_of(line))
     current.publish(draft, :immediate)
-    history.retire(replaced, max_bytes)
+    history.add(anns_publish(), replaced, max_bytes)
   }
 
-  List
-    .filled_by(lines.size + 1, version => version)
-    .filter(version => { history.book(version) is not none })
+  kept = history.earlier_versions().reversed()
+  expect history.publishes.all().keys() == kept + [current.version]
+  kept
 }
 
 // A segment that takes a little over `size` bytes.

@@ -1,6 +1,9 @@
 // Writes the lines that a designer is shown.
+import time
 import ./buckets { bucket_count, share_text }
+import ./history { Publish }
 import ./preview { Preview }
+import ./release { Version }
 import ./rule { Rule }
 import ./rulebook { Rulebook }
 import ./segment { Condition }
@@ -22,6 +25,23 @@ pub fn of_rulebook(book: Rulebook) -> Text {
 pub fn of_preview(counts: Preview) -> Text {
   lines = counts.by_setting.map((name, players) => "changes {name} {players}\n").sorted().join("")
   "{lines}ok players={counts.players} affected={counts.affected} in_level={counts.in_level}\n"
+}
+
+pub fn of_history(versions: [(Version, Publish?)]) -> Text {
+  var text = ""
+  for (version, publish) in versions {
+    text.add("version {version}")
+    if publish is some(known) { text.add(" {publish_words(known)}") }
+    text.add("\n")
+  }
+
+  text
+}
+
+fn publish_words(publish: Publish) -> Text {
+  at = time.Timestamp.of(publish.at).format_fixed(0)
+  touched = publish.touched.keys().sorted().join(",")
+  "by={publish.designer} at={at} timing={publish.timing.name} touched={touched}"
 }
 
 fn condition_word(condition: Condition) -> Text {

@@ -12,3 +12,13 @@ test "the rules are shown as they were written" {
   ]
   expect of_rulebook(book_of(lines)).lines() == lines
 }
+
+test "a version's line has the time in whole seconds, and its settings sorted" {
+  at = Moment.from_ms(1_799_441_470_999)
+  touched: List<Name> = ["price", "moves"]
+  publish = Publish { designer: "ann", at, timing: :disruptive, touched: Set.of(touched) }
+  expect of_history([(3, publish), (2, none)]).lines() == [
+    "version 3 by=ann at=2027-01-08T20:51:10Z timing=disruptive touched=moves,price",
+    "version 2",
+  ]
+}

@@ -1,6 +1,7 @@
 // These tests run the real main on a simulated network, disk and clock.
 import random
 import tasks
+import time
 import server/scenarios {
   checkpoint, close, power_loss, send_sigterm, set_disk_fault, start, wait, write_bytes,
 }
@@ -10,12 +11,13 @@ import ./plain_game { Level, PlainGame, preview_of }
 with scenarios
 
 const token = "0123456789abcdef0123456789abcdef"
+const bobs_token = "fedcba9876543210fedcba9876543210"
 
 // Starts the broker, with a designer signed in on the connection "ann".
 fn with_broker(files: [(Str, [u8])] = [], scene: fn()) {
   scenarios.run(
     main,
-    settings: ["DESIGNERS=ann:{token}", "--listen", "127.0.0.1:8090"],
+    settings: ["DESIGNERS=ann:{token},bob:{bobs_token}", "--listen", "127.0.0.1:8090"],
     files: files,
     () => {
       login("ann")
@@ -93,6 +95,7 @@ test "when two designers publish at once, one is told of the conflict" {
     winner = replies.find("ok 1") else panic("nobody published")
     expect replies[1 - winner].starts_with("error conflict")
     expect send("ann", "show") == "setting author {names[winner]}\nok 1"
+    expect history() == "version 1 by=ann at=T timing=immediate touched=author\nok 1"
   })
 }
 
@@ -107,6 +110,8 @@ test "whatever fails, a publish is saved whole or not at all, and a confirmed on
     shown = send("bo", "show")
     was_saved = shown == "setting hint_price 50\nsetting lives 3\nok 1"
     expect was_saved or shown == "ok 0"
+    line = "version 1 by=ann at=T timing=immediate touched=hint_price,lives"
+    expect history("bo") == if was_saved { "{line}\nok 1" } else { "ok 0" }
     if reply == "ok 1" { expect was_saved }
     if reply.starts_with("error try_later") { expect not was_saved }
   })
@@ -164,7 +169,15 @@ test "players get the same values after reconnecting, even to a restarted broker
 test "a game can't use a designer's commands" {
   with_broker(() => {
     expect send("game", "subscribe 7") == "ok 0"
-    for line in ["setting hint_price 0", "publish", "show", "preview", "login {token}"] {
+    for line in [
+      "setting hint_price 0",
+      "publish",
+      "show",
+      "show 1",
+      "history",
+      "preview",
+      "login {token}",
+    ] {
       expect send("game", line).starts_with("error syntax")
     }
 
@@ -598,6 +611,7 @@ const first_rules: [Str] = [
 // `gentle`. Each one's connection is named for their number.
 fn with_four_players(scene: fn()) {
   with_broker(() => {
+    expect send("bob", "login {bobs_token}") == "ok 0"
     publish(first_rules)
     expect send("1", "subscribe 1") == "ok 1 difficulty=normal moves=20 price=50"
     expect send("2", "subscribe 2") == "ok 1 difficulty=hard moves=30 price=50"
@@ -612,6 +626,67 @@ fn restart_after_power_loss() {
   start([])
   close("ann")
   login("ann")
+}
+
+// The reply to `history`, with T for each time.
+fn history(connection: Str = "ann") -> Text {
+  reply = send(connection, "history")
+  reply.split(' ').map(word => Text(if word.starts_with("at=") { "at=T" } else { word })).join(" ")
+}
+
+test "the history says who published each version, when and how, and what it touched" {
+  with_four_players(() => {
+    publish(["remove rule hints"], "publish disruptive")
+    wait(90s)
+    earliest = Clock.now()
+    expect send("bob", "setting price 50\npublish") == "ok\nok 3"
+    draft(["setting price 45"])
+    expect history().lines() == [
+      "version 3 by=bob at=T timing=immediate touched=",
+      "version 2 by=ann at=T timing=disruptive touched=price",
+      "version 1 by=ann at=T timing=immediate touched=difficulty,moves,price",
+      "ok 3",
+    ]
+
+    listed = send("ann", "history")
+    at = time.parse(listed.words().list()[3].trim_prefix("at=")) else panic("that's no time")
+    expect earliest.round_down(1s) <= at <= Clock.now()
+    expect send("ann", "publish") == "ok 4"
+    restart_after_power_loss()
+    expect send("ann", "history").lines()[1..4] == listed.lines()[..3]
+  })
+}
+
+test "whatever fails, a publish and the version that it replaced are kept together" {
+  with_broker(() => {
+    publish(["setting price 50"])
+    first = Text(send("ann", "history").cut('\n').0)
+    draft(["setting price 40"])
+    reply = simulate(() => send("ann", "publish"))
+    restart_after_power_loss()
+
+    was_saved = send("ann", "show") == "setting price 40\nok 2"
+    if reply == "ok 2" { expect was_saved }
+    expect send("ann", "show 1") == "setting price 50\nok 1"
+    listed = send("ann", "history")
+    expect listed.ends_with("{first}\nok {if was_saved { 2 } else { 1 }}")
+    expect listed.starts_with("version 2 by=ann ") == was_saved
+  })
+}
+
+// The log of a broker that kept no history, less its padding. It published `setting price 50`, and
+// then `setting price 40`.
+const log_without_history: [u8] = embed "saved_without_history.bin"
+
+test "the history of an older broker's data begins with its current version" {
+  with_broker(files: [("data/state.1", log_without_history)], () => {
+    expect history() == "version 2\nok 2"
+    expect send("ann", "show 1").starts_with("error unknown_version ")
+    publish(["discard", "setting price 5"])
+    restart_after_power_loss()
+    expect history() == "version 3 by=ann at=T timing=immediate touched=price\nversion 2\nok 3"
+    expect send("ann", "show 2") == "setting price 40\nok 2"
+  })
 }
 
 test "a version is shown as it was then, even after a restart, and the draft is left alone" {
@@ -657,6 +732,8 @@ test "the latest 100 versions are kept" {
 
     restart_after_power_loss()
     expect send("ann", "show 1").starts_with("error unknown_version ")
+    rest = "by=ann at=T timing=immediate touched=price"
+    expect history() == List.filled_by(100, at => "version {101 - at} {rest}\n").join("") + "ok 101"
     for version in 2..=101 {
       expect send("ann", "show {version}") == "setting price {version}\nok {version}"
     }

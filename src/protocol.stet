@@ -29,6 +29,7 @@ pub type DesignerRequest =
   | change(Edit)
   | show
   | show_version(Version)
+  | history
   | preview
   | publish(Timing)
   | keep
@@ -87,6 +88,7 @@ pub fn parse_designer_request(line: [u8]) -> DesignerRequest {
   match parts {
     ["show"] => :show
     ["show", version] => :show_version(parse_version(version))
+    ["history"] => :history
     ["preview"] => :preview
     ["publish"] => :publish(:immediate)
     ["publish", "disruptive"] => :publish(:disruptive)

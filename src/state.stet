@@ -3,9 +3,10 @@
 import server/saved_state
 import server/store
 import ./draft { Draft }
-import ./history { History }
+import ./history { History, Publish }
 import ./refusal { Refusal }
 import ./release { Release, Timing, Version }
+import ./revision
 import ./rulebook { Rulebook }
 
 const only_row = "current"
@@ -36,11 +37,28 @@ pub State is saved_state.Stored {
       "the rules change only with the version",
       after.release().version != before.release().version or after.release() == before.release(),
     )
+
+    tx.guard_rule(
+      "every publish is in the history",
+      after.release().version == before.release().version
+        or after.history.publish_of(after.release().version) is not none,
+    )
+
+    tx.guard_rule("a kept version never changes", after.history.rewrites_nothing(before.history))
   }
 }
 
 // Until the first publish, that's the empty version 0.
 pub fn State.release(self) -> Frozen<Release> { @releases.get(only_row) else Frozen.of(Release()) }
+
+// The versions that are kept, newest first, and how each was published if that's known.
+pub fn State.versions(self) -> List<(Version, Publish?)> {
+  current = @release().version
+  if current == 0 { return [] }
+  var versions = @history.earlier_versions()
+  versions.insert(0, current)
+  versions.map(version => (version, @history.publish_of(version)))
+}
 
 // The rules of a version that's kept.
 pub fn State.book(self, version: Version) -> Rulebook {
@@ -49,11 +67,19 @@ pub fn State.book(self, version: Version) -> Rulebook {
   @history.book(version) else fail Refusal.not_kept
 }
 
-pub fn State.publish(edit self, draft: Draft, timing: Timing) -> Version {
+pub fn State.publish(
+  edit self,
+  draft: Draft,
+  timing: Timing,
+  designer: Str,
+  at: Moment,
+) -> Version {
+  replaced = @release()
   var next = @release().into_owned()
   next.publish(draft, timing)
   version = next.version
-  @history.retire(@release())
+  touched = revision.touched_settings(replaced.book, next.book)
+  @history.add(Publish { designer, at, timing, touched }, replaced)
   @releases.put(only_row, Frozen.of(next))
   version
 }
