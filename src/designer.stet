@@ -15,6 +15,7 @@ import ./release { Timing, Version }
 import ./roster
 import ./rulebook { Edit }
 import ./state { current_release, database }
+import ./words { Name }
 
 type Desk {
   designer: Text,
@@ -54,6 +55,7 @@ fn Desk.answer(edit self, request: DesignerRequest) -> Text {
       saved = database.state()
       return "{listing.of_history(saved.versions())}ok {saved.release().version}\n"
     }
+    :restore(version) => return @restore(version).map(name => "restarts {name}\n").join("") + "ok\n"
     :preview => return listing.of_preview(@preview())
     :publish(timing) => return "ok {@publish(timing)}\n"
     :keep => @has_refused_line = false
@@ -71,6 +73,15 @@ fn Desk.apply(edit self, change: Edit) {
   var first = current_release().draft()
   first.apply(change)
   @draft = first
+}
+
+// Returns the experiments that restart.
+fn Desk.restore(edit self, version: Version) -> List<Name> {
+  if @draft is not none { fail Refusal.has_draft }
+  draft = database.state().restore(version)
+  restarted = draft.new_experiments()
+  @draft = draft
+  restarted
 }
 
 // Counts those who are connected as it begins. Games go on being served meanwhile.

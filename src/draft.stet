@@ -1,6 +1,6 @@
-// A designer's own copy of the rules at version `base`, with their edits.
+// A designer's own copy of the rules, with their edits, to be published over version `base`.
 import ./player { PlayerNumber }
-import ./release { Version }
+import ./release { Release, Version }
 import ./rule { Rule }
 import ./rulebook { are_apart, Edit, Rulebook }
 import ./words { Name }
@@ -8,8 +8,10 @@ import ./words { Name }
 pub type Draft {
   pub readonly base: Version,
   pub readonly book: Rulebook,
-  // The rules at `base`, less any that the draft has removed. One that's then written again is new.
+  // The rules at `base`, less any that the draft has removed or restarted. One that's then written
+  // again is new.
   pub readonly published: Map<Name, Rule>,
+  pub readonly restores: Version? = none,  // the version that it began as, if that was asked for
 }
   claim are_apart(@published)
   claim every name, _ in @published { @book.rules.has(name) }
@@ -21,6 +23,22 @@ pub fn Draft.new(base: Version, book: Rulebook) -> Draft {
   claim identical(result.published, book.rules)
 
   Draft { base, book, published: book.rules }
+}
+
+// Begins a draft as `book`, which was published as `version`. Each of its experiments either
+// carries on from the published one, or counts as removed and written again.
+pub fn Draft.restore(current: Release, version: Version, book: Rulebook) -> Draft {
+  published = current.book.rules.filter((name, now) => {
+    book.rules.get(name) is some(rule)
+      and (rule.group() is none or (current.created(name) <= version and rule.lines_up_with(now)))
+  })
+
+  Draft { base: current.version, book, published, restores: version }
+}
+
+// In the rules' order.
+pub fn Draft.new_experiments(self) -> List<Name> {
+  @book.rules.keys().filter(name => @book.rules[name].group() is not none and @creates(name))
 }
 
 // Whether the draft has a new rule of this name, perhaps in place of one that it removed.

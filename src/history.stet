@@ -11,7 +11,13 @@ pub const max_versions = 100
 // For the earlier versions together. The newest of them is kept whatever its size.
 pub const max_packed_bytes = 32 << 20
 
-pub data Publish { designer: Text, at: Moment, timing: Timing, touched: Set<Name> }
+pub data Publish {
+  designer: Text,
+  at: Moment,
+  timing: Timing,
+  touched: Set<Name>,
+  restores: Version? = none,
+}
 
 pub type History {
   // A version has none if a broker that kept no history published it.

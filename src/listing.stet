@@ -41,7 +41,9 @@ pub fn of_history(versions: [(Version, Publish?)]) -> Text {
 fn publish_words(publish: Publish) -> Text {
   at = time.Timestamp.of(publish.at).format_fixed(0)
   touched = publish.touched.keys().sorted().join(",")
-  "by={publish.designer} at={at} timing={publish.timing.name} touched={touched}"
+  var words = "by={publish.designer} at={at} timing={publish.timing.name} touched={touched}"
+  if publish.restores is some(version) { words.add(" restores={version}") }
+  words
 }
 
 fn condition_word(condition: Condition) -> Text {

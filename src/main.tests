@@ -175,6 +175,7 @@ test "a game can't use a designer's commands" {
       "show",
       "show 1",
       "history",
+      "restore 1",
       "preview",
       "login {token}",
     ] {
@@ -686,6 +687,8 @@ test "the history of an older broker's data begins with its current version" {
     restart_after_power_loss()
     expect history() == "version 3 by=ann at=T timing=immediate touched=price\nversion 2\nok 3"
     expect send("ann", "show 2") == "setting price 40\nok 2"
+    publish(["restore 2"])
+    expect send("game", "subscribe 1") == "ok 4 price=40"
   })
 }
 
@@ -705,13 +708,13 @@ test "a version is shown as it was then, even after a restart, and the draft is 
   })
 }
 
-test "a version that isn't kept can't be shown, and that stops a publish as any error does" {
+test "a version that isn't kept can't be shown or restored, and that stops a publish" {
   with_broker(() => {
     expect send("ann", "show 0").starts_with("error unknown_version ")
     draft(["discard"])
     for price in ["50", "40"] { publish(["setting price {price}"]) }
 
-    draft(["setting price 45"])
+    command = each("show", "restore")
     (version, code) = each(
       ("0", "unknown_version"),
       ("3", "unknown_version"),
@@ -721,7 +724,8 @@ test "a version that isn't kept can't be shown, and that stops a publish as any 
       ("1.0", "syntax"),
       ("1 2", "syntax"),
     )
-    expect send("ann", "show {version}").starts_with("error {code} ")
+    expect send("ann", "{command} {version}").starts_with("error {code} ")
+    draft(["setting price 45"])
     expect send("ann", "publish").starts_with("error incomplete ")
   })
 }
@@ -737,6 +741,151 @@ test "the latest 100 versions are kept" {
     for version in 2..=101 {
       expect send("ann", "show {version}") == "setting price {version}\nok {version}"
     }
+  })
+}
+
+// ## Going back
+
+// What has been pushed to players 1 to 4.
+fn four_pushes() -> List<Text> { ["1", "2", "3", "4"].map(name => receive(name)) }
+
+// Publishes the edits, and passes over what that sends the four players.
+fn move_on(edits: [Str], command: Str = "publish") {
+  publish(edits, command)
+  _ = four_pushes()
+}
+
+test "a removed experiment is restored with its players, as a new version" {
+  with_four_players(() => {
+    move_on(["remove rule hints"])
+    expect send("bob", "remove rule boards\nsetting price 5\npublish") == "ok\nok\nok 3"
+    _ = four_pushes()
+
+    expect send("ann", "restore 2") == "restarts boards\nok"
+    expect send("ann", "show") == send("ann", "show 2").replace("ok 2", "ok 3")
+    expect send("ann", "preview").lines() == [
+      "changes difficulty 2",
+      "changes moves 2",
+      "changes price 4",
+      "ok players=4 affected=4 in_level=0",
+    ]
+
+    expect send("ann", "publish") == "ok 4"
+    expect four_pushes() == [
+      "push 4 price=50",
+      "push 4 difficulty=hard moves=30 price=50",
+      "push 4 price=50",
+      "push 4 difficulty=easy moves=15 price=50",
+    ]
+
+    expect send("ann", "show 1") == "{first_rules.join("\n")}\nok 1"
+    expect history().lines() == [
+      "version 4 by=ann at=T timing=immediate touched=difficulty,moves,price restores=2",
+      "version 3 by=bob at=T timing=immediate touched=difficulty,moves,price",
+      "version 2 by=ann at=T timing=immediate touched=price",
+      "version 1 by=ann at=T timing=immediate touched=difficulty,moves,price",
+      "ok 4",
+    ]
+
+    listed = send("ann", "history")
+    scenarios.kill()
+    start([])
+    login("again")
+    expect send("again", "history") == listed
+
+    // It has the same buckets as in version 2, but has been restarted since.
+    expect send("again", "restore 2\ndiscard\nrestore 4") == "restarts boards\nok\nok\nok"
+  })
+}
+
+test "an experiment carries on if it has only shrunk, but restarts if it has other buckets" {
+  with_four_players(() => {
+    move_on(["remove rule hints", "ramp boards 10%"])
+    expect send("ann", "restore 1") == "restarts hints\nok"
+    move_on(["discard", "ramp boards 0%"])
+    move_on(["ramp boards 10%"])
+    expect send("ann", "restore 1") == "restarts hints\nrestarts boards\nok"
+    publish([])
+    expect four_pushes() == [
+      "push 5 difficulty=normal moves=20",
+      "push 5 difficulty=hard moves=30",
+      "push 5 price=40",
+      "push 5 difficulty=easy moves=15",
+    ]
+  })
+}
+
+test "an experiment restarts if it's now in another group or a rollout, but not once it's back" {
+  with_four_players(() => {
+    publish([each(first_rules[3].replace("play", "shop"), "rollout hints everyone 50% price=40")])
+    expect send("ann", "restore 1") == "restarts hints\nok"
+    publish(["discard", first_rules[3]])
+    expect send("ann", "restore 1") == "ok"
+  })
+}
+
+test "an experiment that carries on takes its published buckets back from one that restarts" {
+  with_four_players(() => {
+    move_on(["remove rule hints", "ramp boards 80%"])
+    expect send("ann", "restore 1") == "restarts hints\nok"
+    publish(["ramp hints 20%", "ramp boards 80%"])
+    expect four_pushes() == ["", "", "push 3 price=40", ""]
+    expect history()
+      .starts_with("version 3 by=ann at=T timing=immediate touched=price restores=1\n")
+  })
+}
+
+test "a restored version has its rules in their order, so the same one wins" {
+  with_broker(() => {
+    publish(["setting price 50", "target a everyone price=1", "target b everyone price=2"])
+    publish(["remove rule a", "target a everyone price=1"])
+    expect send("game", "subscribe 1") == "ok 2 price=1"
+    publish(["restore 1"])
+    expect receive("game") == "push 3 price=2"
+  })
+}
+
+test "an older broker's experiments carry on until they're removed, and its slips are restored" {
+  with_broker(files: [("data/state.1", log_with_slip)], () => {
+    shown = send("ann", "show")
+    publish(["ramp boards 10%", "remove rule sale", "remove segment v"])
+    publish(["restore 2"])
+    expect send("ann", "show") == shown.replace("ok 2", "ok 4")
+    publish(["remove rule boards", boards([gentle, tough])])
+    expect send("ann", "restore 2") == "restarts boards\nok"
+  })
+}
+
+test "a restore loses no edits, can conflict, and needs a version that's still kept" {
+  with_four_players(() => {
+    for line in ["restore 0", "restore 2", "show 2"] {
+      expect send("ann", line).starts_with("error unknown_version ")
+    }
+
+    expect send("ann", "restore last").starts_with("error syntax ")
+    draft(["discard", "setting price 45"])
+    for version in [1, 2] {
+      expect send("ann", "restore {version}").starts_with("error has_draft ")
+    }
+
+    expect send("ann", "show 1").lines().has("setting price 50")
+    expect send("ann", "show").lines().has("setting price 45")
+    expect send("ann", "publish").starts_with("error incomplete ")
+
+    draft(["discard", "restore 1"])
+    expect send("bob", "setting price 50\npublish") == "ok\nok 2"
+    expect send("ann", "publish").starts_with("error conflict ")
+    expect history().starts_with("version 2 by=bob at=T timing=immediate touched=\n")
+
+    for version in 3..=101 {
+      expect send("bob", "setting price 50\npublish") == "ok\nok {version}"
+    }
+
+    rest = "by=bob at=T timing=immediate touched="
+    expect history("bob")
+      == List.filled_by(100, at => "version {101 - at} {rest}\n").join("") + "ok 101"
+    expect send("bob", "show 2").ends_with("\nok 2")
+    expect send("bob", "restore 1").starts_with("error unknown_version ")
   })
 }
 

@@ -30,6 +30,7 @@ pub type DesignerRequest =
   | show
   | show_version(Version)
   | history
+  | restore(Version)
   | preview
   | publish(Timing)
   | keep
@@ -89,6 +90,7 @@ pub fn parse_designer_request(line: [u8]) -> DesignerRequest {
     ["show"] => :show
     ["show", version] => :show_version(parse_version(version))
     ["history"] => :history
+    ["restore", version] => :restore(parse_version(version))
     ["preview"] => :preview
     ["publish"] => :publish(:immediate)
     ["publish", "disruptive"] => :publish(:disruptive)

@@ -15,6 +15,7 @@ pub type Refusal =
   | not_kept
   | denied
   | no_draft
+  | has_draft
   | incomplete
   | conflict
   | try_later
@@ -35,6 +36,7 @@ pub fn Refusal.reply(self) -> Text {
     :not_kept => "unknown_version that version isn't in the history"
     :denied => "denied that isn't a designer's token"
     :no_draft => "no_draft nothing has been edited"
+    :has_draft => "has_draft there is already a draft, so publish or discard it first"
     :incomplete => "incomplete a line was refused, so keep or discard the draft first"
     :conflict => "conflict the rules were published since this draft began, so discard it"
     :try_later => "try_later nothing was changed"

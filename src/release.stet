@@ -20,6 +20,8 @@ pub type Release {
   // The latest version in which an experiment took each setting to new buckets or arms.
   pub readonly tested_since: Map<Name, Version> = Map(),
   pub readonly last_disruptive: Version = 0,
+  // The version since which each rule has been neither removed nor restarted.
+  created_in: Map<Name, Version> = Map(),
 }
   claim @last_disruptive <= @version
   // A level holds nothing until there's a disruptive publish during it. Then it also holds whatever
@@ -40,6 +42,9 @@ pub fn Release.draft(self) -> Draft {
 
   Draft(@version, @book)
 }
+
+// An older broker didn't record this, but all of its rules were there when the history began.
+pub fn Release.created(self, rule: Name) -> Version { @created_in.get(rule) else 0 }
 
 // Whether the setting can't change in a level that began with this version.
 pub spec fn Release.holds(self, name: Name, began: Version) -> Bool {
@@ -110,7 +115,21 @@ pub fn Release.publish(edit self, draft: Draft, timing: Timing) {
   for name in revision.newly_tested_settings(@book, draft) { @tested_since[name] = @version }
 
   hold_new_experiments(edit @held_before, @tested_since, @last_disruptive)
+  @created_in = creations_after(@created_in, draft, @version)
   @book = draft.book
+}
+
+fn creations_after(
+  before: Map<Name, Version>,
+  draft: Draft,
+  version: Version,
+) -> Map<Name, Version> {
+  var after = before.filter((name, _) => draft.book.rules.has(name))
+  for name, _ in draft.book.rules {
+    if draft.creates(name) { after[name] = version }
+  }
+
+  after
 }
 
 // A held value may come from an experiment that has since given the player's bucket to another, or

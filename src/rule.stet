@@ -84,6 +84,14 @@ pub spec fn Rule.carries_on(self, was: Rule) -> Bool {
   now.group != earlier.group or buckets.begin_alike(now.buckets, earlier.buckets)
 }
 
+// Whether both are experiments in one group, and one's buckets begin with all of the other's.
+pub fn Rule.lines_up_with(self, other: Rule) -> Bool {
+  :experiment(ours) = @kind else return false
+  :experiment(theirs) = other.kind else return false
+  ours.group == theirs.group
+    and (ours.buckets.starts_with(theirs.buckets) or theirs.buckets.starts_with(ours.buckets))
+}
+
 // Whether the rule is `was`, except perhaps for its buckets.
 pub spec fn Rule.is_resized(self, was: Rule) -> Bool {
   @segment == was.segment and match (@kind, was.kind) {

@@ -67,6 +67,10 @@ pub fn State.book(self, version: Version) -> Rulebook {
   @history.book(version) else fail Refusal.not_kept
 }
 
+pub fn State.restore(self, version: Version) -> Draft {
+  Draft.restore(@release(), version, @book(version))
+}
+
 pub fn State.publish(
   edit self,
   draft: Draft,
@@ -79,7 +83,7 @@ pub fn State.publish(
   next.publish(draft, timing)
   version = next.version
   touched = revision.touched_settings(replaced.book, next.book)
-  @history.add(Publish { designer, at, timing, touched }, replaced)
+  @history.add(Publish { designer, at, timing, touched, restores: draft.restores }, replaced)
   @releases.put(only_row, Frozen.of(next))
   version
 }
