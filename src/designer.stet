@@ -100,7 +100,7 @@ fn Desk.preview(self) -> Preview {
 }
 
 // Returns the new version once it's on disk.
-fn Desk.publish(edit self, timing: Timing) -> Version fails Refusal {
+fn Desk.publish(edit self, timing: Timing?) -> Version fails Refusal {
   // A publish is one change, and is confirmed only if the store has saved it.
   claim saved_state.Database.change.calls.size <= 1
   claim if succeeds { saved_state.Database.change returned _ }

@@ -889,6 +889,85 @@ test "a restore loses no edits, can conflict, and needs a version that's still k
   })
 }
 
+test "undoing a disruptive change needs a choice of timing, and can wait for levels too" {
+  with_four_players(() => {
+    move_on(["setting moves 25"], "publish disruptive")
+    expect send("1", "start") == "ok 2"
+    draft(["restore 1"])
+    expect send("ann", "publish").starts_with("error disruptive ")
+    expect send("ann", "publish disruptive").starts_with("error incomplete ")
+    expect send("ann", "keep\npublish disruptive") == "ok\nok 3"
+    expect four_pushes() == ["", "", "push 3 moves=20", ""]
+    expect send("1", "finish") == "ok 3 moves=20"
+    expect history()
+      .starts_with("version 3 by=ann at=T timing=disruptive touched=moves restores=1\n")
+  })
+}
+
+test "an edited restore needs that choice too, but any other refusal comes first" {
+  with_four_players(() => {
+    publish(["setting moves 25"], "publish disruptive")
+    publish(["setting price 60"])
+    draft(["restore 1", "setting moves 25"])
+    expect send("ann", "publish").starts_with("error disruptive ")
+    expect send("ann", "publish").starts_with("error incomplete ")
+    expect send("bob", "setting price 70\npublish now") == "ok\nok 4"
+    expect send("ann", "keep\npublish").starts_with("ok\nerror conflict ")
+    publish(["discard", "setting price 80"])
+  })
+}
+
+test "going back releases nothing that a level is holding" {
+  with_four_players(() => {
+    expect send("1", "start") == "ok 1"
+    move_on(["setting moves 25"], "publish disruptive")
+    expect send("3", "start") == "ok 2"
+    move_on(["setting moves 22", "setting price 60"])
+
+    publish(["restore 2"])
+    back = "push 4 price=50"
+    expect four_pushes() == [back, back, "push 4 moves=25", back]
+    publish(["restore 1"], "publish now")
+    expect four_pushes() == ["", "", "push 5 moves=20", ""]
+    expect send("1", "finish") == "ok 5"
+    expect history()
+      .starts_with("version 5 by=ann at=T timing=immediate touched=moves restores=1\n")
+  })
+}
+
+test "a level that holds an experiment's value gets none from the namesake that's restored" {
+  with_four_players(() => {
+    arms = "gentle difficulty=soft moves=10 | tough difficulty=brutal moves=40"
+    move_on(["remove rule boards", "experiment boards in play everyone 50% {arms}"])
+    expect send("2", "start") == "ok 2"
+    move_on(["setting difficulty medium"], "publish disruptive")
+    expect send("ann", "restore 1\npublish now") == "restarts boards\nok\nok 4"
+    normal = "push 4 difficulty=normal"
+    expect four_pushes() == [normal, "", normal, "push 4 difficulty=easy moves=15"]
+    expect send("2", "finish") == "ok 4 difficulty=hard moves=30"
+  })
+}
+
+test "when a restore races a disruptive publish, only one of them is published" {
+  with_four_players(() => {
+    publish(["setting moves 25"])
+    draft(["restore 1"])
+    expect send("bob", "setting moves 30") == "ok"
+    (anns, bobs) = simulate(
+      only: [],
+      () => tasks.all(() => send("ann", "publish"), () => send("bob", "publish disruptive")),
+    )
+    if anns == "ok 3" {
+      expect bobs.starts_with("error conflict ")
+      expect history()
+        .starts_with("version 3 by=ann at=T timing=immediate touched=moves restores=1\n")
+    } else {
+      expect anns.starts_with("error conflict ") and bobs == "ok 3"
+      expect history().starts_with("version 3 by=bob at=T timing=disruptive touched=moves\n")
+    }
+  })
+}
+
 // ## Random histories
 
 // What the model expects of a running broker. A game's connection is named for its position.

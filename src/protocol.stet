@@ -32,7 +32,7 @@ pub type DesignerRequest =
   | history
   | restore(Version)
   | preview
-  | publish(Timing)
+  | publish(Timing?)
   | keep
   | discard
 
@@ -92,7 +92,8 @@ pub fn parse_designer_request(line: [u8]) -> DesignerRequest {
     ["history"] => :history
     ["restore", version] => :restore(parse_version(version))
     ["preview"] => :preview
-    ["publish"] => :publish(:immediate)
+    ["publish"] => :publish(none)
+    ["publish", "now"] => :publish(:immediate)
     ["publish", "disruptive"] => :publish(:disruptive)
     ["keep"] => :keep
     ["discard"] => :discard

@@ -18,6 +18,7 @@ pub type Refusal =
   | has_draft
   | incomplete
   | conflict
+  | disruptive
   | try_later
   | unconfirmed
 
@@ -39,6 +40,8 @@ pub fn Refusal.reply(self) -> Text {
     :has_draft => "has_draft there is already a draft, so publish or discard it first"
     :incomplete => "incomplete a line was refused, so keep or discard the draft first"
     :conflict => "conflict the rules were published since this draft began, so discard it"
+    :disruptive =>
+      "disruptive it undoes a disruptive version, so keep it and publish disruptive or now"
     :try_later => "try_later nothing was changed"
     :unconfirmed => "unconfirmed the draft may or may not have been published"
   }

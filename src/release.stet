@@ -55,6 +55,14 @@ pub spec fn Release.is_newly_tested(self, name: Name, began: Version) -> Bool {
   @tested_since.get(name) is some(since) and began < since
 }
 
+// `chosen` is none for a plain `publish`, which mustn't undo a disruptive change unasked.
+pub fn Release.timing_for(self, draft: Draft, chosen: Timing?) -> Timing {
+  if draft.base != @version { fail Refusal.conflict }
+  if chosen is some(timing) { return timing }
+  if draft.restores is some(version) and version < @last_disruptive { fail Refusal.disruptive }
+  :immediate
+}
+
 pub fn Release.publish(edit self, draft: Draft, timing: Timing) {
   // No designer overwrites a publish that they haven't seen.
   claim succeeds == (draft.base == old @version)

@@ -74,11 +74,12 @@ pub fn State.restore(self, version: Version) -> Draft {
 pub fn State.publish(
   edit self,
   draft: Draft,
-  timing: Timing,
+  chosen: Timing?,
   designer: Str,
   at: Moment,
 ) -> Version {
   replaced = @release()
+  timing = replaced.timing_for(draft, chosen)
   var next = @release().into_owned()
   next.publish(draft, timing)
   version = next.version
