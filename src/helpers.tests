@@ -20,6 +20,11 @@ pub fn edited(book: Rulebook, lines: [Str]) -> Rulebook {
 
 pub fn book_of(lines: [Str]) -> Rulebook { edited(Rulebook(), lines) }
 
+// Puts T for each time in the lines of `history`.
+pub fn without_times(lines: Str) -> Text {
+  lines.split(' ').map(word => Text(if word.starts_with("at=") { "at=T" } else { word })).join(" ")
+}
+
 // Takes a number and traits, as in "7 country=ca".
 pub fn player_of(words: Str) -> Player {
   greeting = protocol.parse_greeting("subscribe {words}") catch _ { panic("that's no player") }

@@ -5,8 +5,10 @@ import time
 import server/scenarios {
   checkpoint, close, power_loss, send_sigterm, set_disk_fault, start, wait, write_bytes,
 }
+import ./helpers { without_times }
 import ./model { Model }
 import ./plain_game { Level, PlainGame, preview_of }
+import ./plain_history { PlainHistory }
 
 with scenarios
 
@@ -630,10 +632,7 @@ fn restart_after_power_loss() {
 }
 
 // The reply to `history`, with T for each time.
-fn history(connection: Str = "ann") -> Text {
-  reply = send(connection, "history")
-  reply.split(' ').map(word => Text(if word.starts_with("at=") { "at=T" } else { word })).join(" ")
-}
+fn history(connection: Str = "ann") -> Text { without_times(send(connection, "history")) }
 
 test "the history says who published each version, when and how, and what it touched" {
   with_four_players(() => {
@@ -971,7 +970,12 @@ test "when a restore races a disruptive publish, only one of them is published" 
 // ## Random histories
 
 // What the model expects of a running broker. A game's connection is named for its position.
-type History { plain: Model = Model(), version: Int = 1, games: List<PlainGame> }
+type History {
+  plain: Model = Model(),
+  past: PlainHistory = PlainHistory(),
+  version: Int = 1,
+  games: List<PlainGame>,
+}
 
 // Sends a game's line, and checks the reply against the model.
 fn History.ask(edit self, at: Size, line: Str) {
@@ -1020,15 +1024,28 @@ fn History.play(edit self, edit rng: random.Rng) {
 
 fn History.publish(edit self, edit rng: random.Rng) {
   earlier = @plain
-  @plain.begin_draft()
-  for _ in 0..=rng.below(3) { draft(@plain.edit_at_random(edit rng).lines()) }
+  var edits = 1 + rng.below(3)
+  if @past.begin_draft(edit @plain, edit rng) is some((version, restarted)) {
+    expect send("ann", "restore {version}")
+      == restarted.map(name => "restarts {name}\n").join("") + "ok"
+    edits -= 1
+  }
+
+  for _ in 0..edits { draft(@plain.edit_at_random(edit rng).lines()) }
 
   expect send("ann", "preview") == preview_of(@games, earlier, @plain).trim_end()
 
   is_disruptive = rng.below(3) == 0
   @version += 1
-  expect send("ann", if is_disruptive { "publish disruptive" } else { "publish" })
-    == "ok {@version}"
+  var command: Str = "publish"
+  if @past.needs_timing() {
+    expect send("ann", command).starts_with("error disruptive ")
+    draft(["keep"])
+    command = "publish now"
+  }
+
+  expect send("ann", if is_disruptive { "publish disruptive" } else { command }) == "ok {@version}"
+  @past.note_publish(earlier, @plain, is_disruptive)
   for at, edit game in @games {
     game.note_publish(earlier, @plain, is_disruptive)
     if not game.is_online { continue }
@@ -1041,6 +1058,7 @@ fn History.publish(edit self, edit rng: random.Rng) {
 
 fn History.cut_the_power(edit self) {
   restart_after_power_loss()
+  expect history() == "{@past.lines()}ok {@version}"
   for at in 0..@games.size {
     if @games[at].is_online { @disconnect(at) }
     @connect(at)

@@ -125,6 +125,33 @@ pub fn Model.starts_testing(self, setting: Str) -> Bool {
 
 pub fn Model.begin_draft(edit self) { @published = @rules }
 
+// The rules of `earlier` that this draft has removed or restarted.
+pub fn Model.ended_rules(self, earlier: Model) -> List<Text> {
+  names = earlier.rules.map(rule => copy rule.name)
+  names.filter(name => not @published.any(rule => rule.name == name))
+}
+
+// Makes the draft what `wanted` was, and returns the experiments that restart. `ended` has the
+// rules that have been removed or restarted since then.
+pub fn Model.restore(edit self, wanted: Model, ended: [Text]) -> List<Text> {
+  var restarted = List<Text>()
+  for rule in wanted.rules {
+    carries_on = not ended.has(rule.name) and @rules.any(now => {
+      shared = min(now.quarters.size, rule.quarters.size)
+      now.name == rule.name
+        and now.group == rule.group
+        and now.quarters[..shared] == rule.quarters[..shared]
+    })
+
+    if rule.group is not none and not carries_on { restarted.push(rule.name) }
+  }
+
+  published =
+    @rules.filter(rule => wanted.place_of(rule.name) is not none and not restarted.has(rule.name))
+  self = Model { ..wanted, published }
+  restarted
+}
+
 // Makes a random edit, and returns the lines that make it.
 pub fn Model.edit_at_random(edit self, edit rng: random.Rng) -> Text {
   choice = rng.below(13)

@@ -1,15 +1,16 @@
 // Plays long random histories of publishes, levels and lost connections, and checks what each game
 // has against the model after every step.
 import random
-import ./draft { Draft }
-import ./helpers { book_of, edit_of, player_of }
+import ./helpers { edit_of, player_of, without_times }
 import ./listing
 import ./model { Model }
 import ./plain_game { Level, PlainGame, preview_of }
+import ./plain_history { PlainHistory }
 import ./preview
 import ./protocol
 import ./release { Timing }
 import ./roster { Presence }
+import ./state { State }
 
 type Game { session: Session, seen: PlainGame }
 
@@ -71,16 +72,39 @@ fn Game.act(edit self, edit rng: random.Rng, current: Release, plain: Model) {
   }
 }
 
-fn publish_at_random(
+// What the broker has saved, and what the model expects its history to be.
+type Versions { saved: State = State(), past: PlainHistory = PlainHistory() }
+
+fn Versions.new() -> Versions {
+  var versions = Versions {}, draft = Release().draft()
+  for line in model.opening { draft.apply(edit_of(line)) }
+
+  _ = versions.saved.publish(draft, none, "ann", Moment.epoch())
+  versions
+}
+
+fn Versions.current(self) -> Frozen<Release> { @saved.release() }
+
+fn Versions.expect_history(self) {
+  expect without_times(listing.of_history(@saved.versions())) == @past.lines()
+}
+
+fn Versions.publish_at_random(
+  edit self,
   edit rng: random.Rng,
-  edit current: Release,
   edit plain: Model,
   edit games: [Game],
 ) {
   earlier = plain
-  var draft = current.draft()
-  plain.begin_draft()
-  for _ in 0..=rng.below(3) {
+  current = @current()
+  var draft = current.draft(), edits = 1 + rng.below(3)
+  if @past.begin_draft(edit plain, edit rng) is some((version, restarted)) {
+    draft = @saved.restore(version)
+    expect draft.new_experiments().join(" ") == restarted.join(" ")
+    edits -= 1
+  }
+
+  for _ in 0..edits {
     for line in plain.edit_at_random(edit rng).lines() { draft.apply(edit_of(line)) }
   }
 
@@ -89,59 +113,68 @@ fn publish_at_random(
     == preview_of(games.map(game => game.seen), earlier, plain)
 
   timing: Timing = if rng.below(3) == 0 { :disruptive } else { :immediate }
-  current.publish(draft, timing)
+  if @past.needs_timing() {
+    expect current.timing_for(draft, none) fails :disruptive
+  } else {
+    expect current.timing_for(draft, none) is :immediate
+  }
+
+  _ = @saved.publish(draft, timing, "ann", Moment.epoch())
+  @past.note_publish(earlier, plain, timing is :disruptive)
   for edit game in games {
     game.seen.note_publish(earlier, plain, timing is :disruptive)
     if timing is :disruptive and game.seen.level is not none and game.seen.is_online {
-      expect game.hear(current, plain) == 0
+      expect game.hear(@current(), plain) == 0
     }
   }
 }
 
 test "through any history, games and previews agree with the model" {
-  var rng = random.new(each(0..60)), current = Release(), plain = Model()
-  current.publish(Draft(0, book_of(model.opening)), :immediate)
+  var rng = random.new(each(0..60)), versions = Versions(), plain = Model()
 
   // Player 0 has three devices, and player 1 has two.
   numbers: List<u64> = [0, 1, 2, 0, 3, 4, 1, 5, 0]
   var games = numbers.map(number => Game(number))
   for _ in 0..400 {
     for edit game in games {
-      if game.seen.is_online { _ = game.hear(current, plain) }
+      if game.seen.is_online { _ = game.hear(versions.current(), plain) }
     }
 
     if rng.below(3) == 0 {
-      publish_at_random(edit rng, edit current, edit plain, edit games)
+      versions.publish_at_random(edit rng, edit plain, edit games)
     } else {
       at = rng.below(games.size)
-      games[at].act(edit rng, current, plain)
+      games[at].act(edit rng, versions.current(), plain)
     }
   }
+
+  versions.expect_history()
 }
 
 // A long level soon holds every setting. A short one often holds only some of an experiment's.
 test "through many short levels, games agree with the model" {
-  var rng = random.new(each(0..20)), current = Release(), plain = Model()
-  current.publish(Draft(0, book_of(model.opening)), :immediate)
+  var rng = random.new(each(0..20)), versions = Versions(), plain = Model()
   var games = List.filled_by(8, number => Game(u64(number)))
   for _ in 0..200 {
     for edit game in games {
-      game.start_level(current)
-      _ = game.hear(current, plain)
+      game.start_level(versions.current())
+      _ = game.hear(versions.current(), plain)
       game.seen.is_online = rng.below(2) == 0
     }
 
     for _ in 0..3 {
-      publish_at_random(edit rng, edit current, edit plain, edit games)
+      versions.publish_at_random(edit rng, edit plain, edit games)
       for edit game in games {
-        if game.seen.is_online { _ = game.hear(current, plain) }
+        if game.seen.is_online { _ = game.hear(versions.current(), plain) }
       }
     }
 
     for edit game in games {
-      if not game.seen.is_online { game.reconnect(current, plain) }
+      if not game.seen.is_online { game.reconnect(versions.current(), plain) }
       game.finish_level()
-      _ = game.hear(current, plain)
+      _ = game.hear(versions.current(), plain)
     }
   }
+
+  versions.expect_history()
 }

@@ -20,6 +20,8 @@ pub type State {
 
 pub State is store.Tables
 
+pub fn State.new() -> State { State {} }
+
 pub const database = saved_state.Database<State>.new()
 
 // A publish writes the new rules and those that they replace, so it needs twice the usual limit.
