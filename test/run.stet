@@ -153,12 +153,17 @@ fn publish_the_largest_rules(port: net.Port) {
   compare(game.receive(), "push 3 {pairs(256, 1)}")
 }
 
+// The command has to list version 3.
+fn Client.show_the_largest_rules(edit self, command: Str) {
+  @socket.add("{command}\n".bytes)
+  for line in largest_rules() { compare(@receive(), line) }
+
+  compare(@receive(), "ok 3")
+}
+
 fn read_the_largest_rules_back(port: net.Port) {
   var designer = sign_in(port, 3), game = Client(port)
-  designer.socket.add("show\n".bytes)
-  for line in largest_rules() { compare(designer.receive(), line) }
-
-  compare(designer.receive(), "ok 3")
+  designer.show_the_largest_rules("show")
   compare(game.ask("resume 7 2 {pairs(64, 1)} | {pairs(256, 2)}"), "ok 3")
   compare(game.ask("finish"), "ok 3 {pairs(256, 1)}")
 
@@ -202,6 +207,43 @@ fn serve_games_during_a_preview(port: net.Port, players: Size) {
   if previewed < pinged { panic("a game had to wait for the preview") }
 }
 
+// Checks that the history has just these versions.
+fn Client.compare_history(edit self, versions: [Int]) {
+  @socket.add("history\n".bytes)
+  for version in versions {
+    compare(@receive().cut_text(" at=").0, "version {version} by=ann")
+  }
+
+  compare(@receive(), "ok {versions[0]}")
+}
+
+// One copy of the largest rules is over the history's limit, so only the latest two are kept.
+fn go_back_to_the_largest_rules(port: net.Port) {
+  var designer = sign_in(port, 4), game = subscribe(port, 7)
+  designer.compare_history([4, 3])
+  compare(designer.ask("restore 3"), "ok")
+  designer.show_the_largest_rules("show 3")
+  compare(designer.ask("publish"), "ok 5")
+  compare(game.receive(), "push 5 {word(255)}={word(1)}")
+  designer.compare_history([5, 4])
+}
+
+// The experiments have so many buckets that the history reaches its limit in bytes.
+fn fill_the_history_of_a_small_broker(port: net.Port) {
+  var designer = sign_in(port, 0)
+  for at in 0..256 {
+    compare(designer.ask("experiment e{at} in g{at} everyone 100% a | b"), "ok")
+  }
+
+  for version in 1..=110 {
+    compare(designer.ask("setting lives {version}"), "ok")
+    compare(designer.ask("publish"), "ok {version}")
+  }
+
+  compare(designer.ask("restore 11").first_bytes(21), "error unknown_version")
+  compare(designer.ask("restore 80"), "ok")
+}
+
 fn main() {
   port = settings.port("PORT") else panic("PORT isn't set")
   with_broker(port, () => push_to_a_crowd(port))
@@ -211,4 +253,12 @@ fn main() {
   for players in [crowd_size, 1] {
     with_broker(port, () => serve_games_during_a_preview(port, players))
   }
+
+  with_broker(port, () => go_back_to_the_largest_rules(port))
+  with_broker(
+    port,
+    () => fill_the_history_of_a_small_broker(port),
+    folder: "small",
+    memory_limit: "128MB",
+  )
 }
