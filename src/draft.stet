@@ -20,7 +20,7 @@ pub type Draft {
 
 pub fn Draft.new(base: Version, book: Rulebook) -> Draft {
   claim result.base == base and identical(result.book, book)
-  claim identical(result.published, book.rules)
+  claim identical(result.published, book.rules) and result.restores is none
 
   Draft { base, book, published: book.rules }
 }
@@ -28,6 +28,20 @@ pub fn Draft.new(base: Version, book: Rulebook) -> Draft {
 // Begins a draft as `book`, which was published as `version`. Each of its experiments either
 // carries on from the published one, or counts as removed and written again.
 pub fn Draft.restore(current: Release, version: Version, book: Rulebook) -> Draft {
+  claim result.base == current.version and result.restores == version
+  claim identical(result.book, book)
+  claim every name, rule in book.rules {
+    if rule.kind is :experiment(_) {
+      result.creates(name) == not is_carried_on(name, rule, version, current)
+    } else {
+      result.creates(name) == not current.book.rules.has(name)
+    }
+  }
+
+  claim every name, was in result.published {
+    current.book.rules.get(name) is some(now) and identical(was, now)
+  }
+
   published = current.book.rules.filter((name, now) => {
     book.rules.get(name) is some(rule)
       and (rule.group() is none or (current.created(name) <= version and rule.lines_up_with(now)))
@@ -36,8 +50,19 @@ pub fn Draft.restore(current: Release, version: Version, book: Rulebook) -> Draf
   Draft { base: current.version, book, published, restores: version }
 }
 
+// Whether an experiment of `version` is published in the same group, hasn't been removed or
+// restarted since, and has buckets that begin the same way.
+pub spec fn is_carried_on(name: Name, rule: Rule, version: Version, current: Release) -> Bool {
+  now = current.book.rules.get(name) else return false
+  now.group() == rule.group() and current.created(name) <= version and rule.carries_on(now)
+}
+
 // In the rules' order.
 pub fn Draft.new_experiments(self) -> List<Name> {
+  claim every name: Name {
+    result.has(name) == (@creates(name) and @book.rules[name].kind is :experiment(_))
+  }
+
   @book.rules.keys().filter(name => @book.rules[name].group() is not none and @creates(name))
 }
 
@@ -48,7 +73,7 @@ pub fn Draft.creates(self, name: Name) -> Bool {
 
 pub fn Draft.apply(edit self, change: Edit) {
   claim if fails { identical(self, old self) }
-  claim @base == old @base
+  claim @base == old @base and @restores == old @restores
   claim @book.spares_the_rest(old @book, change)
   claim if succeeds and change is :put_rule(name, _, share) | :ramp(name, share) {
     @book.rules.get(name) is some(now) and now.share() == share

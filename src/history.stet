@@ -48,6 +48,21 @@ pub fn History.add(
   replaced: Release,
   max_bytes: Size = max_packed_bytes,
 ) {
+  // The latest two versions are always kept.
+  claim @publishes.row(replaced.version + 1) is some(saved) and identical(saved, publish)
+  claim replaced.version == 0 or @books.row(replaced.version) is not none
+
+  // Any other version stays just as it was, or else goes altogether.
+  claim every version: Version {
+    if version < replaced.version {
+      (@books.row(version) is none and @publishes.row(version) is none)
+        or (identical(@books.row(version), (old @books).row(version))
+          and identical(@publishes.row(version), (old @publishes).row(version)))
+    }
+  }
+
+  claim identical(@publishes.row(replaced.version), (old @publishes).row(replaced.version))
+
   @publishes.put(replaced.version + 1, publish)
   if replaced.version == 0 { return }
   @books.put(replaced.version, bytes.encode(replaced.book))

@@ -152,7 +152,8 @@ pub fn Level.start(current: Release, take game: Session, first: Name, second: Na
   }
 }
 
-// The game needn't hear of it, as when it's slow or offline.
+// The draft may be any at all, such as a restored one. The game needn't hear of it, as when it's
+// slow or offline.
 pub fn Level.publish(edit self, draft: Draft, timing: Timing) {
   spec before = @current
   spec earlier = @births

@@ -57,6 +57,15 @@ pub spec fn Release.is_newly_tested(self, name: Name, began: Version) -> Bool {
 
 // `chosen` is none for a plain `publish`, which mustn't undo a disruptive change unasked.
 pub fn Release.timing_for(self, draft: Draft, chosen: Timing?) -> Timing {
+  spec undoes_disruption = draft.restores is some(version) and version < @last_disruptive
+  claim if draft.base != @version {
+    fails Refusal.conflict
+  } else if chosen is none and undoes_disruption {
+    fails Refusal.disruptive
+  } else {
+    succeeds and result == (chosen else Timing.immediate)
+  }
+
   if draft.base != @version { fail Refusal.conflict }
   if chosen is some(timing) { return timing }
   if draft.restores is some(version) and version < @last_disruptive { fail Refusal.disruptive }
@@ -68,6 +77,13 @@ pub fn Release.publish(edit self, draft: Draft, timing: Timing) {
   claim succeeds == (draft.base == old @version)
   claim if succeeds {
     identical(@book, draft.book) and @version == old @version + 1
+  }
+
+  // A rule dates from the publish that last wrote it anew, or restarted it.
+  claim if succeeds {
+    every name, _ in @book.rules {
+      @created(name) == if draft.creates(name) { @version } else { (old self).created(name) }
+    }
   }
 
   // What a disruptive publish touches is held in every level that has begun, and no later publish
@@ -132,6 +148,10 @@ fn creations_after(
   draft: Draft,
   version: Version,
 ) -> Map<Name, Version> {
+  claim every name, _ in draft.book.rules {
+    result.get(name) == if draft.creates(name) { version } else { before.get(name) }
+  }
+
   var after = before.filter((name, _) => draft.book.rules.has(name))
   for name, _ in draft.book.rules {
     if draft.creates(name) { after[name] = version }

@@ -86,6 +86,8 @@ pub spec fn Rule.carries_on(self, was: Rule) -> Bool {
 
 // Whether both are experiments in one group, and one's buckets begin with all of the other's.
 pub fn Rule.lines_up_with(self, other: Rule) -> Bool {
+  claim result == (@group() is not none and @group() == other.group() and @carries_on(other))
+
   :experiment(ours) = @kind else return false
   :experiment(theirs) = other.kind else return false
   ours.group == theirs.group

@@ -1,8 +1,10 @@
 // Proves what holds from one published version to the next, whatever the draft tried on the way.
 // The broker never runs this code.
+import ./draft { Draft, is_carried_on }
 import ./player { Player }
-import ./release { Release, Timing }
+import ./release { Release, Timing, Version }
 import ./rulebook { Edit, Rulebook }
+import ./session { Session }
 import ./words { Name }
 
 // What a designer does: begins a draft, tries any edits, of which some may be refused, and
@@ -58,6 +60,82 @@ pub fn next_release(current: Release, edits: [Edit], timing: Timing) -> Release 
     invariant every name: Name {
       (any done in edits[..at] { done.replaces_segment(name) })
         or identical(tried.book.segments.get(name), current.book.segments.get(name))
+    }
+
+    tried.apply(change) catch _ {}
+  }
+
+  var next = current
+  next.publish(tried, timing)
+  next
+}
+
+// What a game has once `book`, which was published as `version`, is restored and published
+// unedited.
+pub fn after_going_back(
+  take current: Release,
+  take game: Session,
+  version: Version,
+  book: Rulebook,
+  timing: Timing,
+) -> Session {
+  // Between levels, it has just what that version gave its player.
+  claim succeeds
+    and if (old game).level_began is none {
+      every setting: Name {
+        result.values.get(setting) == book.value_of((old game).player, setting)
+      }
+    }
+
+  // In a level, whatever was held stays as it was.
+  claim succeeds
+    and if (old game).level_began is some(began) {
+      every setting: Name {
+        if (old current).holds(setting, began) {
+          result.values.get(setting) == (old game).values.get(setting)
+        }
+      }
+    }
+
+  restored = Draft.restore(current, version, book)
+  current.publish(restored, timing)
+  _ = game.sync(current)
+  game
+}
+
+// Like `next_release`, for a draft that begins with a restore.
+pub fn next_restored_release(
+  current: Release,
+  version: Version,
+  book: Rulebook,
+  edits: [Edit],
+  timing: Timing,
+) -> Release {
+  // Raising a percentage removes no player who is in the rule's segment, unless it's an experiment
+  // that restarts or is removed.
+  claim succeeds and every name, was in current.book.rules {
+    if result.book.rules.get(name) is some(now)
+        and now.share() >= was.share()
+        and now.group() == was.group()
+        and (was.kind is :rollout(_)
+          or (book.rules.get(name) is some(rule)
+            and (rule.kind is :rollout(_) or is_carried_on(name, rule, version, current))
+            and not edits.any(change => change is :remove_rule(removed) and removed == name))) {
+      every player: Player {
+        if current.book.includes(name, player) and result.book.is_in_segment(now.segment, player) {
+          result.book.includes(name, player)
+        }
+      }
+    }
+  }
+
+  var tried = Draft.restore(current, version, book)
+  spec remembered = tried.published
+  for at, change in edits {
+    invariant tried.base == current.version
+    invariant every name, was in remembered {
+      edits[..at].any(done => done is :remove_rule(removed) and removed == name)
+        or (tried.published.get(name) is some(still) and identical(still, was))
     }
 
     tried.apply(change) catch _ {}
