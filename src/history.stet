@@ -36,10 +36,15 @@ pub fn History.earlier_versions(self) -> List<Version> { @books.all().reversed()
 pub fn History.publish_of(self, version: Version) -> Publish? { @publishes.get(version) }
 
 pub fn History.book(self, version: Version) -> Rulebook? {
-  @books.read(version, packed => {
-    bytes.try_decode<Rulebook>(packed) else panic("a kept version can't be read")
-  })
+  @books.read(version, packed => unpack(packed) else panic("a kept version can't be read"))
 }
+
+fn pack(book: Rulebook) -> List<u8> { bytes.encode(book) }
+
+fn unpack(packed: [u8]) -> Rulebook? { bytes.try_decode<Rulebook>(packed) }
+
+// That includes the order of its rules, and of each experiment's arms and buckets.
+pub proof fn packing_loses_nothing(book: Rulebook) { claim bytes.is_copy(unpack(pack(book)), book) }
 
 // Records a publish, keeps the release that it replaced, and drops the versions that no longer fit.
 pub fn History.add(
@@ -65,7 +70,7 @@ pub fn History.add(
 
   @publishes.put(replaced.version + 1, publish)
   if replaced.version == 0 { return }
-  @books.put(replaced.version, bytes.encode(replaced.book))
+  @books.put(replaced.version, pack(replaced.book))
 
   var total = 0
   for version in @earlier_versions() {
