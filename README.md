@@ -1,6 +1,6 @@
 # Live Puzzle Settings Push
 
-A broker that works out each connected player's settings from the rules that designers publish, and pushes only the ones that changed for that player. Rules target segments, roll out by percentage, or run experiments in exclusive groups. Published rules are saved, and survive a restart.
+A broker that works out each connected player's settings from the rules that designers publish, and pushes only the ones that changed for that player. Rules target segments, roll out by percentage, or run experiments in exclusive groups. Published rules are saved with their history, and survive a restart.
 
 ## Running it
 
@@ -73,13 +73,37 @@ Defining a name again replaces it. If two rules give a player the same setting, 
 | Command | Meaning |
 |-|-|
 | `show` | Lists the draft, or else the published rules, and ends with `ok VERSION`. |
+| `show N` | Lists version N as `show` did then, and ends with `ok N`. |
+| `history` | Lists the kept versions, newest first, and ends with `ok VERSION`, the current one. |
+| `restore N` | Starts a draft that's exactly version N. It's refused with `error has_draft` if there's already a draft. |
 | `preview` | Counts the connected players whose values the draft would change: a `changes SETTING COUNT` line for each setting, and then totals. `in_level` is how many of them are in a level on a device that's affected. |
-| `publish` | Saves the whole draft, and pushes it. It's refused with `error conflict` if anyone has published since the draft's first edit. |
+| `publish` | Saves the whole draft, and pushes it. It's refused with `error conflict` if anyone has published since the draft began. |
 | `publish disruptive` | The same, but each setting that it touches stays as it is for players in a level, until they finish. Later changes to those settings wait with it. |
+| `publish now` | The same as `publish`, but it may also undo a disruptive version. |
 | `discard` | Drops the draft. |
 | `keep` | After any error, `publish` is refused until you `keep` or `discard` the draft, so a script with a typo can't publish half of its edits. |
 
 A refused line gets `error CODE explanation`, and a refused first line also closes the connection. After `error unconfirmed`, or no reply to `publish`, sign in again and check with `show`. The broker ends a connection with `bye full`, `bye idle`, `bye too_long` or `bye shutdown`.
+
+## History and going back
+
+    designer > history
+    designer < version 3 by=ann at=2027-01-08T20:51:10Z timing=disruptive touched=difficulty
+    designer < version 2 by=ann at=2027-01-08T20:49:02Z timing=immediate touched=hint_price
+    designer < version 1 by=ann at=2027-01-08T20:47:35Z timing=immediate touched=difficulty,hint_price
+    designer < ok 3
+    designer > restore 2
+    designer < ok
+    designer > publish disruptive
+    designer < ok 4
+
+The time is UTC, and `touched` has the settings that the publish touched, if any. The line ends with `restores=2` if its draft began with `restore 2`. `show N` and `restore N` get `error unknown_version` for a version that isn't kept.
+
+A restored draft has version N's settings, segments, rules in their order, and buckets. It's edited, previewed and published like any other, and makes a new version. If any version after N was disruptive, a plain `publish` of it gets `error disruptive`. Send `keep`, and then `publish disruptive` or `publish now`. Either way, levels go on holding what they held.
+
+An experiment of version N *carries on* if it's published now in the same group, it hasn't been removed or restarted since N, and one of its two lists of buckets, oldest first, begins with the whole of the other. Later edits take back its published buckets as usual. Any other *restarts*. It gets N's buckets, but otherwise counts as removed and written again, both for levels and for raised percentages. The reply to `restore` has a line `restarts NAME` for each, before its `ok`.
+
+In data from a broker that kept no history, the history begins with the current version, whose line is just `version N`. Once this broker has published, that older one won't open the data.
 
 ## Buckets
 
@@ -95,11 +119,13 @@ There may be 256 each of settings, segments and rules, 16 conditions in a segmen
 
 In a condition with `=` or `!=`, no choice may begin with `<`, `>` or `!`, so a slip such as `level=>10` gets `error syntax`. The right spellings are `>=`, `<=` and `!=`. Those characters may come later in a choice, and may begin a trait's or a setting's value.
 
+The latest 100 versions are kept. Those before the current one may take 32 MiB (33,554,432 bytes) together, past which the oldest go, but never the latest two. A version takes about as many bytes as its `show`, and 3 more for each bucket of an experiment. So all 100 are kept for rules of up to about 330 KB.
+
 `resume` takes 512 values at most. A game can have more if its level holds settings that were removed, and it then has to `subscribe`, which ends the level.
 
 The broker takes a connection for each 512 KB of its memory (`STET_MEMORY`, or else the machine's), up to about two thirds of its limit on open files. Games get `bye full` when only 16 are left, so that designers can still sign in.
 
-The broker serves on one core, and counts previews on another thread. With 10,000 games and 30 experiments, a publish reached everyone in 0.3 s, using 250 MB. With every limit reached, that took 7 to 14 s, during which other replies waited, and 1.8 GB.
+The broker serves on one core, and counts previews on another thread. With 10,000 games and 30 experiments, a publish reached everyone in 0.3 s, using 250 MB. With every limit reached, that took 7 to 14 s, during which other replies waited, and 1.8 GB. A full history adds a millisecond or two to a publish of 30 experiments. With every limit reached, it adds about half a second, and 150 MB while that's saved.
 
 ## What's proved
 
@@ -110,10 +136,10 @@ The broker serves on one core, and counts previews on another thread. With 10,00
 - Each update has exactly the settings whose values changed for that game. Writing it as a line and sending it are only tested.
 
 **Raising a percentage**
-- From one published version to the next, whatever the draft tried, a rule whose percentage is no lower still includes each of its players who is in its segment. That leaves out a rule that ends in another group or as another kind, and an experiment that was removed on the way.
+- From one published version to the next, whatever the draft tried, a rule whose percentage is no lower still includes each of its players who is in its segment. That leaves out a rule that ends in another group or as another kind, and an experiment that was removed on the way or restarted by a restore.
 - If the draft only ramps that rule, and leaves its segment alone, all of its players stay and it gives them the same values.
 - A player who stays in an experiment keeps their arm, as long as it has the same arms in the same order.
-- A published rule that a draft leaves in the same group, and never removes, has just the same buckets at the same percentage. At a lower one, an experiment keeps its oldest. That the other experiments still get their whole percentages, and that an edit is refused just when its group is full, are only tested.
+- A published rule that a draft leaves in the same group, and never removes or restarts, has just the same buckets at the same percentage. At a lower one, an experiment keeps its oldest. That the other experiments still get their whole percentages, and that an edit is refused just when its group is full, are only tested.
 
 **Exclusive groups**
 - No player is in two experiments from the same group under one set of rules, whatever their traits.
@@ -134,10 +160,17 @@ The broker serves on one core, and counts previews on another thread. With 10,00
 - Only a connection whose token was accepted saves anything. A publish is one change to the store, and succeeds only if the store says that it's saved. Stet's store and its check of tokens are trusted. That the change holds the whole draft, and survives a crash, is only tested.
 - A refused edit leaves the draft's rules as they were, no rule names a missing segment, and a draft can't be published over a version that it wasn't made from.
 
-Every save checks that the version never goes back, and that the rules change only with the version.
+**History and going back**
+- A restored draft has just the rules that it's given. Once it's published unedited, a game between levels has exactly the values that they give its player, and a game in a level keeps all that it was holding. What's proved above of groups and arms covers restored drafts too.
+- Packing a version's rules for the history loses nothing, not even their order. Finding the version that was asked for is only tested.
+- An experiment restarts just when it doesn't carry on, going by a record of when each rule was last written anew or restarted, which every publish keeps up. Writing the `restarts` lines is only tested.
+- A draft that doesn't conflict is refused as disruptive just when no timing was chosen, and it restores a version from before the latest disruptive one.
+- Adding a publish to the history keeps the latest two versions, and leaves each older one as it was or drops it whole. Which of those are dropped, what a publish's line says, and that it survives a crash are only tested.
+
+Every save checks that the version never goes back, that the rules change only with the version, that a new version is in the history, and that no kept version is rewritten.
 
 The proofs about a whole draft or a whole level, in src/version_proofs.stet and src/level_proofs.stet, call the broker's own functions in the order that a connection does. That the connections do call them that way is only tested.
 
 ## What's tested
 
-Random histories of edits, publishes, levels and reconnections are compared with a plain model. It checks every value of every game after each step, held or not, and all of each preview, with players on several devices, long and short levels, and arms that are reordered, renamed, added and dropped. Shorter histories run against the whole broker, with power cuts. Random drafts resize, move and remove experiments. Other tests cover parsing, every spelling of an operator in up to four characters, conditions, an older broker's data, the spread of buckets, sign-in, races, stalled games, crashes and a failing disk. test/run.stet tries the built broker with a crowd and very large rules, and checks that games are served during a preview and that a designer can publish when it's full.
+Random histories of edits, restores, publishes, levels and reconnections are compared with a plain model. It checks every value of every game after each step, held or not, and all of each preview, with players on several devices, long and short levels, and arms that are reordered, renamed, added and dropped. It also checks which experiments restart, when a timing has to be chosen, and the lines of `history`. Shorter histories run against the whole broker, with power cuts. Random drafts resize, move and remove experiments. Other tests cover parsing, every spelling of an operator in up to four characters, conditions, an older broker's data, the history's limits, the spread of buckets, sign-in, races, stalled games, crashes and a failing disk. test/run.stet tries the built broker with a crowd and very large rules, and checks that games are served during a preview, that a designer can publish when it's full, and that the largest rules can be restored.
