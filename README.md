@@ -119,7 +119,7 @@ There may be 256 each of settings, segments and rules, 16 conditions in a segmen
 
 In a condition with `=` or `!=`, no choice may begin with `<`, `>` or `!`, so a slip such as `level=>10` gets `error syntax`. The right spellings are `>=`, `<=` and `!=`. Those characters may come later in a choice, and may begin a trait's or a setting's value.
 
-The latest 100 versions are kept. Those before the current one may take 32 MiB (33,554,432 bytes) together, past which the oldest go, but never the latest two. A version takes about as many bytes as its `show`, and 3 more for each bucket of an experiment. So all 100 are kept for rules of up to about 330 KB.
+The latest 100 versions are kept. Those before the current one may take 32 MiB (33,554,432 bytes) together, past which the oldest go, but never the latest two. A version takes about as many bytes as its `show`, and 2 more for each bucket of an experiment. So all 100 are kept for rules of up to about 330 KB.
 
 `resume` takes 512 values at most. A game can have more if its level holds settings that were removed, and it then has to `subscribe`, which ends the level.
 
