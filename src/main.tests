@@ -948,10 +948,10 @@ test "a level that holds an experiment's value gets none from the namesake that'
 }
 
 test "when a restore races a disruptive publish, only one of them is published" {
-  with_four_players(() => {
-    publish(["setting moves 25"])
-    draft(["restore 1"])
-    expect send("bob", "setting moves 30") == "ok"
+  with_broker(() => {
+    expect send("ann", "setting moves 20\npublish\nsetting moves 25\npublish\nrestore 1")
+      == "ok\nok 1\nok\nok 2\nok"
+    expect send("bob", "login {bobs_token}\nsetting moves 30") == "ok 2\nok"
     (anns, bobs) = simulate(
       only: [],
       () => tasks.all(() => send("ann", "publish"), () => send("bob", "publish disruptive")),
