@@ -1,10 +1,10 @@
 # Notes
 
 ## Open questions
-None.
+- The ticket for pins doesn't mention exclusive groups, and rule 2 outranks it. So a pin takes its player out of the group's other experiments, and an edit that would pin a player in two experiments of a group gets `error pinned`. Should a second `pin` move the player instead? It's refused for now, so that no pin is lost unasked.
 
 ## What must always hold
-1. From one published version to the next, raising the percentage of a rollout or an experiment never removes a player who was included, whatever percentages the draft tried on the way. An experiment that's removed and written again, or that a restore restarts, is a new one.
+1. From one published version to the next, raising the percentage of a rollout or an experiment never removes a player who was included, whatever percentages the draft tried on the way. An experiment that's removed and written again, or that a restore restarts, is a new one. A change to a player's own pins can still take them out.
 2. No player is in two experiments from the same exclusive group. While levels hold values, that's kept for each device.
 3. A player with unchanged traits gets the same values after reconnecting, unless the rules changed.
 4. A game is sent every setting whose value changed for its player, and no other.
@@ -15,6 +15,8 @@ None.
 9. Once a restored version is published unedited, every player who is between levels has exactly the values that it gave for their number and traits.
 10. A confirmed publish is in the history, even after a crash, and what's listed for it never changes while it's kept.
 11. Going back never releases what a level is holding, nor gives a level values from two experiments of a group or two arms of an experiment.
+12. Between levels, a pinned player has their arm's values, except where a later rule gives them the same setting.
+13. Adding or removing a pin never changes what the rules give any other player.
 
 ## Other rules
 - "Disruptive" marks a publish, and not a setting or a rule.
@@ -23,8 +25,10 @@ None.
 - Games aren't signed in, and their word is taken for their number and traits. Designers need a token.
 - When two rules give a player the same setting, the one that was created later wins, whatever its kind.
 - A publish touches a setting if it changes its default, a value that a rule gives it, or who such a rule reaches or wins over. A disruptive one holds that setting for everyone who is in a level, even those whose own value it didn't change.
-- Who a rule reaches is judged by its segment's list of conditions, its group, its buckets in any order, and its number of arms. So an edit to a rule at 0% touches its settings as it would at any other percentage. A rule that moves past another touches all of its own settings.
+- Who a rule reaches is judged by its segment's list of conditions, its group, its buckets in any order, its number of arms, its pins with the places of their arms, and which players of its buckets are pinned elsewhere in its group. So an edit to a rule at 0% touches its settings as it would at any other percentage. A rule that moves past another touches all of its own settings.
+- Adding or removing a pin touches all of its experiment's settings, even if the player has that arm anyway, and all those of the experiment in its group that has the player's bucket.
 - A level during which there's been a disruptive publish also holds the settings that were newly tested during it: all those of an experiment that started, was removed and written again, was restarted by a restore, got new buckets or changed its list of arm names (their number, their order or any name), and any that an experiment gained. Otherwise a player could have values from two experiments of one group, or from two arms of one experiment.
+- All of an experiment's settings are also newly tested when a change of pins brings it a player, or gives one of its players another arm, whatever their traits. That includes a player who comes back to it when their pin elsewhere in the group goes. Like any hold, this applies to every level that has seen a disruptive publish, and not just that player's.
 - A level that began under a broker from before rule 8 holds nothing extra. That broker saved no record of a change of arms, so a game that missed one, and resumes that level after the upgrade, can still get values from two arms.
 - An arm is known by its name. A publish that only changes values in the same arms newly tests nothing but the settings that it adds, so a level can hold one of an arm's old values beside another that's new.
 - New traits take effect at once, even in a level, except on settings that are held.
@@ -32,13 +36,16 @@ None.
 - A saved segment may have a choice that begins with `<`, `>` or `!`. It's shown, is compared as text and doesn't stop a publish, but its line is refused if it's sent again.
 - Values are compared as text, so `30` and `030` differ.
 - A rule that's written again keeps its place in the order. One that's removed and then written again goes last, and if it's an experiment, may get other buckets.
-- Publishing an experiment in another group, or with another number or order of arms, reassigns its players.
+- Publishing an experiment in another group, or with another number or order of arms, reassigns its players, apart from those who are pinned.
 - An experiment that ends a draft in its published group gets its published buckets back, even if its segment has changed or the draft tried it as a rollout.
 - An experiment that a restore restarts keeps the restored version's place in the order. The restart alone touches no setting, so `touched` can be empty though levels count the experiment as new.
 - Only a removal or a restart ends an experiment. One that spent some versions in another group, or as a rollout, carries on in a restore if it's back in its group and its buckets begin alike.
 - Restoring a rollout over a published experiment of the same name is like writing it again. If the draft then makes it an experiment in its published group, it gets its published buckets back.
 - The current version can be restored too, and publishing that makes a new version that touches nothing.
 - A version number is read as `resume` reads it, from 0 to 2^63 - 1. `error syntax` comes before `error has_draft`, and `error disruptive` after `incomplete` and `conflict`.
+- A pin that a draft drops doesn't come back with its arm or its experiment, as buckets do.
+- Pins play no part in whether a restore restarts an experiment.
+- A `pin` that has several faults gets the first of `error syntax`, `missing`, `limit` and `pinned`.
 - Experiments in a group never share a bucket, even if their segments don't overlap.
 - A player may connect from several devices. Each has its own traits and level, and a preview counts the player once. So a phone in a level can hold one experiment's values while a tablet gets those of the next in its group.
 - `start` in a level is refused, and `finish` between levels does nothing.
