@@ -17,7 +17,11 @@ pub fn of_rulebook(book: Rulebook) -> Text {
     text.add("segment {name} {segment.conditions.map(condition_word).join(" ")}\n")
   }
 
-  for name, rule in book.rules { text.add("{rule_line(name, rule)}\n") }
+  for name, rule in book.rules {
+    text.add("{rule_line(name, rule)}\n")
+    pins = rule.pins()
+    for number in pins.keys().sorted() { text.add("pin {name} {number} {pins[number]}\n") }
+  }
 
   text
 }

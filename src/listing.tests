@@ -9,6 +9,9 @@ test "the rules are shown as they were written" {
     "rollout gentle everyone 12.5% lives=4",
     "rollout paused some 0% lives=9",
     "experiment pricing in shop some 20% control | cheap price=20 lives=2",
+    "pin pricing 9 control",
+    "pin pricing 18446744073709551615 cheap",
+    "target last everyone lives=1",
   ]
   expect of_rulebook(book_of(lines)).lines() == lines
 }

@@ -178,6 +178,7 @@ test "a game can't use a designer's commands" {
       "show 1",
       "history",
       "restore 1",
+      "pin boards 7 gentle",
       "preview",
       "login {token}",
     ] {
@@ -964,6 +965,99 @@ test "when a restore races a disruptive publish, only one of them is published" 
       expect anns.starts_with("error conflict ") and bobs == "ok 3"
       expect history().starts_with("version 3 by=bob at=T timing=disruptive touched=moves\n")
     }
+  })
+}
+
+// ## Pins
+
+const veteran_rules: [Str] = [
+  "setting difficulty normal",
+  "setting moves 20",
+  "segment veterans level>=50",
+  "experiment boards in play veterans 50% gentle difficulty=easy moves=15"
+    + " | tough difficulty=hard moves=30",
+]
+
+// Players 1 and 3 are in `tough`, and 2 and 4 aren't in the experiment.
+fn with_veterans(scene: fn()) {
+  with_broker(() => {
+    publish(veteran_rules)
+    for number in 1..=4 {
+      values = if number is 1 | 3 {
+        "difficulty=hard moves=30"
+      } else {
+        "difficulty=normal moves=20"
+      }
+
+      expect send("{number}", "subscribe {number} level=80") == "ok 1 {values}"
+    }
+
+    scene()
+  })
+}
+
+fn pins_in(command: Str) -> List<Text> {
+  send("ann", command).lines().filter(line => line.starts_with("pin ")).map(line => Text(line))
+}
+
+test "a pin needs an experiment, one of its arms, a player's number and room" {
+  with_veterans(() => {
+    draft(["target generous everyone moves=40"])
+    for line in [
+      "pin nothing 2 gentle",
+      "pin generous 2 gentle",
+      "pin boards 2 medium",
+      "remove pin boards 2",
+      "remove pin generous 2",
+      "remove pin nothing 2",
+    ] {
+      expect send("ann", line).starts_with("error missing ")
+    }
+
+    for number in ["me", "18446744073709551616"] {
+      expect send("ann", "pin boards {number} gentle").starts_with("error syntax ")
+    }
+
+    for number in 101..=132 { draft(["pin boards {number} gentle"]) }
+
+    expect send("ann", "pin boards 133 gentle").starts_with("error limit ")
+    draft(["pin boards 101 tough", "remove pin boards 102", "pin boards 133 gentle"])
+    expect pins_in("show")[..2] == ["pin boards 101 tough", "pin boards 103 gentle"]
+  })
+}
+
+test "a pin that's dropped with its arm or its experiment doesn't come back with it" {
+  with_veterans(() => {
+    publish(["pin boards 2 tough"])
+    draft(["ramp boards 10%", veteran_rules[3]])
+    expect pins_in("show") == ["pin boards 2 tough"]
+    tried = each(
+      "remove rule boards",
+      "rollout boards veterans 50% moves=30",
+      "target boards veterans moves=30",
+      "experiment boards in play veterans 50% gentle | hard",
+    )
+    draft([tried, veteran_rules[3]])
+    expect pins_in("show").is_empty()
+  })
+}
+
+// The log of a broker that had no pins, less its padding. It published `veteran_rules`, and then
+// `ramp boards 0%`.
+const log_without_pins: [u8] = embed "saved_without_pins.bin"
+
+test "data from before pins opens with its history, and its experiments take pins" {
+  with_broker(files: [("data/state.1", log_without_pins)], () => {
+    expect history().lines() == [
+      "version 2 by=ann at=T timing=disruptive touched=difficulty,moves",
+      "version 1 by=ann at=T timing=immediate touched=difficulty,moves",
+      "ok 2",
+    ]
+
+    publish(["restore 1", "pin boards 2 gentle"], "publish now")
+    restart_after_power_loss()
+    expect send("ann", "show 1") == "{veteran_rules.join("\n")}\nok 1"
+    expect send("ann", "show") == "{veteran_rules.join("\n")}\npin boards 2 gentle\nok 3"
   })
 }
 

@@ -2,7 +2,7 @@
 // describes them.
 import ./buckets { bucket_count, Share }
 import ./changes { Changes }
-import ./player { max_traits, Player }
+import ./player { max_traits, Player, PlayerNumber }
 import ./refusal { Refusal }
 import ./release { Timing, Version }
 import ./rule { Experiment, Kind, max_arms, max_values, Rollout, Rule }
@@ -111,9 +111,11 @@ fn parse_edit(parts: [Str]) -> Edit {
     ["experiment", name, "in", group, segment, share, ..] =>
       parse_rule(name, segment, share, parse_experiment(group, parts[6..]))
     ["ramp", name, share] => :ramp(parse_name(name), parse_share(share))
+    ["pin", name, number, arm] => :put_pin(parse_name(name), parse_number(number), parse_name(arm))
     ["remove", "setting", name] => :remove_setting(parse_name(name))
     ["remove", "segment", name] => :remove_segment(parse_name(name))
     ["remove", "rule", name] => :remove_rule(parse_name(name))
+    ["remove", "pin", name, number] => :remove_pin(parse_name(name), parse_number(number))
     else => fail Refusal.unknown_command
   }
 }
@@ -191,10 +193,11 @@ fn split_words(line: [u8]) -> List<Str> {
 }
 
 fn parse_player(number: Str, traits: [Str]) -> Player {
-  Player {
-    number: number.to_u64() else fail Refusal.expected("a player number"),
-    traits: parse_values(traits, "traits", max_traits),
-  }
+  Player { number: parse_number(number), traits: parse_values(traits, "traits", max_traits) }
+}
+
+fn parse_number(word: Str) -> PlayerNumber {
+  word.to_u64() else fail Refusal.expected("a player number")
 }
 
 // Reads words such as "hint_price=30".

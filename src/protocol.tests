@@ -15,6 +15,9 @@ test "a malformed edit is refused" {
     "experiment e in shop everyone 10% a | a",
     "experiment e in shop everyone 10% a | | b",
     "experiment e in shop everyone 10% a | price=1",
+    "pin e -1 a",
+    "pin e 1 A",
+    "remove pin e me",
   )
   expect parse_designer_request(line) fails :expected(_)
 }
@@ -81,6 +84,7 @@ test "no line makes a parser panic" (rest: List<u8>) {
     "traits ",
     "segment s t",
     "ramp r ",
+    "pin e ",
     "experiment e in g s 1% ",
   ] {
     line = concat([opening, rest])

@@ -1,5 +1,6 @@
 // Why a line was refused, and what the client is told.
 import ./buckets { Share, share_text }
+import ./player { PlayerNumber }
 import ./words { Name }
 
 pub type Refusal =
@@ -7,9 +8,11 @@ pub type Refusal =
   | expected(what: Text)
   | too_many(what: Text, limit: Int)
   | missing(what: Text, name: Name)
+  | not_pinned(number: PlayerNumber)
   | in_use(rule: Name)
   | built_in
   | group_full(room: Share)
+  | pinned(number: PlayerNumber, experiment: Name)
   | in_level
   | unknown_version
   | not_kept
@@ -29,9 +32,12 @@ pub fn Refusal.reply(self) -> Text {
     :expected(what) => "syntax expected {what}"
     :too_many(what, limit) => "limit at most {limit} {what}"
     :missing(what, name) => "missing there is no {what} {name}"
+    :not_pinned(number) => "missing there is no pin for player {number}"
     :in_use(rule) => "in_use the rule {rule} needs it"
     :built_in => "built_in the segment everyone can't be changed"
     :group_full(room) => "group_full the group can give this experiment {share_text(room)} at most"
+    :pinned(number, experiment) =>
+      "pinned player {number} is pinned in {experiment}, which is in the same group"
     :in_level => "in_level finish this level first"
     :unknown_version => "unknown_version that version was never published, so subscribe instead"
     :not_kept => "unknown_version that version isn't in the history"

@@ -6,14 +6,22 @@ import ./words { Name, Value, Values }
 
 pub const max_values = 32
 pub const max_arms = 8
+pub const max_pins = 32
+
+// The name of each pinned player's arm.
+pub type Pins = Map<PlayerNumber, Name>
 
 // A rollout has the buckets below its share.
 pub data Rollout { values: Values, share: Share = 0 }
 
 // An experiment has some of its group's buckets, listed in the order that it was given them. It
-// splits their players evenly among its arms.
-pub data Experiment { group: Name, arms: Map<Name, Values>, buckets: List<Bucket> = [] }
-  where arms.size >= 2
+// splits their players evenly among its arms, apart from those who are pinned.
+pub data Experiment {
+  group: Name,
+  arms: Map<Name, Values>,
+  buckets: List<Bucket> = [],
+  pins: Pins = Map(),
+} where arms.size >= 2 and pins.all((_, arm) => arms.has(arm))
 
 pub type Kind = rollout(Rollout) | experiment(Experiment)
 
@@ -70,6 +78,18 @@ pub fn Rule.has_bucket(self, group: Name, bucket: Bucket) -> Bool {
   @kind is :experiment(experiment) and experiment.group == group and experiment.buckets.has(bucket)
 }
 
+pub fn Rule.pins(self) -> Pins {
+  if @kind is :experiment(experiment) { experiment.pins } else { Map() }
+}
+
+pub fn Rule.has_pin(self, number: PlayerNumber) -> Bool {
+  @kind is :experiment(experiment) and experiment.pins.has(number)
+}
+
+pub fn Rule.has_pin_in(self, group: Name, number: PlayerNumber) -> Bool {
+  @kind is :experiment(experiment) and experiment.pins.has(number) and experiment.group == group
+}
+
 // Whether both are experiments, and their arms differ in number, order or names.
 pub fn Rule.has_other_arms(self, was: Rule) -> Bool {
   :experiment(now) = @kind else return false
@@ -94,7 +114,7 @@ pub fn Rule.lines_up_with(self, other: Rule) -> Bool {
     and (ours.buckets.starts_with(theirs.buckets) or theirs.buckets.starts_with(ours.buckets))
 }
 
-// Whether the rule is `was`, except perhaps for its buckets.
+// Whether the rule is `was`, except perhaps for its buckets and pins.
 pub spec fn Rule.is_resized(self, was: Rule) -> Bool {
   @segment == was.segment and match (@kind, was.kind) {
     (:rollout(now), :rollout(earlier)) => identical(now.values, earlier.values)
@@ -117,6 +137,7 @@ pub spec fn Rule.is_moved_from(
   if earlier.group != group { return identical(self, was) }
   :experiment(now) = @kind else return false
   @is_resized(was)
+    and identical(now.pins, earlier.pins)
     and now.buckets.size == earlier.buckets.size
     and (every bucket in now.buckets { earlier.buckets.has(bucket) or free.has(bucket) })
     and every at in 0..(earlier.buckets.find_where(bucket => wanted.has(bucket))
@@ -154,6 +175,12 @@ pub fn Rule.is_apart_from(self, other: Rule) -> Bool {
   :experiment(experiment) = @kind else return true
   :experiment(rival) = other.kind else return true
   experiment.group != rival.group or experiment.buckets.all(bucket => not rival.buckets.has(bucket))
+}
+
+// Whether both are experiments in one group, and some player is pinned in both.
+pub fn Rule.shares_a_pin(self, other: Rule) -> Bool {
+  @kind is :experiment(experiment)
+    and experiment.pins.any((number, _) => other.has_pin_in(experiment.group, number))
 }
 
 // Whether the player's bucket is one of the rule's.

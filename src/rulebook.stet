@@ -1,9 +1,9 @@
 // Everything that designers have written. An edit that's refused leaves it as it was.
 import bytes { Bytes }
 import ./buckets { Bucket, bucket_count, Share }
-import ./player { Player }
+import ./player { Player, PlayerNumber }
 import ./refusal { Refusal }
-import ./rule { Rule }
+import ./rule { max_pins, Rule }
 import ./segment { same_conditions_match_alike, Segment }
 import ./words { Name, Value, Values }
 
@@ -23,6 +23,11 @@ pub type Rulebook {
   // allow(slow-guard): it's only read from our own store, and has at most `max_rules` rules.
   claim every name, rule in @rules {
     every other_name, other in @rules { name == other_name or rule.is_apart_from(other) }
+  }
+  // No player is pinned in two experiments of a group.
+  // allow(slow-guard): as above.
+  claim every name, rule in @rules {
+    every other_name, other in @rules { name == other_name or not rule.shares_a_pin(other) }
   }
   // No rule names a segment that doesn't exist.
   claim every _, rule in @rules { rule.segment == everyone or @segments.has(rule.segment) }
@@ -196,8 +201,10 @@ pub type Edit =
   | put_rule(name: Name, rule: Rule, share: Share)
   | ramp(name: Name, share: Share)
   | remove_rule(name: Name)
+  | put_pin(name: Name, number: PlayerNumber, arm: Name)
+  | remove_pin(name: Name, number: PlayerNumber)
 
-// Whether the edit writes or removes the rule of this name. A `ramp` does neither.
+// Whether the edit writes or removes the rule of this name. A `ramp` or a pin does neither.
 pub spec fn Edit.replaces_rule(self, name: Name) -> Bool {
   self is :put_rule(other, _, _) | :remove_rule(other) and other == name
 }
@@ -207,7 +214,7 @@ pub spec fn Edit.replaces_segment(self, name: Name) -> Bool {
 }
 
 // Whether the edit, which led here from `before`, changed no rule or segment that it doesn't name,
-// apart from moving buckets.
+// apart from buckets and pins.
 pub spec fn Rulebook.spares_the_rest(self, before: Rulebook, change: Edit) -> Bool {
   (every name, was in before.rules {
     change.replaces_rule(name) or (@rules.get(name) is some(now) and now.is_resized(was))
@@ -242,6 +249,8 @@ pub fn Rulebook.apply(edit self, change: Edit, published: Map<Name, Rule>) {
     :put_rule(name, rule, share) => @put_rule(name, rule, share, published)
     :ramp(name, share) => @ramp(name, share, published)
     :remove_rule(name) => @remove_rule(name)
+    :put_pin(name, number, arm) => @put_pin(name, number, arm)
+    :remove_pin(name, number) => @remove_pin(name, number)
   }
 }
 
@@ -275,13 +284,20 @@ fn Rulebook.remove_segment(edit self, name: Name) {
   @segments.retain((other, _) => other != name)
 }
 
-// A rule that replaces another of the same name takes its place in the order.
-fn Rulebook.put_rule(edit self, name: Name, rule: Rule, share: Share, published: Map<Name, Rule>) {
+// A rule that replaces another of the same name takes its place in the order, and the pins to any
+// arms that it still has.
+fn Rulebook.put_rule(
+  edit self,
+  name: Name,
+  take rule: Rule,
+  share: Share,
+  published: Map<Name, Rule>,
+) {
   // Writing a rule again with a higher percentage keeps its players, just as `ramp` does.
   claim if (old @rules).get(name) is some(was)
       and share >= was.share()
-      and was.segment == rule.segment
-      and was.group() == rule.group() {
+      and was.segment == (old rule).segment
+      and was.group() == (old rule).group() {
     every player: Player {
       if (old self).includes(name, player) { @includes(name, player) }
     }
@@ -296,6 +312,11 @@ fn Rulebook.put_rule(edit self, name: Name, rule: Rule, share: Share, published:
   }
 
   if @rules.size >= max_rules and not @rules.has(name) { fail Refusal.too_many("rules", max_rules) }
+  if edit rule.kind is :experiment(experiment) and @rules.get(name) is some(was) {
+    experiment.pins = was.pins().filter((_, arm) => experiment.arms.has(arm))
+    for number, _ in experiment.pins { @check_no_rival_pin(name, experiment.group, number) }
+  }
+
   @place(name, rule, share, published)
 }
 
@@ -448,6 +469,32 @@ fn Rulebook.free_buckets(self, group: Name) -> List<Bucket> {
 fn Rulebook.remove_rule(edit self, name: Name) {
   if not @rules.has(name) { fail Refusal.missing("rule", name) }
   @rules.retain((other, _) => other != name)
+}
+
+fn Rulebook.put_pin(edit self, name: Name, number: PlayerNumber, arm: Name) {
+  var rule = copy @rules.get(name) else fail Refusal.missing("experiment", name)
+  :experiment(experiment) = edit rule.kind else fail Refusal.missing("experiment", name)
+  if not experiment.arms.has(arm) { fail Refusal.missing("arm", arm) }
+  if experiment.pins.size >= max_pins and not experiment.pins.has(number) {
+    fail Refusal.too_many("pins", max_pins)
+  }
+
+  @check_no_rival_pin(name, experiment.group, number)
+  experiment.pins[number] = arm
+  @rules[name] = rule
+}
+
+fn Rulebook.remove_pin(edit self, name: Name, number: PlayerNumber) {
+  edit rule = @rules.get(name) else fail Refusal.missing("experiment", name)
+  :experiment(experiment) = edit rule.kind else fail Refusal.missing("experiment", name)
+  if not experiment.pins.has(number) { fail Refusal.not_pinned(number) }
+  experiment.pins.swap_remove(number)
+}
+
+fn Rulebook.check_no_rival_pin(self, name: Name, group: Name, number: PlayerNumber) {
+  for other, rule in @rules {
+    if other != name and rule.has_pin_in(group, number) { fail Refusal.pinned(number, other) }
+  }
 }
 
 fn Rulebook.check_unused(self, is_user: fn(Rule) -> Bool) {

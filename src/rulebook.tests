@@ -160,3 +160,14 @@ test "arms are even, and players keep theirs as the experiment grows" {
   expect inside.all(number => price(grown, "{number}") == price(book, "{number}"))
   expect (inside.count(number => price(book, "{number}") == "a") - inside.size / 2).abs() <= 40
 }
+
+// ## Pins
+
+test "a player is pinned in one experiment of a group at most, even if an experiment moves" {
+  book = edited(shop(), [experiment("c", "board", 0), "pin a 7 cheap", "pin c 7 cheap"])
+  expect edited(book, ["pin b 7 control"]) fails :pinned(7, "a")
+  expect edited(book, [experiment("c", "shop", 0)]) fails :pinned(7, "a")
+  expect edited(book, ["remove pin a 7", "pin b 7 control"]).rules["b"].has_pin(7)
+  expect edited(book, ["remove pin a 7", experiment("c", "shop", 0)]).rules["c"].has_pin(7)
+  expect not edited(book, ["experiment c in shop everyone 0% x | y"]).rules["c"].has_pin(7)
+}
