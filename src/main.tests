@@ -1000,6 +1000,86 @@ fn pins_in(command: Str) -> List<Text> {
   send("ann", command).lines().filter(line => line.starts_with("pin ")).map(line => Text(line))
 }
 
+test "a pin brings its player into an arm, can be replaced, and can be removed" {
+  with_veterans(() => {
+    draft(["pin boards 2 gentle"])
+    expect send("ann", "preview")
+      == "changes difficulty 1\nchanges moves 1\nok players=4 affected=1 in_level=0"
+    publish([])
+    expect four_pushes() == ["", "push 2 difficulty=easy moves=15", "", ""]
+    publish(["pin boards 2 tough"])
+    expect four_pushes() == ["", "push 3 difficulty=hard moves=30", "", ""]
+    publish(["remove pin boards 2"])
+    expect four_pushes() == ["", "push 4 difficulty=normal moves=20", "", ""]
+  })
+}
+
+test "a player who is in the experiment anyway goes back to their own arm when their pin goes" {
+  with_veterans(() => {
+    publish(["pin boards 1 gentle", "pin boards 3 tough"])
+    expect four_pushes() == ["push 2 difficulty=easy moves=15", "", "", ""]
+    publish(["remove pin boards 1", "remove pin boards 3"])
+    expect four_pushes() == ["push 3 difficulty=hard moves=30", "", "", ""]
+  })
+}
+
+test "a pin holds at 0%, outside the segment, and for a player who connects after a restart" {
+  with_veterans(() => {
+    publish(["pin boards 4 tough", "pin boards 18446744073709551615 gentle", "ramp boards 0%"])
+    normal = "push 2 difficulty=normal moves=20"
+    expect four_pushes() == [normal, "", normal, "push 2 difficulty=hard moves=30"]
+    expect send("4", "traits level=1") == "ok 2"
+    scenarios.kill()
+    start([])
+    expect send("last", "subscribe 18446744073709551615") == "ok 2 difficulty=easy moves=15"
+  })
+}
+
+test "a later rule wins over a pin" {
+  with_veterans(() => {
+    generous = "target generous everyone moves=40"
+    publish([generous, "pin boards 2 tough"])
+    more = "push 2 moves=40"
+    expect four_pushes() == [more, "push 2 difficulty=hard moves=40", more, more]
+    expect send("ann", "show") == "{veteran_rules.join("\n")}\npin boards 2 tough\n{generous}\nok 2"
+  })
+}
+
+test "pins follow their arms by name, go with their experiment, and are restored with it" {
+  with_veterans(() => {
+    move_on(["pin boards 10 gentle", "pin boards 4 tough", "pin boards 2 gentle"])
+    pins: List<Text> = ["pin boards 2 gentle", "pin boards 4 tough", "pin boards 10 gentle"]
+    expect pins_in("show") == pins
+
+    rewritten = "experiment boards in play veterans 0% plain | {gentle}"
+    publish([rewritten])
+    normal = "push 3 difficulty=normal moves=20"
+    expect four_pushes() == [normal, "", normal, normal]
+    expect pins_in("show") == [pins[0], pins[2]]
+    expect pins_in("show 2") == pins
+
+    publish(["remove rule boards", rewritten])
+    expect four_pushes() == ["", "push 4 difficulty=normal moves=20", "", ""]
+    expect pins_in("show").is_empty()
+
+    expect send("ann", "restore 2") == "restarts boards\nok"
+    publish([])
+    hard = "push 5 difficulty=hard moves=30"
+    expect four_pushes() == [hard, "push 5 difficulty=easy moves=15", hard, hard]
+  })
+}
+
+test "a pinned player leaves the experiment that has their bucket, until the pin goes" {
+  with_four_players(() => {
+    publish(["pin boards 3 gentle"])
+    expect four_pushes() == ["", "", "push 2 difficulty=easy moves=15 price=50", ""]
+    expect send("ann", "pin hints 3 cheap\ndiscard")
+      == "error pinned player 3 is pinned in boards, which is in the same group\nok"
+    publish(["remove pin boards 3"])
+    expect four_pushes() == ["", "", "push 3 difficulty=normal moves=20 price=40", ""]
+  })
+}
+
 test "a pin needs an experiment, one of its arms, a player's number and room" {
   with_veterans(() => {
     draft(["target generous everyone moves=40"])

@@ -193,7 +193,15 @@ pub fn Rule.covers(self, name: Name, number: PlayerNumber) -> Bool {
 
 // The name of the player's arm.
 pub spec fn Experiment.arm_of(self, name: Name, number: PlayerNumber) -> Name {
-  @arms.key_at(buckets.arm(name, number, @arms.size))
+  @pins.get(number) else @arms.key_at(buckets.arm(name, number, @arms.size))
+}
+
+// Where the player's arm is in the list.
+fn Experiment.arm_place(self, name: Name, number: PlayerNumber) -> Size {
+  claim result < @arms.size and @arms.key_at(result) == @arm_of(name, number)
+
+  arm = @pins.get(number) else return buckets.arm(name, number, @arms.size)
+  @arms.position(arm) else panic("a pin names one of the arms")
 }
 
 // What the rule gives a player that it includes.
@@ -205,7 +213,6 @@ pub fn Rule.values_for(self, name: Name, number: PlayerNumber) -> read Values {
 
   match @kind {
     :rollout(rollout) => rollout.values
-    :experiment(experiment) =>
-      experiment.arms.value_at(buckets.arm(name, number, experiment.arms.size))
+    :experiment(experiment) => experiment.arms.value_at(experiment.arm_place(name, number))
   }
 }

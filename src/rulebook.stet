@@ -55,6 +55,7 @@ pub spec fn Rulebook.carries_on(self, published: Map<Name, Rule>) -> Bool {
 pub fn Rulebook.values_for(self, player: Player) -> Values {
   claim every setting: Name { result.get(setting) == @value_of(player, setting) }
 
+  pinned_groups = @pinned_groups(player.number)
   var values = @defaults
   for name, rule in @rules {
     invariant every key: Name {
@@ -62,7 +63,7 @@ pub fn Rulebook.values_for(self, player: Player) -> Values {
         == @value_from(@winner_among(@rules.size - _rest.size(), player, key), player, key)
     }
 
-    if not @includes(name, player) { continue }
+    if not @applies(name, rule, player, pinned_groups) { continue }
     spec earlier = values
     given = rule.values_for(name, player.number)
     for setting, value in given {
@@ -134,8 +135,60 @@ pub fn Rulebook.comes_before(self, first: Name, second: Name) -> Bool {
 // Whether the rule of this name applies to the player.
 pub fn Rulebook.includes(self, name: Name, player: Player) -> Bool {
   @rules.get(name) is some(rule)
-    and rule.covers(name, player.number)
-    and @is_in_segment(rule.segment, player)
+    and @admits(name, player.number)
+    and (rule.has_pin(player.number) or @is_in_segment(rule.segment, player))
+}
+
+// The same, leaving the player's traits aside. A pin stands in for their bucket in its whole group.
+pub fn Rulebook.admits(self, name: Name, number: PlayerNumber) -> Bool {
+  rule = @rules.get(name) else return false
+  rule.has_pin(number) or (rule.covers(name, number) and not @is_pinned_away(name, number))
+}
+
+// Whether the player is pinned in another experiment of this one's group.
+pub fn Rulebook.is_pinned_away(self, name: Name, number: PlayerNumber) -> Bool {
+  @rules.get(name) is some(rule)
+    and rule.kind is :experiment(experiment)
+    and @rules.any((other, rival) => other != name and rival.has_pin_in(experiment.group, number))
+}
+
+// Like `includes`, but it doesn't search every other rule for pins.
+fn Rulebook.applies(
+  self,
+  name: Name,
+  rule: Rule,
+  player: Player,
+  pinned_groups: Set<Name>,
+) -> Bool {
+  proved require @rules.get(name) is some(own) and identical(own, rule)
+  proved require every group: Name {
+    pinned_groups.has(group) == @is_pinned_in(group, player.number)
+  }
+
+  claim result == @includes(name, player)
+
+  if rule.kind is :experiment(experiment) and pinned_groups.has(experiment.group) {
+    return experiment.pins.has(player.number)
+  }
+
+  rule.covers(name, player.number) and @is_in_segment(rule.segment, player)
+}
+
+pub spec fn Rulebook.is_pinned_in(self, group: Name, number: PlayerNumber) -> Bool {
+  any _, rule in @rules { rule.has_pin_in(group, number) }
+}
+
+fn Rulebook.pinned_groups(self, number: PlayerNumber) -> Set<Name> {
+  claim every group: Name { result.has(group) == @is_pinned_in(group, number) }
+
+  var groups = Set<Name>()
+  for _, rule in @rules {
+    if rule.kind is :experiment(experiment) and experiment.pins.has(number) {
+      groups.add(experiment.group)
+    }
+  }
+
+  groups
 }
 
 // A player never gets a value from a rule that they aren't in.

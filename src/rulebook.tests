@@ -171,3 +171,14 @@ test "a player is pinned in one experiment of a group at most, even if an experi
   expect edited(book, ["remove pin a 7", experiment("c", "shop", 0)]).rules["c"].has_pin(7)
   expect not edited(book, ["experiment c in shop everyone 0% x | y"]).rules["c"].has_pin(7)
 }
+
+test "a pin takes just its player from the rest of its group, and no buckets" {
+  book = edited(shop(), ["ramp a 70%", experiment("c", "shop", 0), experiment("d", "board", 100)])
+  pins = List.filled_by(32, at => "pin c {at} cheap")
+  pinned = edited(book, pins)
+  testers = Set.of(List.filled_by(32, at => at))
+  expect members(pinned, "c") == testers and pinned.rules["c"].share() == 0
+  expect members(pinned, "a") == members(book, "a").difference(testers)
+  expect members(pinned, "b") == members(book, "b").difference(testers)
+  expect members(pinned, "d").size == 2_000
+}
