@@ -1080,6 +1080,27 @@ test "a pinned player leaves the experiment that has their bucket, until the pin
   })
 }
 
+test "a disruptive pin waits for the end of its player's level" {
+  with_veterans(() => {
+    expect send("2", "start") == "ok 1"
+    publish(["pin boards 2 gentle", "pin boards 4 tough"], "publish disruptive")
+    expect four_pushes() == ["", "", "", "push 2 difficulty=hard moves=30"]
+    expect send("2", "finish") == "ok 2 difficulty=easy moves=15"
+    expect history()
+      .starts_with("version 2 by=ann at=T timing=disruptive touched=difficulty,moves\n")
+  })
+}
+
+test "a disruptive pin also holds the values of the experiment that its player leaves" {
+  with_four_players(() => {
+    expect send("3", "start") == "ok 1"
+    publish(["pin boards 3 gentle"], "publish disruptive")
+    expect send("3", "ping\nfinish\nstart") == "ok 2\nok 2 difficulty=easy moves=15 price=50\nok 2"
+    publish(["remove pin boards 3"], "publish disruptive")
+    expect send("3", "ping\nfinish") == "ok 3\nok 3 difficulty=normal moves=20 price=40"
+  })
+}
+
 test "a pin needs an experiment, one of its arms, a player's number and room" {
   with_veterans(() => {
     draft(["target generous everyone moves=40"])

@@ -4,7 +4,7 @@ part revision_proofs
 import ./buckets { Bucket }
 import ./changes
 import ./draft { Draft }
-import ./player { Player }
+import ./player { Player, PlayerNumber }
 import ./rule { Rule }
 import ./rulebook { Rulebook }
 import ./segment
@@ -84,9 +84,15 @@ spec fn keeps_audience(before: Rulebook, after: Rulebook, name: Name) -> Bool {
     and was.group() == now.group()
     and was.arm_count() == now.arm_count()
     and if was.group() is some(group) {
-      every bucket: Bucket {
+      (every bucket: Bucket {
         was.has_bucket(group, bucket) == now.has_bucket(group, bucket)
-      }
+      })
+        and every number: PlayerNumber {
+          was.pin_place(number) == now.pin_place(number)
+            and if was.covers(name, number) {
+              before.is_pinned_in(group, number) == after.is_pinned_in(group, number)
+            }
+        }
     } else {
       was.share() == now.share()
     }
@@ -159,7 +165,19 @@ fn has_same_audience(before: Rulebook, after: Rulebook, name: Name) -> Bool {
 
   was = before.rules.get(name) else return false
   now = after.rules.get(name) else return false
-  before.segments.get(was.segment) == after.segments.get(now.segment) and has_same_buckets(was, now)
+  before.segments.get(was.segment) == after.segments.get(now.segment)
+    and has_same_buckets(was, now)
+    and was.pin_places() == now.pin_places()
+    and not covers_a_changed_pin(before, after, name, was)
+}
+
+// Whether the rule has the bucket of a player who is pinned in its group in only one of the books.
+fn covers_a_changed_pin(before: Rulebook, after: Rulebook, name: Name, rule: Rule) -> Bool {
+  group = rule.group() else return false
+  was_pinned = before.pinned_players(group)
+  pinned = after.pinned_players(group)
+  was_pinned.any(number => not pinned.has(number) and rule.covers(name, number))
+    or pinned.any(number => not was_pinned.has(number) and rule.covers(name, number))
 }
 
 fn has_same_buckets(was: Rule, now: Rule) -> Bool {

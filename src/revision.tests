@@ -53,3 +53,36 @@ test "an experiment that's written again, and gets its buckets in another order,
   expect again != book
   expect touched_settings(book, again).is_empty()
 }
+
+// Player 2's bucket belongs to `second`, 3's to `first`, and 1's to neither.
+fn pinned_shop() -> Rulebook {
+  book_of([
+    "setting a 1",
+    "setting b 1",
+    "setting c 1",
+    "experiment first in shop everyone 30% x a=2 | y a=3",
+    "experiment second in shop everyone 20% x b=2 | y b=3",
+    "experiment trial in shop everyone 0% x c=2 | y c=3",
+    "pin trial 3 x",
+  ])
+}
+
+test "a pin touches its experiment's settings, and those of the one that has its player's bucket" {
+  (edits, expected) = each(
+    ("pin trial 3 x", ""),
+    ("remove pin trial 3;pin trial 3 x", ""),
+    ("pin trial 3 y", "c"),
+    ("pin trial 1 x", "c"),
+    ("pin trial 2 x", "b c"),
+    ("pin second 2 y", "b"),
+    ("remove pin trial 3", "a c"),
+    ("remove rule trial", "a c"),
+    ("remove pin trial 3;pin second 3 x", "b c"),
+    ("experiment trial in board everyone 0% x c=2 | y c=3", "a c"),
+    ("experiment trial in shop everyone 0% z c=2 | y c=3", "a c"),
+    ("experiment trial in shop everyone 0% x c=2 | z c=3", ""),
+    ("experiment trial in shop everyone 0% y c=2 | x c=3", "c"),
+  )
+  touched = touched_settings(pinned_shop(), edited(pinned_shop(), edits.split(';').list()))
+  expect touched.keys().sorted().join(" ") == expected
+}

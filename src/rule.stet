@@ -82,6 +82,27 @@ pub fn Rule.pins(self) -> Pins {
   if @kind is :experiment(experiment) { experiment.pins } else { Map() }
 }
 
+pub spec fn Rule.pin(self, number: PlayerNumber) -> Name? {
+  if @kind is :experiment(experiment) { experiment.pins.get(number) } else { none }
+}
+
+// Where the arm that the player is pinned to is in the list.
+pub spec fn Rule.pin_place(self, number: PlayerNumber) -> Int? {
+  :experiment(experiment) = @kind else return none
+  experiment.arms.position(try experiment.pins.get(number))
+}
+
+pub fn Rule.pin_places(self) -> Map<PlayerNumber, Int> {
+  claim every number: PlayerNumber { result.get(number) == @pin_place(number) }
+
+  var places = Map<PlayerNumber, Int>()
+  if @kind is :experiment(experiment) {
+    for number, arm in experiment.pins { places[number] = experiment.place_of(arm) }
+  }
+
+  places
+}
+
 pub fn Rule.has_pin(self, number: PlayerNumber) -> Bool {
   @kind is :experiment(experiment) and experiment.pins.has(number)
 }
@@ -201,7 +222,11 @@ fn Experiment.arm_place(self, name: Name, number: PlayerNumber) -> Size {
   claim result < @arms.size and @arms.key_at(result) == @arm_of(name, number)
 
   arm = @pins.get(number) else return buckets.arm(name, number, @arms.size)
-  @arms.position(arm) else panic("a pin names one of the arms")
+  @place_of(arm)
+}
+
+fn Experiment.place_of(self, pinned_arm: Name) -> Size {
+  @arms.position(pinned_arm) else panic("a pin names one of the arms")
 }
 
 // What the rule gives a player that it includes.

@@ -178,6 +178,19 @@ pub spec fn Rulebook.is_pinned_in(self, group: Name, number: PlayerNumber) -> Bo
   any _, rule in @rules { rule.has_pin_in(group, number) }
 }
 
+pub fn Rulebook.pinned_players(self, group: Name) -> Set<PlayerNumber> {
+  claim every number: PlayerNumber { result.has(number) == @is_pinned_in(group, number) }
+
+  var numbers = Set<PlayerNumber>()
+  for _, rule in @rules {
+    if rule.kind is :experiment(experiment) and experiment.group == group {
+      numbers.extend(experiment.pins.keys())
+    }
+  }
+
+  numbers
+}
+
 fn Rulebook.pinned_groups(self, number: PlayerNumber) -> Set<Name> {
   claim every group: Name { result.has(group) == @is_pinned_in(group, number) }
 
