@@ -1101,6 +1101,28 @@ test "a disruptive pin also holds the values of the experiment that its player l
   })
 }
 
+test "a level that holds one arm's value gets none from the arm that a pin or its removal gives" {
+  with_boards(() => {
+    hold_difficulty()
+    publish(["pin boards 1 gentle"])
+    expect send("1", "ping\nfinish\nstart") == "ok 3\nok 3 difficulty=easy moves=15\nok 3"
+    publish(["setting difficulty normal"], "publish disruptive")
+    publish(["remove pin boards 1"])
+    expect send("1", "ping\nfinish") == "ok 5\nok 5 difficulty=hard moves=30"
+  })
+}
+
+test "a level that holds a pinned value gets none from the experiment that its player returns to" {
+  with_four_players(() => {
+    move_on(["pin boards 3 gentle"])
+    expect send("3", "start") == "ok 2"
+    hold_difficulty()
+    publish([each("remove pin boards 3", "remove rule boards")])
+    expect receive("3") == "push 4 moves=20"
+    expect send("3", "finish") == "ok 4 difficulty=medium price=40"
+  })
+}
+
 test "a pin needs an experiment, one of its arms, a player's number and room" {
   with_veterans(() => {
     draft(["target generous everyone moves=40"])

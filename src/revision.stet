@@ -98,8 +98,8 @@ spec fn keeps_audience(before: Rulebook, after: Rulebook, name: Name) -> Bool {
     }
 }
 
-// The settings through which an experiment could reach a bucket that it didn't before, or put a
-// player in another arm.
+// The settings through which an experiment could reach a bucket or a player that it didn't before,
+// or put a player in another arm.
 pub fn newly_tested_settings(before: Rulebook, draft: Draft) -> Set<Name> {
   claim every setting: Name {
     result.has(setting) == starts_testing(before, draft, setting)
@@ -131,16 +131,49 @@ fn newly_tested_by_rule(before: Rulebook, draft: Draft, name: Name) -> Set<Name>
   if not draft.creates(name)
       and before.rules.get(name) is some(was)
       and not rule.has_other_arms(was)
-      and experiment.buckets.all(bucket => was.has_bucket(experiment.group, bucket)) {
+      and experiment.buckets.all(bucket => was.has_bucket(experiment.group, bucket))
+      and not gains_a_player_by_pins(before, draft.book, name, experiment.group) {
     settings.remove_all(Set.of(was.settings()))
   }
 
   settings
 }
 
+// Whether anyone who is or was pinned in the group has come into one of the experiment's arms.
+fn gains_a_player_by_pins(before: Rulebook, after: Rulebook, name: Name, group: Name) -> Bool {
+  claim result == any number: PlayerNumber {
+    (before.is_pinned_in(group, number) or after.is_pinned_in(group, number))
+      and enters_an_arm(before, after, name, group, number)
+  }
+
+  was_pinned = before.pinned_players(group)
+  pinned = after.pinned_players(group)
+  was_pinned.union(pinned).any(number => {
+    find_arm(after, name, group, number, pinned.has(number)) is some(arm)
+      and find_arm(before, name, group, number, was_pinned.has(number)) != arm
+  })
+}
+
+fn find_arm(
+  book: Rulebook,
+  name: Name,
+  group: Name,
+  number: PlayerNumber,
+  is_pinned: Bool,
+) -> Name? {
+  proved require is_pinned == book.is_pinned_in(group, number)
+  claim result == book.arm_in(name, group, number)
+
+  rule = try book.rules.get(name)
+  :experiment(experiment) = rule.kind else return none
+  is_admitted = if is_pinned { rule.has_pin(number) } else { rule.covers(name, number) }
+  if not is_admitted or experiment.group != group { return none }
+  experiment.arms.key_at(experiment.arm_place(name, number))
+}
+
 // Whether an experiment with this setting has started, gained buckets or gained the setting. One
 // that takes a removed rule's name has started, even if it gets the same buckets, and so has one
-// whose list of arms has changed.
+// whose list of arms has changed, or that has a player in an arm that they weren't in.
 pub spec fn starts_testing(before: Rulebook, draft: Draft, setting: Name) -> Bool {
   any name, _ in draft.book.rules { rule_starts_testing(before, draft, name, setting) }
 }
@@ -153,7 +186,20 @@ spec fn rule_starts_testing(before: Rulebook, draft: Draft, name: Name, setting:
     and (draft.creates(name)
       or (was.kind is :experiment(earlier) and earlier.arms.keys() != experiment.arms.keys())
       or not was.gives(setting)
+      or (any number: PlayerNumber {
+        enters_an_arm(before, draft.book, name, experiment.group, number)
+      })
       or any bucket in experiment.buckets { not was.has_bucket(experiment.group, bucket) })
+}
+
+spec fn enters_an_arm(
+  before: Rulebook,
+  after: Rulebook,
+  name: Name,
+  group: Name,
+  number: PlayerNumber,
+) -> Bool {
+  after.arm_in(name, group, number) is some(arm) and before.arm_in(name, group, number) != arm
 }
 
 fn settings_of(book: Rulebook, name: Name) -> List<Name> {

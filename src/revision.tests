@@ -1,4 +1,4 @@
-import ./helpers { book_of, edited }
+import ./helpers { book_of, edit_of, edited }
 
 test "an edit touches just the settings that it could change" {
   book = book_of([
@@ -85,4 +85,23 @@ test "a pin touches its experiment's settings, and those of the one that has its
   )
   touched = touched_settings(pinned_shop(), edited(pinned_shop(), edits.split(';').list()))
   expect touched.keys().sorted().join(" ") == expected
+}
+
+test "a change of pins newly tests an experiment only if it brings a player into an arm" {
+  (edits, expected) = each(
+    ("pin trial 3 x", ""),
+    ("pin trial 3 y", "c"),
+    ("pin trial 2 x", "c"),
+    ("pin second 2 x", "b"),
+    ("pin second 2 y", ""),
+    ("remove pin trial 3", "a"),
+    ("remove rule trial", "a"),
+    ("target trial everyone c=2", "a"),
+    ("remove pin trial 3;pin second 3 x", "b"),
+    ("experiment trial in board everyone 0% x c=2 | y c=3", "a c"),
+  )
+  var draft = Draft(0, pinned_shop())
+  for line in edits.split(';') { draft.apply(edit_of(line)) }
+
+  expect newly_tested_settings(pinned_shop(), draft).keys().sorted().join(" ") == expected
 }

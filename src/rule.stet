@@ -218,7 +218,7 @@ pub spec fn Experiment.arm_of(self, name: Name, number: PlayerNumber) -> Name {
 }
 
 // Where the player's arm is in the list.
-fn Experiment.arm_place(self, name: Name, number: PlayerNumber) -> Size {
+pub fn Experiment.arm_place(self, name: Name, number: PlayerNumber) -> Size {
   claim result < @arms.size and @arms.key_at(result) == @arm_of(name, number)
 
   arm = @pins.get(number) else return buckets.arm(name, number, @arms.size)

@@ -145,6 +145,13 @@ pub fn Rulebook.admits(self, name: Name, number: PlayerNumber) -> Bool {
   rule.has_pin(number) or (rule.covers(name, number) and not @is_pinned_away(name, number))
 }
 
+// The player's arm, if the experiment of this name is in the group and admits them.
+pub spec fn Rulebook.arm_in(self, name: Name, group: Name, number: PlayerNumber) -> Name? {
+  :experiment(experiment) = (try @rules.get(name)).kind else return none
+  if experiment.group != group or not @admits(name, number) { return none }
+  experiment.arm_of(name, number)
+}
+
 // Whether the player is pinned in another experiment of this one's group.
 pub fn Rulebook.is_pinned_away(self, name: Name, number: PlayerNumber) -> Bool {
   @rules.get(name) is some(rule)
