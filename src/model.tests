@@ -7,6 +7,9 @@ pub const settings: List<Text> = ["a", "b", "c"]
 
 const arm_names: List<Text> = ["x", "y", "z"]
 
+// The players who may be pinned.
+const testers: List<u64> = [0, 1, 2, 3, 4]
+
 // A rollout if it has no group, and then it has one arm. Its values are RULE/GROUP/ARM/VARIATION,
 // so a test can trace them.
 data PlainRule {
@@ -18,6 +21,7 @@ data PlainRule {
   has_control: Bool,  // whether its first arm gives nothing
   variation: Int,
   quarters: List<Int>,
+  pins: Map<u64, Text> = Map(),
 }
 
 pub type Model {
@@ -41,8 +45,8 @@ pub fn Model.values_for(self, number: u64, tier: Int) -> Map<Text, Text> {
   for setting, fallback in @defaults {
     winner = @rules.last_where(
       rule => rule.value_for(setting, number) is not none
-        and rule.has_player(number)
-        and (tier == @vip_tier or not rule.is_for_vips)
+        and rule.has_player(number, @rules)
+        and (tier == @vip_tier or not rule.is_for_vips or rule.pins.has(number))
     )
     values[setting] = winner?.value_for(setting, number) else copy fallback
   }
@@ -50,13 +54,26 @@ pub fn Model.values_for(self, number: u64, tier: Int) -> Map<Text, Text> {
   values
 }
 
-fn PlainRule.has_player(self, number: u64) -> Bool {
+fn PlainRule.has_player(self, number: u64, rules: [PlainRule]) -> Bool {
+  @pins.has(number) or (@has_bucket_of(number) and @rival_with_pin(number, rules) is none)
+}
+
+// The place of another experiment of its group in which the player is pinned.
+fn PlainRule.rival_with_pin(self, number: u64, rules: [PlainRule]) -> Size? {
+  rules.find_where(rule => rule.name != @name and rule.group == @group and rule.pins.has(number))
+}
+
+fn PlainRule.has_bucket_of(self, number: u64) -> Bool {
   salt = if @group is some(group) { "group {group}" } else { "rollout {@name}" }
   @quarters.has(Int(hash("{salt} {number}") % 1_000 / 250))
 }
 
 fn PlainRule.value_for(self, setting: Str, number: u64) -> Text? {
-  @value_in(setting, Int(hash("arm {@name} {number}") % u64(@arms.size)))
+  @value_in(setting, @arms.find(@arm_of(number)) else panic("that's no arm"))
+}
+
+fn PlainRule.arm_of(self, number: u64) -> Text {
+  @pins.get(number) else @arms[Int(hash("arm {@name} {number}") % u64(@arms.size))]
 }
 
 fn PlainRule.value_in(self, setting: Str, arm: Int) -> Text? {
@@ -89,7 +106,10 @@ fn Model.offers(self, setting: Str) -> Set<Text> {
   var offers = Set<Text>()
   for rule in @rules {
     segment: Text = if rule.is_for_vips { "tier {@vip_tier}" } else { "everyone" }
-    audience = "{segment} in {rule.quarters.sorted()} of {rule.group else "-"}"
+    pinned = rule.pins.filter_map((number, arm) => (number, try rule.arms.find(arm))).sorted()
+    away =
+      testers.filter(number => rule.has_bucket_of(number) and not rule.has_player(number, @rules))
+    audience = "{segment} in {rule.quarters.sorted()} of {rule.group else "-"} +{pinned} -{away}"
     for arm in 0..rule.arms.size {
       value = rule.value_in(setting, arm) else continue
       offers.add("{rule.name} gives {value} to arm {arm} of {rule.arms.size} of {audience}")
@@ -110,14 +130,19 @@ fn Model.place_of(self, name: Str) -> Size? { @rules.find_where(rule => rule.nam
 
 // Whether an experiment with this setting has started, gained buckets or gained the setting in
 // this draft. One that was removed and written again has started, and so has one whose list of
-// arms has changed.
-pub fn Model.starts_testing(self, setting: Str) -> Bool {
+// arms has changed, or that has a tester in an arm that they weren't in.
+pub fn Model.starts_testing(self, earlier: Model, setting: Str) -> Bool {
   @rules.any(rule => {
     if rule.group is none or not rule.gives.has(setting) { return false }
     was = @published.first_where(other => other.name == rule.name) else return true
     not was.gives.has(setting)
       or (was.group is not none and was.arms != rule.arms)
       or rule.quarters.any(quarter => was.group != rule.group or not was.quarters.has(quarter))
+      or testers.any(number => {
+        was_in = was.group == rule.group and was.has_player(number, earlier.rules)
+        rule.has_player(number, @rules)
+          and not (was_in and was.arm_of(number) == rule.arm_of(number))
+      })
   })
 }
 
@@ -154,7 +179,7 @@ pub fn Model.restore(edit self, wanted: Model, ended: [Text]) -> List<Text> {
 
 // Makes a random edit, and returns the lines that make it.
 pub fn Model.edit_at_random(edit self, edit rng: random.Rng) -> Text {
-  choice = rng.below(13)
+  choice = rng.below(16)
   if choice == 0 {
     setting = settings[rng.below(3)]
     @defaults[setting] = "{rng.below(2)}"
@@ -167,6 +192,7 @@ pub fn Model.edit_at_random(edit self, edit rng: random.Rng) -> Text {
   } else if choice == 4 and not @rules.is_empty() {
     var rule = @remove_rule(rng.below(@rules.size))
     rule.quarters = @take_quarters(rule.name, rule.group, rule.quarters.size)
+    rule.pins.clear()
     @rules.push(rule)
     "remove rule {rule.name}\n{rule.command()}"
   } else if choice == 5 and not @rules.is_empty() {
@@ -177,6 +203,8 @@ pub fn Model.edit_at_random(edit self, edit rng: random.Rng) -> Text {
     @remove_setting(copy @defaults.keys()[rng.below(@defaults.size)])
   } else if choice == 8 and @rules.any(rule => rule.group is not none) {
     @rearrange_random_arms(edit rng)
+  } else if choice >= 13 and @rules.any(rule => rule.group is not none) {
+    @change_random_pin(edit rng)
   } else {
     @write_random_rule(edit rng)
   }
@@ -233,12 +261,45 @@ fn Model.revise_random_rule(edit self, edit rng: random.Rng) -> Text {
 
 // Changes the number, order or names of an experiment's arms, and not its buckets or settings.
 fn Model.rearrange_random_arms(edit self, edit rng: random.Rng) -> Text {
-  places = List.filled_by(@rules.size, at => at).filter(at => @rules[at].group is not none)
-  edit rule = @rules[places[rng.below(places.size)]]
+  at = @random_experiment(edit rng)
+  edit rule = @rules[at]
   rule.arms = arm_names
   rng.shuffle(edit rule.arms)
   rule.arms.truncate(2 + rng.below(2))
+  rule.pins.retain((_, arm) => rule.arms.has(arm))
   rule.command()
+}
+
+fn Model.random_experiment(self, edit rng: random.Rng) -> Size {
+  places = List.filled_by(@rules.size, at => at).filter(at => @rules[at].group is not none)
+  places[rng.below(places.size)]
+}
+
+fn Model.change_random_pin(edit self, edit rng: random.Rng) -> Text {
+  at = @random_experiment(edit rng)
+  rule = copy @rules[at]
+  if not rule.pins.is_empty() and rng.below(2) == 0 {
+    leaver = rule.pins.keys()[rng.below(rule.pins.size)]
+    @rules[at].pins.swap_remove(leaver)
+    return "remove pin {rule.name} {leaver}"
+  }
+
+  number = testers[rng.below(testers.size)]
+  arm = rule.arms[rng.below(rule.arms.size)]
+  @rules[at].pins[number] = arm
+  "{@remove_rival_pins(copy @rules[at])}pin {rule.name} {number} {arm}"
+}
+
+// Makes way for the rule's pins in its group.
+fn Model.remove_rival_pins(edit self, rule: PlainRule) -> Text {
+  var lines = ""
+  for number, _ in rule.pins {
+    at = rule.rival_with_pin(number, @rules) else continue
+    @rules[at].pins.swap_remove(number)
+    lines.add("remove pin {@rules[at].name} {number}\n")
+  }
+
+  lines
 }
 
 fn Model.write_random_rule(edit self, edit rng: random.Rng) -> Text {
@@ -249,7 +310,7 @@ fn Model.write_random_rule(edit self, edit rng: random.Rng) -> Text {
     else => "g"
   }
 
-  rule = PlainRule {
+  var rule = PlainRule {
     name,
     group,
     is_for_vips: rng.below(3) == 0,
@@ -260,9 +321,14 @@ fn Model.write_random_rule(edit self, edit rng: random.Rng) -> Text {
     quarters: @take_quarters(name, group, rng.below(5)),
   }
 
-  if @place_of(name) is some(at) { @rules[at] = rule } else { @rules.push(rule) }
+  if @place_of(name) is some(at) {
+    rule.pins = @rules[at].pins.filter((_, arm) => group is not none and rule.arms.has(arm))
+    @rules[at] = rule
+  } else {
+    @rules.push(rule)
+  }
 
-  @define(rule.gives) + rule.command()
+  @define(rule.gives) + @remove_rival_pins(rule) + rule.command()
 }
 
 // An experiment's published quarters come first, then any others that it has, and then its group's

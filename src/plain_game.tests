@@ -6,7 +6,7 @@ pub data Level {
   began: Int,
   is_disrupted: Bool = false,  // whether there's been a disruptive publish during it
   touched: Set<Text> = Set(),  // by those publishes
-  tested: Set<Text> = Set(),   // by experiments that started, grew or changed their arms during it
+  tested: Set<Text> = Set(),   // by experiments that started, or got new players or arms, in it
 }
 
 fn Level.holds(self, setting: Str) -> Bool {
@@ -28,7 +28,7 @@ fn PlainGame.due(self, plain: Model) -> Map<Text, Text> { plain.values_for(@numb
 
 pub fn PlainGame.note_publish(edit self, earlier: Model, plain: Model, is_disruptive: Bool) {
   edit level = @level else return
-  level.tested.extend(model.settings.filter(setting => plain.starts_testing(setting)))
+  level.tested.extend(model.settings.filter(setting => plain.starts_testing(earlier, setting)))
   if is_disruptive {
     level.is_disrupted = true
     level.touched.extend(model.settings.filter(setting => plain.touches(earlier, setting)))
