@@ -130,18 +130,26 @@ fn publish_on_a_full_broker(port: net.Port) {
 // A name or a value of the greatest length.
 fn word(number: Int) -> Text { number.zero_pad(64) }
 
+// A player's number of the greatest length.
+fn tester(number: Int) -> Text { "1{number.zero_pad(19)}" }
+
 fn pairs(count: Size, value: Int) -> Text {
   List.filled_by(count, at => "{word(at)}={word(value)}").join(" ")
 }
 
-// As many settings, segments and experiments as are allowed, with lines near the longest.
+// As many settings, segments, experiments and pins as are allowed, with lines near the longest.
 fn largest_rules() -> List<Text> {
   choices = List.filled_by(120, at => word(at)).join(",")
   conditions = List.filled_by(16, at => "{word(at)}={choices}").join(" ")
   arms = List.filled_by(8, at => "{word(at)} {pairs(32, 1)}").join(" | ")
-  List.filled_by(256, at => "setting {word(at)} {word(1)}")
+  var lines = List.filled_by(256, at => "setting {word(at)} {word(1)}")
     + List.filled_by(256, at => "segment {word(at)} {conditions}")
-    + List.filled_by(256, at => "experiment {word(at)} in {word(at)} {word(at)} 100% {arms}")
+  for at in 0..256 {
+    lines.push("experiment {word(at)} in {word(at)} {word(at)} 100% {arms}")
+    for pin in 0..32 { lines.push("pin {word(at)} {tester(pin)} {word(pin % 8)}") }
+  }
+
+  lines
 }
 
 fn publish_the_largest_rules(port: net.Port) {
@@ -244,6 +252,26 @@ fn fill_the_history_of_a_small_broker(port: net.Port) {
   compare(designer.ask("restore 80"), "ok")
 }
 
+// A publish has the most pins to compare when they're all in one group.
+fn fill_a_group_with_pins(port: net.Port) {
+  var designer = sign_in(port, 0), game = Client(port)
+  compare(game.ask("subscribe {tester(256 * 32 - 1)}"), "ok 0")
+  compare(designer.ask("setting board plain"), "ok")
+  for at in 0..256 {
+    compare(designer.ask("experiment e{at} in play everyone 0% a | b board={at}"), "ok")
+  }
+
+  compare(designer.ask("publish"), "ok 1")
+  compare(game.receive(), "push 1 board=plain")
+  for at in 0..256 * 32 { compare(designer.ask("pin e{at / 32} {tester(at)} b"), "ok") }
+
+  compare(designer.ask("publish"), "ok 2")
+  compare(game.receive(), "push 2 board=255")
+  compare(designer.ask("restore 1"), "ok")
+  compare(designer.ask("publish"), "ok 3")
+  compare(game.receive(), "push 3 board=plain")
+}
+
 fn main() {
   port = settings.port("PORT") else panic("PORT isn't set")
   with_broker(port, () => push_to_a_crowd(port))
@@ -255,6 +283,7 @@ fn main() {
   }
 
   with_broker(port, () => go_back_to_the_largest_rules(port))
+  with_broker(port, () => fill_a_group_with_pins(port), folder: "pins", memory_limit: "128MB")
   with_broker(
     port,
     () => fill_the_history_of_a_small_broker(port),
