@@ -1,11 +1,10 @@
 // Proves what holds for a game during a level. The broker never runs this code.
-import ./buckets
 import ./changes { Changes }
 import ./draft { Draft }
 import ./player { Player }
 import ./release { Release, Timing, Version }
 import ./revision
-import ./rulebook { Rulebook }
+import ./rulebook { groups_are_exclusive, Rulebook }
 import ./session { Session }
 import ./words { Name, Values }
 
@@ -86,8 +85,8 @@ spec fn Trace.clashes_with(self, other: Trace) -> Bool {
   }
 }
 
-// If another experiment has the player's bucket by now, all of its settings are newly tested. So
-// if the level holds anything, it holds those.
+// If another of the group's experiments admits the player by now, all of its settings are newly
+// tested. So if the level holds anything, it holds those.
 spec fn Trace.has_only_new_rivals(self, current: Release, births: Births, began: Version) -> Bool {
   opaque
   every name: Name {
@@ -95,7 +94,7 @@ spec fn Trace.has_only_new_rivals(self, current: Release, births: Births, began:
       if @is_from(name, group) {
         every rival, rule in current.book.rules {
           if @tells_apart(name, rival, births)
-              and rule.has_bucket(group, buckets.in_group(group, @player.number)) {
+              and current.book.arm_in(rival, group, @player.number) is not none {
             every setting: Name {
               if rule.gives(setting) { current.is_newly_tested(setting, began) }
             }
@@ -128,7 +127,7 @@ spec fn Trace.has_only_new_arms(self, current: Release, began: Version) -> Bool 
   every name, rule in current.book.rules {
     if @arm_in(name) is some(arm)
         and rule.kind is :experiment(experiment)
-        and rule.covers(name, @player.number)
+        and current.book.admits(name, @player.number)
         and experiment.arm_of(name, @player.number) != arm {
       every setting: Name {
         if rule.gives(setting) { current.is_newly_tested(setting, began) }
@@ -142,14 +141,10 @@ pub fn Level.start(current: Release, take game: Session, first: Name, second: Na
 
   game.start_level(current)
   _ = game.sync(current)
-  Level {
-    current,
-    births: Map(),
-    began: current.version,
-    first: Trace { setting: first, book: current.book, births: Map(), player: game.player },
-    second: Trace { setting: second, book: current.book, births: Map(), player: game.player },
-    game,
-  }
+  one = Trace { setting: first, book: current.book, births: Map(), player: game.player }
+  other = Trace { setting: second, book: current.book, births: Map(), player: game.player }
+  proof fresh_values_agree(one, other)
+  Level { current, births: Map(), began: current.version, first: one, second: other, game }
 }
 
 // The draft may be any at all, such as a restored one. The game needn't hear of it, as when it's
@@ -160,7 +155,7 @@ pub fn Level.publish(edit self, draft: Draft, timing: Timing) {
   @current.publish(draft, timing)
   @births = births_after(@births, draft, @current.version)
 
-  // An experiment that's given the player's bucket has its settings marked.
+  // An experiment that's given the player, by their bucket or a pin, has its settings marked.
   proof rivals_stay_new(@first, before, earlier, draft, @current, @births, @began)
   proof rivals_stay_new(@second, before, earlier, draft, @current, @births, @began)
 
@@ -258,6 +253,14 @@ proof fn fresh_values_agree(first: Trace, second: Trace) {
   require first.player.number == second.player.number
 
   claim not first.clashes_with(second) and not first.mixes_arms_with(second)
+
+  if first.book.winner(first.player, first.setting) is some(name)
+      and first.book.winner(second.player, second.setting) is some(rival)
+      and name != rival
+      and first.book.rules[name].group() is some(group)
+      and first.book.rules[rival].group() == group {
+    groups_are_exclusive(first.book, name, rival, first.player, second.player)
+  }
 }
 
 proof fn held_and_fresh_agree(held: Trace, fresh: Trace, current: Release, began: Version) {
@@ -268,7 +271,7 @@ proof fn held_and_fresh_agree(held: Trace, fresh: Trace, current: Release, began
   claim not held.clashes_with(fresh) and not fresh.clashes_with(held)
   claim not held.mixes_arms_with(fresh) and not fresh.mixes_arms_with(held)
 
-  // The fresh value's experiment has had the player's bucket, and the same arms, since the level
+  // The fresh value's experiment has admitted the player, to the same arm, since the level
   // began. So a held value can't be from another experiment or arm.
   prove not current.is_newly_tested(fresh.setting, began)
 
@@ -276,7 +279,7 @@ proof fn held_and_fresh_agree(held: Trace, fresh: Trace, current: Release, began
     prove current.book.offer(rival, fresh.player, fresh.setting) is not none
     prove current.book.rules[rival].gives(fresh.setting)
     if current.book.rules[rival].group() is some(group) {
-      prove current.book.rules[rival].has_bucket(group, buckets.in_group(group, held.player.number))
+      prove current.book.arm_in(rival, group, held.player.number) is not none
     }
   }
 }

@@ -81,18 +81,22 @@ spec fn keeps_audience(before: Rulebook, after: Rulebook, name: Name) -> Bool {
   was = before.rules.get(name) else return false
   now = after.rules.get(name) else return false
   before.segments.get(was.segment) == after.segments.get(now.segment)
-    and was.group() == now.group()
+    and keeps_buckets(was, now)
+    and every number: PlayerNumber {
+      was.pin_place(number) == now.pin_place(number)
+        and if was.group() is some(group) and was.covers(name, number) {
+          before.is_pinned_in(group, number) == after.is_pinned_in(group, number)
+        }
+    }
+}
+
+spec fn keeps_buckets(was: Rule, now: Rule) -> Bool {
+  was.group() == now.group()
     and was.arm_count() == now.arm_count()
     and if was.group() is some(group) {
-      (every bucket: Bucket {
+      every bucket: Bucket {
         was.has_bucket(group, bucket) == now.has_bucket(group, bucket)
-      })
-        and every number: PlayerNumber {
-          was.pin_place(number) == now.pin_place(number)
-            and if was.covers(name, number) {
-              before.is_pinned_in(group, number) == after.is_pinned_in(group, number)
-            }
-        }
+      }
     } else {
       was.share() == now.share()
     }
@@ -133,6 +137,13 @@ fn newly_tested_by_rule(before: Rulebook, draft: Draft, name: Name) -> Set<Name>
       and not rule.has_other_arms(was)
       and experiment.buckets.all(bucket => was.has_bucket(experiment.group, bucket))
       and not gains_a_player_by_pins(before, draft.book, name, experiment.group) {
+    // A player who has no pin goes by their bucket, so they were in the same arm already.
+    prove every number: PlayerNumber {
+      not enters_an_arm(before, draft.book, name, experiment.group, number)
+    } by {
+      unpinned_players_stay(before, draft.book, name, experiment.group, number)
+    }
+
     settings.remove_all(Set.of(was.settings()))
   }
 
@@ -219,6 +230,12 @@ fn has_same_audience(before: Rulebook, after: Rulebook, name: Name) -> Bool {
 
 // Whether the rule has the bucket of a player who is pinned in its group in only one of the books.
 fn covers_a_changed_pin(before: Rulebook, after: Rulebook, name: Name, rule: Rule) -> Bool {
+  claim result
+    == (rule.group() is some(own) and any number: PlayerNumber {
+      rule.covers(name, number)
+        and before.is_pinned_in(own, number) != after.is_pinned_in(own, number)
+    })
+
   group = rule.group() else return false
   was_pinned = before.pinned_players(group)
   pinned = after.pinned_players(group)
@@ -227,6 +244,8 @@ fn covers_a_changed_pin(before: Rulebook, after: Rulebook, name: Name, rule: Rul
 }
 
 fn has_same_buckets(was: Rule, now: Rule) -> Bool {
+  claim result == keeps_buckets(was, now)
+
   match (was.kind, now.kind) {
     (:rollout(a), :rollout(b)) => a.share == b.share
     (:experiment(a), :experiment(b)) =>

@@ -54,6 +54,9 @@ proof fn untouched_offers_stay(
     // The player is in both rules or neither, and their arm gives the same value.
     prove before.is_in_segment(was.segment, player) == after.is_in_segment(now.segment, player)
     prove was.covers(name, player.number) == now.covers(name, player.number)
+    prove was.pin_place(player.number) == now.pin_place(player.number)
+    prove was.has_pin(player.number) == now.has_pin(player.number)
+    prove before.admits(name, player.number) == after.admits(name, player.number)
     prove was.values_for(name, player.number).get(setting)
       == now.values_for(name, player.number).get(setting)
   }
@@ -75,13 +78,38 @@ pub proof fn nothing_is_touched_needlessly(before: Rulebook, after: Rulebook, se
   prove every name: Name { not rule_touches(before, after, name, setting) }
 }
 
-// Whether the rule and its segment are as they were, and it still loses to the rules that it did.
+// Whether the rule and its segment are as they were, the same players of its buckets are pinned in
+// its group, and it still loses to the rules that it did.
 spec fn is_left_alone(before: Rulebook, after: Rulebook, name: Name) -> Bool {
   before.rules.get(name) is some(was)
     and after.rules.get(name) is some(now)
     and identical(was, now)
     and identical(before.segments.get(was.segment), after.segments.get(was.segment))
+    and (every number: PlayerNumber {
+      if was.group() is some(group) and was.covers(name, number) {
+        before.is_pinned_in(group, number) == after.is_pinned_in(group, number)
+      }
+    })
     and every other, _ in after.rules {
       if before.comes_before(name, other) { after.comes_before(name, other) }
     }
+}
+
+// Without a pin, a player comes into an arm only if the experiment gains buckets or changes arms.
+proof fn unpinned_players_stay(
+  before: Rulebook,
+  after: Rulebook,
+  name: Name,
+  group: Name,
+  number: PlayerNumber,
+) {
+  require before.rules.get(name) is some(was)
+    and after.rules.get(name) is some(now)
+    and now.kind is :experiment(experiment)
+    and not now.has_other_arms(was)
+    and experiment.buckets.all(bucket => was.has_bucket(group, bucket))
+
+  claim before.is_pinned_in(group, number)
+    or after.is_pinned_in(group, number)
+    or not enters_an_arm(before, after, name, group, number)
 }

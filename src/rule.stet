@@ -145,6 +145,11 @@ pub spec fn Rule.is_resized(self, was: Rule) -> Bool {
   }
 }
 
+// Whether both pin the same players in the same group, to arms of the same names.
+pub spec fn Rule.has_same_pins(self, was: Rule) -> Bool {
+  @group() == was.group() and every number: PlayerNumber { @pin(number) == was.pin(number) }
+}
+
 // Whether the rule is `was`, but with some buckets from `free` in place of as many of its own.
 // Those before its first `wanted` one haven't moved.
 pub spec fn Rule.is_moved_from(
@@ -202,6 +207,14 @@ pub fn Rule.is_apart_from(self, other: Rule) -> Bool {
 pub fn Rule.shares_a_pin(self, other: Rule) -> Bool {
   @kind is :experiment(experiment)
     and experiment.pins.any((number, _) => other.has_pin_in(experiment.group, number))
+}
+
+pub proof fn same_pins_stay_apart(was: Rule, rival_was: Rule, now: Rule, rival: Rule) {
+  claim if now.has_same_pins(was)
+      and rival.has_same_pins(rival_was)
+      and not was.shares_a_pin(rival_was) {
+    not now.shares_a_pin(rival) and not rival.shares_a_pin(now)
+  }
 }
 
 // Whether the player's bucket is one of the rule's.

@@ -3,7 +3,7 @@ import bytes { Bytes }
 import ./buckets { Bucket, bucket_count, Share }
 import ./player { Player, PlayerNumber }
 import ./refusal { Refusal }
-import ./rule { max_pins, Rule }
+import ./rule { Experiment, max_pins, Pins, Rule, same_pins_stay_apart }
 import ./segment { same_conditions_match_alike, Segment }
 import ./words { Name, Value, Values }
 
@@ -181,6 +181,11 @@ fn Rulebook.applies(
   rule.covers(name, player.number) and @is_in_segment(rule.segment, player)
 }
 
+// The arm that the player is pinned to, in the experiment of this name.
+pub spec fn Rulebook.pin(self, name: Name, number: PlayerNumber) -> Name? {
+  (try @rules.get(name)).pin(number)
+}
+
 pub spec fn Rulebook.is_pinned_in(self, group: Name, number: PlayerNumber) -> Bool {
   any _, rule in @rules { rule.has_pin_in(group, number) }
 }
@@ -190,6 +195,11 @@ pub fn Rulebook.pinned_players(self, group: Name) -> Set<PlayerNumber> {
 
   var numbers = Set<PlayerNumber>()
   for _, rule in @rules {
+    invariant every number: PlayerNumber {
+      numbers.has(number)
+        == any name, done in @rules { not _rest.has(name) and done.has_pin_in(group, number) }
+    }
+
     if rule.kind is :experiment(experiment) and experiment.group == group {
       numbers.extend(experiment.pins.keys())
     }
@@ -366,13 +376,17 @@ fn Rulebook.put_rule(
   share: Share,
   published: Map<Name, Rule>,
 ) {
-  // Writing a rule again with a higher percentage keeps its players, just as `ramp` does.
+  // Writing a rule again with a higher percentage keeps its players, just as `ramp` does, apart
+  // from any whose pin goes with its arm.
   claim if (old @rules).get(name) is some(was)
       and share >= was.share()
       and was.segment == (old rule).segment
       and was.group() == (old rule).group() {
     every player: Player {
-      if (old self).includes(name, player) { @includes(name, player) }
+      if (old self).includes(name, player)
+          and @pin(name, player.number) == (old self).pin(name, player.number) {
+        @includes(name, player)
+      }
     }
   }
 
@@ -385,12 +399,27 @@ fn Rulebook.put_rule(
   }
 
   if @rules.size >= max_rules and not @rules.has(name) { fail Refusal.too_many("rules", max_rules) }
-  if edit rule.kind is :experiment(experiment) and @rules.get(name) is some(was) {
-    experiment.pins = was.pins().filter((_, arm) => experiment.arms.has(arm))
-    for number, _ in experiment.pins { @check_no_rival_pin(name, experiment.group, number) }
+  if edit rule.kind is :experiment(experiment) { experiment.pins = @kept_pins(name, experiment) }
+  @place(name, rule, share, published)
+}
+
+fn Rulebook.kept_pins(self, name: Name, rewritten: Experiment) -> Pins {
+  claim if succeeds {
+    every number: PlayerNumber {
+      result.get(number)
+        == if @pin(name, number) is some(arm) and rewritten.arms.has(arm) { arm } else { none }
+    }
   }
 
-  @place(name, rule, share, published)
+  claim if succeeds {
+    every number, _ in result { not @has_rival_pin(name, rewritten.group, number) }
+  }
+
+  was = @rules.get(name) else return Map()
+  kept = was.pins().filter((_, arm) => rewritten.arms.has(arm))
+  for number, _ in kept { @check_no_rival_pin(name, rewritten.group, number) }
+
+  kept
 }
 
 fn Rulebook.ramp(edit self, name: Name, share: Share, published: Map<Name, Rule>) {
@@ -417,6 +446,7 @@ fn Rulebook.place(
   published: Map<Name, Rule>,
 ) {
   proved require rule.segment == everyone or @segments.has(rule.segment)
+  proved require every other, rival in @rules { other == name or not rule.shares_a_pin(rival) }
 
   // The rule gets its whole percentage, and every other keeps its own.
   claim if succeeds {
@@ -428,9 +458,28 @@ fn Rulebook.place(
       or (@rules.get(other) is some(now) and now.share() == was.share() and now.is_resized(was))
   }
 
+  claim if succeeds {
+    every other, now in @rules {
+      if other == name {
+        now.has_same_pins(old rule)
+      } else {
+        (old @rules).get(other) is some(was) and now.has_same_pins(was)
+      }
+    }
+  }
+
   match edit rule.kind {
     :rollout(rollout) => rollout.share = share
     :experiment(experiment) => experiment.buckets = @allot(name, experiment.group, share, published)
+  }
+
+  // Moving buckets changes no pins.
+  prove every other, rival in @rules {
+    if other != name {
+      not rule.shares_a_pin(rival) and not rival.shares_a_pin(rule)
+    }
+  } by {
+    same_pins_stay_apart(old rule, (old @rules)[other], rule, rival)
   }
 
   @rules[name] = rule
@@ -446,6 +495,10 @@ fn Rulebook.allot(
   published: Map<Name, Rule>,
 ) -> List<Bucket> {
   claim if fails { identical(self, old self) }
+  claim every other, rule in @rules {
+    (old @rules).get(other) is some(was) and rule.has_same_pins(was)
+  }
+
   claim if are_apart(published) and (old self).carries_on(published) {
     every other, rule in @rules {
       if other != name and published.get(other) is some(was) { rule.carries_on(was) }
@@ -553,7 +606,7 @@ fn Rulebook.put_pin(edit self, name: Name, number: PlayerNumber, arm: Name) {
   }
 
   @check_no_rival_pin(name, experiment.group, number)
-  experiment.pins[number] = arm
+  experiment.pins[number] = arm  // allow(slow-guard): there are at most `max_pins`.
   @rules[name] = rule
 }
 
@@ -561,10 +614,16 @@ fn Rulebook.remove_pin(edit self, name: Name, number: PlayerNumber) {
   edit rule = @rules.get(name) else fail Refusal.missing("experiment", name)
   :experiment(experiment) = edit rule.kind else fail Refusal.missing("experiment", name)
   if not experiment.pins.has(number) { fail Refusal.not_pinned(number) }
-  experiment.pins.swap_remove(number)
+  experiment.pins.swap_remove(number)  // allow(slow-guard): there are at most `max_pins`.
+}
+
+spec fn Rulebook.has_rival_pin(self, name: Name, group: Name, number: PlayerNumber) -> Bool {
+  any other, rule in @rules { other != name and rule.has_pin_in(group, number) }
 }
 
 fn Rulebook.check_no_rival_pin(self, name: Name, group: Name, number: PlayerNumber) {
+  claim fails == @has_rival_pin(name, group, number)
+
   for other, rule in @rules {
     if other != name and rule.has_pin_in(group, number) { fail Refusal.pinned(number, other) }
   }

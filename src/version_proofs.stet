@@ -1,11 +1,18 @@
 // Proves what holds from one published version to the next, whatever the draft tried on the way.
 // The broker never runs this code.
 import ./draft { Draft, is_carried_on }
-import ./player { Player }
+import ./player { Player, PlayerNumber }
 import ./release { Release, Timing, Version }
 import ./rulebook { Edit, Rulebook }
 import ./session { Session }
 import ./words { Name }
+
+// Whether the player has lost their pin in the experiment, or has one elsewhere in its group. That
+// can take them out of it at any percentage.
+spec fn is_pinned_out(before: Rulebook, after: Rulebook, name: Name, number: PlayerNumber) -> Bool {
+  (before.pin(name, number) is not none and after.pin(name, number) is none)
+    or after.is_pinned_away(name, number)
+}
 
 // What a designer does: begins a draft, tries any edits, of which some may be refused, and
 // publishes.
@@ -21,7 +28,9 @@ pub fn next_release(current: Release, edits: [Edit], timing: Timing) -> Release 
         and (was.kind is :rollout(_)
           or not edits.any(change => change is :remove_rule(removed) and removed == name)) {
       every player: Player {
-        if current.book.includes(name, player) and result.book.is_in_segment(now.segment, player) {
+        if current.book.includes(name, player)
+            and result.book.is_in_segment(now.segment, player)
+            and not is_pinned_out(current.book, result.book, name, player.number) {
           result.book.includes(name, player)
         }
       }
@@ -29,13 +38,16 @@ pub fn next_release(current: Release, edits: [Edit], timing: Timing) -> Release 
   }
 
   // If a rule is only ramped, and ends no lower, its players stay and it gives them the same
-  // values.
+  // values, unless their own pins have changed.
   claim succeeds and every name, was in current.book.rules {
     if every change in edits {
       not change.replaces_rule(name) and not change.replaces_segment(was.segment)
     } {
       result.book.rules.get(name) is some(now) and every player: Player {
-        if now.share() >= was.share() and current.book.includes(name, player) {
+        if now.share() >= was.share()
+            and current.book.includes(name, player)
+            and now.pin(player.number) == was.pin(player.number)
+            and not result.book.is_pinned_away(name, player.number) {
           result.book.includes(name, player) and every setting: Name {
             result.book.offer(name, player, setting) == current.book.offer(name, player, setting)
           }
@@ -122,7 +134,9 @@ pub fn next_restored_release(
             and (rule.kind is :rollout(_) or is_carried_on(name, rule, version, current))
             and not edits.any(change => change is :remove_rule(removed) and removed == name))) {
       every player: Player {
-        if current.book.includes(name, player) and result.book.is_in_segment(now.segment, player) {
+        if current.book.includes(name, player)
+            and result.book.is_in_segment(now.segment, player)
+            and not is_pinned_out(current.book, result.book, name, player.number) {
           result.book.includes(name, player)
         }
       }
@@ -147,7 +161,8 @@ pub fn next_restored_release(
 }
 
 // While an experiment has the same arms in the same order, a player who is in it gets the values of
-// the same arm. Its percentage, its segment, its values and the player's traits may all change.
+// the same arm, unless their pin changes. Its percentage, its segment, its values, its other pins
+// and the player's traits may all change.
 pub proof fn players_keep_their_arm(
   before: Rulebook,
   after: Rulebook,
@@ -159,7 +174,8 @@ pub proof fn players_keep_their_arm(
 
   claim if before.rules[name].kind is :experiment(was)
       and after.rules[name].kind is :experiment(now)
-      and was.arms.keys() == now.arms.keys() {
+      and was.arms.keys() == now.arms.keys()
+      and was.pins.get(player.number) == now.pins.get(player.number) {
     arm = was.arm_of(name, player.number)
     every setting: Name {
       before.offer(name, player, setting) == was.arms[arm].get(setting)
