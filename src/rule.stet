@@ -150,6 +150,15 @@ pub spec fn Rule.has_same_pins(self, was: Rule) -> Bool {
   @group() == was.group() and every number: PlayerNumber { @pin(number) == was.pin(number) }
 }
 
+// Whether the rule is `was`, except perhaps for one player's pin.
+pub spec fn Rule.only_repins(self, was: Rule, number: PlayerNumber) -> Bool {
+  :experiment(earlier) = was.kind else return identical(self, was)
+  :experiment(now) = @kind else return false
+  @is_resized(was) and now.buckets == earlier.buckets and every other: PlayerNumber {
+    other == number or now.pins.get(other) == earlier.pins.get(other)
+  }
+}
+
 // Whether the rule is `was`, but with some buckets from `free` in place of as many of its own.
 // Those before its first `wanted` one haven't moved.
 pub spec fn Rule.is_moved_from(

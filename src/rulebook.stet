@@ -307,6 +307,30 @@ pub spec fn Rulebook.spares_the_rest(self, before: Rulebook, change: Edit) -> Bo
     }
 }
 
+// The arm that a player is pinned to in an experiment, once the edit has been made to `before`.
+spec fn Edit.pin_after(self, before: Rulebook, name: Name, number: PlayerNumber) -> Name? {
+  match self {
+    :put_pin(named, player, arm) if named == name and player == number => arm
+    :remove_pin(named, player) if named == name and player == number => none
+    :remove_rule(named) if named == name => none
+    :put_rule(named, rule, _) if named == name => {
+      arm = try before.pin(name, number)
+      if rule.kind is :experiment(experiment) and experiment.arms.has(arm) { arm } else { none }
+    }
+    else => before.pin(name, number)
+  }
+}
+
+// Whether the rules are those of `before`, in the same order, except for one player's pins.
+pub spec fn Rulebook.only_repins(self, before: Rulebook, number: PlayerNumber) -> Bool {
+  identical(@defaults, before.defaults)
+    and identical(@segments, before.segments)
+    and @rules.keys() == before.rules.keys()
+    and every name, was in before.rules {
+      @rules.get(name) is some(now) and now.only_repins(was, number)
+    }
+}
+
 // `published` has the rules whose buckets an experiment of the same name may take back.
 pub fn Rulebook.apply(edit self, change: Edit, published: Map<Name, Rule>) {
   claim if are_apart(published) and (old self).carries_on(published) { @carries_on(published) }
@@ -322,6 +346,18 @@ pub fn Rulebook.apply(edit self, change: Edit, published: Map<Name, Rule>) {
 
   claim if succeeds and change is :ramp(name, share) {
     @rules.get(name) is some(now) and now.share() == share
+  }
+
+  claim if succeeds {
+    every name: Name {
+      every number: PlayerNumber {
+        @pin(name, number) == change.pin_after(old self, name, number)
+      }
+    }
+  }
+
+  claim if change is :put_pin(_, number, _) | :remove_pin(_, number) {
+    @only_repins(old self, number)
   }
 
   match change {
@@ -598,6 +634,13 @@ fn Rulebook.remove_rule(edit self, name: Name) {
 }
 
 fn Rulebook.put_pin(edit self, name: Name, number: PlayerNumber, arm: Name) {
+  claim succeeds
+    == ((old @rules).get(name) is some(was)
+      and was.kind is :experiment(earlier)
+      and earlier.arms.has(arm)
+      and (earlier.pins.size < 32 or earlier.pins.has(number))
+      and not (old self).is_pinned_away(name, number))
+
   var rule = copy @rules.get(name) else fail Refusal.missing("experiment", name)
   :experiment(experiment) = edit rule.kind else fail Refusal.missing("experiment", name)
   if not experiment.arms.has(arm) { fail Refusal.missing("arm", arm) }
@@ -611,6 +654,8 @@ fn Rulebook.put_pin(edit self, name: Name, number: PlayerNumber, arm: Name) {
 }
 
 fn Rulebook.remove_pin(edit self, name: Name, number: PlayerNumber) {
+  claim succeeds == ((old self).pin(name, number) is not none)
+
   edit rule = @rules.get(name) else fail Refusal.missing("experiment", name)
   :experiment(experiment) = edit rule.kind else fail Refusal.missing("experiment", name)
   if not experiment.pins.has(number) { fail Refusal.not_pinned(number) }
