@@ -66,6 +66,8 @@ A designer's first line is `login TOKEN`. Edits go into a draft, which belongs t
 | `rollout NAME SEGMENT 12.5% SETTING=VALUE…` | Gives values to a share of a segment. |
 | `experiment NAME in GROUP SEGMENT 20% ARM SETTING=VALUE… \| ARM …` | Takes a share of an exclusive group, and splits those of its players who are in the segment evenly among the arms. A control arm needs no values. |
 | `ramp NAME 50%` | Changes a rule's percentage. |
+| `pin EXPERIMENT PLAYER ARM` | Puts a player in that arm, whatever their bucket and traits, even at 0%. Pinning them there again replaces the arm. |
+| `remove pin EXPERIMENT PLAYER` | Leaves the player to their bucket and traits again. |
 | `remove setting NAME`, `remove segment NAME`, `remove rule NAME` | Removes it, unless a rule needs it. |
 
 Defining a name again replaces it. If two rules give a player the same setting, the one that was created later wins.
@@ -84,6 +86,16 @@ Defining a name again replaces it. If two rules give a player the same setting, 
 | `keep` | After any error, `publish` is refused until you `keep` or `discard` the draft, so a script with a typo can't publish half of its edits. |
 
 A refused line gets `error CODE explanation`, and a refused first line also closes the connection. After `error unconfirmed`, or no reply to `publish`, sign in again and check with `show`. The broker ends a connection with `bye full`, `bye idle`, `bye too_long` or `bye shutdown`.
+
+## Pins
+
+A pin lets a tester play an arm on their own account, which needn't be connected. It's part of the rules, so it's drafted, previewed, published, saved and restored with them. It takes no buckets and none of the percentage, and a later rule still wins. `show` lists an experiment's pins after its own line, lowest player first. Both edits get `error missing` if there's no such experiment, arm or pin.
+
+`ramp` keeps an experiment's pins. Writing it again keeps those whose arm it still has, by name. Removing it, or writing it as a rollout or a target, drops them all.
+
+Groups stay exclusive. A pinned player is in none of the group's other experiments, even one that has their bucket. Pinning them in a second one gets `error pinned`, and so does moving an experiment to a group where a player whose pin it keeps is already pinned. Remove one of the pins first, which can be in the same draft.
+
+A change of pins can be held in a level like any other change, as NOTES.md describes. Data from a broker without pins opens with its history, but that broker won't open it again once this one has published.
 
 ## History and going back
 
@@ -107,7 +119,7 @@ In data from a broker that kept no history, the history begins with the current 
 
 ## Buckets
 
-There are 1,000 buckets, so percentages go in steps of 0.1. A player's bucket is the SipHash-2-4, with a key of zeros, of `rollout NAME PLAYER` or `group GROUP PLAYER`, modulo 1,000. Their arm is the same hash of `arm NAME PLAYER`, modulo the number of arms.
+There are 1,000 buckets, so percentages go in steps of 0.1. A player's bucket is the SipHash-2-4, with a key of zeros, of `rollout NAME PLAYER` or `group GROUP PLAYER`, modulo 1,000. Unless they're pinned, their arm is the same hash of `arm NAME PLAYER`, modulo the number of arms.
 
 A rollout has the buckets below its percentage. An experiment grows into its group's lowest free buckets, and shrinks by giving up its newest. A group's experiments can't add up to more than 100%.
 
@@ -115,7 +127,7 @@ Buckets are given up for good only when that's published. Until then, an experim
 
 ## Limits
 
-There may be 256 each of settings, segments and rules, 16 conditions in a segment, 256 choices in a condition, 8 arms, 32 values in a rollout or an arm, and 64 traits. Names and values have up to 64 characters, and a line up to 128 KB. A name is made of `a-z 0-9 _ . -`, and a value of printable ASCII without spaces or `= , |`. A player's number is from 0 to 2^64 - 1, and the number in a comparison from -2^63 to 2^63 - 1, though the trait that it's compared with may be larger.
+There may be 256 each of settings, segments and rules, 16 conditions in a segment, 256 choices in a condition, 8 arms and 32 pins in an experiment, 32 values in a rollout or an arm, and 64 traits. Names and values have up to 64 characters, and a line up to 128 KB. A name is made of `a-z 0-9 _ . -`, and a value of printable ASCII without spaces or `= , |`. A player's number is from 0 to 2^64 - 1, and the number in a comparison from -2^63 to 2^63 - 1, though the trait that it's compared with may be larger.
 
 In a condition with `=` or `!=`, no choice may begin with `<`, `>` or `!`, so a slip such as `level=>10` gets `error syntax`. The right spellings are `>=`, `<=` and `!=`. Those characters may come later in a choice, and may begin a trait's or a setting's value.
 
@@ -125,32 +137,38 @@ The latest 100 versions are kept. Those before the current one may take 32 MiB (
 
 The broker takes a connection for each 512 KB of its memory (`STET_MEMORY`, or else the machine's), up to about two thirds of its limit on open files. Games get `bye full` when only 16 are left, so that designers can still sign in.
 
-The broker serves on one core, and counts previews on another thread. With 10,000 games and 30 experiments, a publish reached everyone in 0.3 s, using 250 MB. With every limit reached, that took 7 to 14 s, during which other replies waited, and 1.8 GB. A full history adds a millisecond or two to a publish of 30 experiments. With every limit reached, it adds about half a second, and 150 MB while that's saved.
+The broker serves on one core, and counts previews on another thread. With 10,000 games and 30 experiments, a publish reached everyone in 0.3 s, using 250 MB. With every limit reached, that took 7 to 14 s, during which other replies waited, and 1.8 GB. A full history adds a millisecond or two to a publish of 30 experiments. With every limit reached, it adds about half a second, and 150 MB while that's saved. The most pins that one group can have, 8,192, add about 0.2 s to a publish.
 
 ## What's proved
 
 **Values**
 - Unless a level is holding it, each of a player's values is from the latest rule that includes them and gives one, or else it's the default. So they're never sent a value from a rule that they aren't in.
-- `<`, `<=`, `>` and `>=` are exact for a trait of any size. The rest of who a rule includes is only tested: the other conditions, and which bucket and arm a player gets.
+- `<`, `<=`, `>` and `>=` are exact for a trait of any size. The rest of who a rule includes is only tested: the other conditions, and which bucket and arm a player gets without a pin.
 - Between levels, a player's values depend only on the rules, their number and their traits, in any order, so reconnecting changes none.
 - Each update has exactly the settings whose values changed for that game. Writing it as a line and sending it are only tested.
 
 **Raising a percentage**
-- From one published version to the next, whatever the draft tried, a rule whose percentage is no lower still includes each of its players who is in its segment. That leaves out a rule that ends in another group or as another kind, and an experiment that was removed on the way or restarted by a restore.
-- If the draft only ramps that rule, and leaves its segment alone, all of its players stay and it gives them the same values.
-- A player who stays in an experiment keeps their arm, as long as it has the same arms in the same order.
+- From one published version to the next, whatever the draft tried, a rule whose percentage is no lower still includes each of its players who is in its segment. That leaves out a rule that ends in another group or as another kind, and an experiment that was removed on the way or restarted by a restore. It also leaves out a player who loses their pin in that experiment, or is pinned elsewhere in its group.
+- If the draft only ramps that rule, and leaves its segment alone, all of its players stay and it gives them the same values, unless their own pins in its group change.
+- A player who stays in an experiment keeps their arm, as long as it has the same arms in the same order, and their pin in it isn't added, changed or removed.
 - A published rule that a draft leaves in the same group, and never removes or restarts, has just the same buckets at the same percentage. At a lower one, an experiment keeps its oldest. That the other experiments still get their whole percentages, and that an edit is refused just when its group is full, are only tested.
 
 **Exclusive groups**
-- No player is in two experiments from the same group under one set of rules, whatever their traits.
+- No player is in two experiments from the same group under one set of rules, whatever their traits and pins.
 - During a level, a game never has values from two experiments of a group, whatever is published, held or missed, and however its traits change. One that's removed and written again counts as another. This is about each device by itself, and takes its word for what it has when it resumes.
 
 **Arms**
 - During a level, a game never has values from two arms of one experiment, whatever is published, held or missed, and however its traits change. Arms are told apart by name, so an arm's old and new values count as one arm's. This too is about each device, and takes its word when it resumes. It leaves out a change of arms that an older broker published, as NOTES.md describes.
 
+**Pins**
+- Between levels, a pinned player has each of their arm's values, unless they have a later rule's value for that setting.
+- Adding or removing a pin never changes what the rules give any other player, nor any rule's buckets or place in the order.
+- Every edit keeps and drops just the pins that are described above. `pin` is accepted just when the arm exists, there's room, and the player isn't pinned elsewhere in the group, and `remove pin` just when there's such a pin. Which error is given, that an experiment isn't needlessly refused a move, and listing pins are only tested.
+- What's proved of groups, arms, disruptive changes, previews and going back covers pinned players too.
+
 **Disruptive changes**
 - A disruptive publish holds every setting whose value it changes for anyone, so a game that's up to date in a level is sent nothing for it. Those settings don't change in a level that began before it, whatever is published later, and they catch up once the level is finished.
-- A level holds a setting only if a disruptive publish touched it, or if the level has seen one and an experiment has newly tested the setting, as NOTES.md describes. A setting isn't touched if its default is the same, and so are the rules that give it, their segments and their places among the other rules. Exactly which other edits touch it is only tested.
+- A level holds a setting only if a disruptive publish touched it, or if the level has seen one and an experiment has newly tested the setting, as NOTES.md describes. A setting isn't touched if its default is the same, and so are the rules that give it, their segments, their places among the other rules, and which players of their buckets are pinned in their groups. Exactly which other edits touch it is only tested.
 
 **Previews**
 - Given the connected devices, every count is exact, and a player counts once. Keeping the list of devices, and writing the lines, are only tested.
@@ -173,4 +191,4 @@ The proofs about a whole draft or a whole level, in src/version_proofs.stet and 
 
 ## What's tested
 
-Random histories of edits, restores, publishes, levels and reconnections are compared with a plain model. It checks every value of every game after each step, held or not, and all of each preview, with players on several devices, long and short levels, and arms that are reordered, renamed, added and dropped. It also checks which experiments restart, when a timing has to be chosen, and the lines of `history`. Shorter histories run against the whole broker, with power cuts. Random drafts resize, move and remove experiments. Other tests cover parsing, every spelling of an operator in up to four characters, conditions, an older broker's data, the history's limits, the spread of buckets, sign-in, races, stalled games, crashes and a failing disk. test/run.stet tries the built broker with a crowd and very large rules, and checks that games are served during a preview, that a designer can publish when it's full, and that the largest rules can be restored.
+Random histories of edits, pins, restores, publishes, levels and reconnections are compared with a plain model. It checks every value of every game after each step, held or not, and all of each preview, with players on several devices, long and short levels, and arms that are reordered, renamed, added and dropped. It also checks which experiments restart, when a timing has to be chosen, and the lines of `history`. Shorter histories run against the whole broker, with power cuts. Random drafts resize, move and remove experiments. Other tests cover parsing, every spelling of an operator in up to four characters, conditions, an older broker's data, the history's limits, the spread of buckets, sign-in, races, stalled games, crashes and a failing disk. test/run.stet tries the built broker with a crowd, very large rules and a group full of pins, and checks that games are served during a preview, that a designer can publish when it's full, and that the largest rules can be restored.
