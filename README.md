@@ -141,53 +141,58 @@ The broker serves on one core, and counts previews on another thread. With 10,00
 
 ## What's proved
 
+The proofs are about the functions that edit, publish and apply the rules, and they cover pinned players unless they say otherwise. What joins those functions to the outside is only tested: reading and writing lines, choosing an error's code, calling them in the right order with what was sent, and opening an older broker's data.
+
 **Values**
 - Unless a level is holding it, each of a player's values is from the latest rule that includes them and gives one, or else it's the default. So they're never sent a value from a rule that they aren't in.
 - `<`, `<=`, `>` and `>=` are exact for a trait of any size. The rest of who a rule includes is only tested: the other conditions, and which bucket and arm a player gets without a pin.
 - Between levels, a player's values depend only on the rules, their number and their traits, in any order, so reconnecting changes none.
-- Each update has exactly the settings whose values changed for that game. Writing it as a line and sending it are only tested.
+- Each update has exactly the settings whose values changed for that game.
 
 **Raising a percentage**
-- From one published version to the next, whatever the draft tried, a rule whose percentage is no lower still includes each of its players who is in its segment. That leaves out a rule that ends in another group or as another kind, and an experiment that was removed on the way or restarted by a restore. It also leaves out a player who loses their pin in that experiment, or is pinned elsewhere in its group.
-- If the draft only ramps that rule, and leaves its segment alone, all of its players stay and it gives them the same values, unless their own pins in its group change.
-- A player who stays in an experiment keeps their arm, as long as it has the same arms in the same order, and their pin in it isn't added, changed or removed.
-- A published rule that a draft leaves in the same group, and never removes or restarts, has just the same buckets at the same percentage. At a lower one, an experiment keeps its oldest. That the other experiments still get their whole percentages, and that an edit is refused just when its group is full, are only tested.
 
-**Exclusive groups**
+These compare one published version with the next, whatever the draft tried on the way. They leave out a rule that ends in another group or as another kind, an experiment that's removed or restarted, and a player whose own pins in the group change.
+- A rule whose percentage is no lower keeps each of its players who is still in its segment.
+- If it was only ramped, to no lower, and its segment was left alone, it keeps all of its players and gives them the same values.
+- A player who stays in an experiment keeps their arm, as long as it has the same arms in the same order.
+- At the same percentage, a rule has the same buckets. At a lower one, an experiment keeps its oldest.
+
+That the group's other experiments still get their whole percentages, and that `error group_full` comes only when there's no room, are only tested.
+
+**Exclusive groups and arms**
 - No player is in two experiments from the same group under one set of rules, whatever their traits and pins.
-- During a level, a game never has values from two experiments of a group, whatever is published, held or missed, and however its traits change. One that's removed and written again counts as another. This is about each device by itself, and takes its word for what it has when it resumes.
+- During a level, a game never has values from two experiments of a group. One that's removed and written again, or restarted, counts as another.
+- During a level, a game never has values from two arms of one experiment. That leaves out a change of arms that an older broker published, as NOTES.md describes.
 
-**Arms**
-- During a level, a game never has values from two arms of one experiment, whatever is published, held or missed, and however its traits change. Arms are told apart by name, so an arm's old and new values count as one arm's. This too is about each device, and takes its word when it resumes. It leaves out a change of arms that an older broker published, as NOTES.md describes.
+The last two hold whatever is published, restored, held or missed, and however traits change. They're about each device by itself, and assume that a game that resumes says truly what it has. They don't keep an arm's values together: a level can hold one of them while another changes to a default, a rollout's or a target's value, or a new value in the arm of the same name.
 
 **Pins**
-- Between levels, a pinned player has each of their arm's values, unless they have a later rule's value for that setting.
-- Adding or removing a pin never changes what the rules give any other player, nor any rule's buckets or place in the order.
-- Every edit keeps and drops just the pins that are described above. `pin` is accepted just when the arm exists, there's room, and the player isn't pinned elsewhere in the group, and `remove pin` just when there's such a pin. Which error is given, that an experiment isn't needlessly refused a move, and listing pins are only tested.
-- What's proved of groups, arms, disruptive changes, previews and going back covers pinned players too.
+- Between levels, a pinned player has each of their arm's values, unless a later rule gives them that setting.
+- Adding or removing a pin never changes what the rules give any other player, nor any rule's buckets or place in the order. It can still delay a change for other players, if there's been a disruptive publish during their level.
+- Every edit keeps and drops just the pins that are described above.
+- `pin` is accepted just when the arm exists, there's room, and the player isn't pinned elsewhere in the group. `remove pin` is accepted just when there's such a pin. That an experiment with pins can move to any group where they don't clash is only tested.
 
 **Disruptive changes**
 - A disruptive publish holds every setting whose value it changes for anyone, so a game that's up to date in a level is sent nothing for it. Those settings don't change in a level that began before it, whatever is published later, and they catch up once the level is finished.
-- A level holds a setting only if a disruptive publish touched it, or if the level has seen one and an experiment has newly tested the setting, as NOTES.md describes. A setting isn't touched if its default is the same, and so are the rules that give it, their segments, their places among the other rules, and which players of their buckets are pinned in their groups. Exactly which other edits touch it is only tested.
+- A level holds nothing until there's a disruptive publish during it. Then it holds only the settings that such a publish touched, and those that an experiment newly tested during the level. NOTES.md defines both.
+- A publish doesn't touch a setting if it leaves alone its default and each rule that gives it. That includes the rule's segment, its place in the order, and which players of its buckets are pinned in its group. Exactly which other edits touch it is only tested.
 
 **Previews**
-- Given the connected devices, every count is exact, and a player counts once. Keeping the list of devices, and writing the lines, are only tested.
+- A preview counts exactly the players to whom the draft and the published rules give different values, each player once. It ignores what levels are holding. Keeping the list of who's connected is only tested.
 - A preview saves nothing, changes nothing in that list, and sends nothing to a game.
 
 **Publishing**
-- Only a connection whose token was accepted saves anything. A publish is one change to the store, and succeeds only if the store says that it's saved. Stet's store and its check of tokens are trusted. That the change holds the whole draft, and survives a crash, is only tested.
+- Only a connection whose token was accepted saves anything. A publish is one change to the store, and succeeds only if the store says that it's saved. Stet's store and its check of tokens are trusted. That the change has the whole draft and the chosen timing, and survives a crash, is only tested.
 - A refused edit leaves the draft's rules as they were, no rule names a missing segment, and a draft can't be published over a version that it wasn't made from.
 
 **History and going back**
-- A restored draft has just the rules that it's given. Once it's published unedited, a game between levels has exactly the values that they give its player, and a game in a level keeps all that it was holding. What's proved above of groups and arms covers restored drafts too.
-- Packing a version's rules for the history loses nothing, not even their order. Finding the version that was asked for is only tested.
-- An experiment restarts just when it doesn't carry on, going by a record of when each rule was last written anew or restarted, which every publish keeps up. Writing the `restarts` lines is only tested.
-- A draft that doesn't conflict is refused as disruptive just when no timing was chosen, and it restores a version from before the latest disruptive one.
-- Adding a publish to the history keeps the latest two versions, and leaves each older one as it was or drops it whole. Which of those are dropped, what a publish's line says, and that it survives a crash are only tested.
+- A restored draft has exactly the rules that were read from the history. Once it's published unedited, a game between levels has the values that those rules give its player, and a game in a level keeps all that it was holding.
+- Packing rules for the history and unpacking them loses nothing, not even their order. That the right rules are kept under each version's number, and found there again, is only tested.
+- A restore restarts just the experiments that don't carry on, as described above.
+- Unless it conflicts, a plain `publish` gets `error disruptive` just when its draft restores a version from before the latest disruptive one. `publish now` and `publish disruptive` never get it.
+- A publish keeps the latest two versions, and leaves each older one as it was or drops it whole. Which are dropped, what `history` says of a publish, and that it survives a crash are only tested.
 
-Every save checks that the version never goes back, that the rules change only with the version, that a new version is in the history, and that no kept version is rewritten.
-
-The proofs about a whole draft or a whole level, in src/version_proofs.stet and src/level_proofs.stet, call the broker's own functions in the order that a connection does. That the connections do call them that way is only tested.
+Every save also checks that the version never goes back, that the rules change only with the version, that a new version is in the history, and that no kept version is rewritten.
 
 ## What's tested
 
