@@ -394,11 +394,12 @@ test "swapped arms reach a level at once if it has seen no disruptive publish" {
   })
 }
 
-test "a new value in the same arms reaches a level that holds another of their settings" {
+test "a new value in the same arms waits in a level that holds another of their settings" {
   with_boards(() => {
     hold_difficulty()
     publish([boards([gentle, "tough difficulty=hard moves=35"])])
-    expect pushes() == ["push 3 moves=35", "push 3 moves=35", ""]
+    expect pushes() == ["", "push 3 moves=35", ""]
+    expect send("1", "finish") == "ok 3 moves=35"
   })
 }
 
@@ -414,6 +415,118 @@ test "a game that missed a swap of arms resumes in its old arm, even after a res
     start([])
     expect send("again", "resume 1 1 | difficulty=hard moves=30 price=50") == "ok 3"
     expect send("again", "finish") == "ok 3 difficulty=easy moves=15"
+  })
+}
+
+// ## Levels that hold a whole experiment
+
+// Players 1 and 2 are in `tough`, and between levels.
+fn with_tough_players(scene: fn()) {
+  with_broker(() => {
+    draft(["setting difficulty normal", "setting moves 20", "setting price 50", "setting lives 3"])
+    publish([boards([gentle, tough])])
+    for number in ["1", "2"] {
+      expect send(number, "subscribe {number}") == "ok 1 difficulty=hard moves=30 price=50 lives=3"
+    }
+
+    scene()
+  })
+}
+
+// Player 1 starts a level, and then the edit is published as disruptive.
+fn start_and_disrupt(line: Str) {
+  expect send("1", "start").starts_with("ok ")
+  publish([line], "publish disruptive")
+}
+
+test "a level that holds one of an arm's values gets none from the target that replaces it" {
+  with_tough_players(() => {
+    start_and_disrupt("setting difficulty medium")
+    publish(["target winner everyone difficulty=easy moves=15", "setting price 40"])
+    expect receive("1") == "push 3 price=40"
+    expect receive("2") == "push 3 difficulty=easy moves=15 price=40"
+    expect send("1", "finish") == "ok 3 difficulty=easy moves=15"
+    expect history().lines()[1] == "version 2 by=ann at=T timing=disruptive touched=difficulty"
+  })
+}
+
+test "a level keeps its whole arm when that's revised and then ramped down" {
+  with_tough_players(() => {
+    start_and_disrupt("setting difficulty medium")
+    publish([boards([gentle, "tough difficulty=hard moves=35"])])
+    publish(["ramp boards 0%"])
+    expect receive("2") == "push 3 moves=35\npush 4 difficulty=medium moves=20"
+    expect send("1", "finish") == "ok 4 difficulty=medium moves=20"
+  })
+}
+
+test "a level keeps its whole arm when its pin is removed" {
+  with_tough_players(() => {
+    publish(["ramp boards 0%", "pin boards 1 tough"])
+    start_and_disrupt("setting difficulty medium")
+    publish(["remove pin boards 1"])
+    expect receive("2") == "push 2 difficulty=normal moves=20\npush 3 difficulty=medium"
+    expect send("1", "finish") == "ok 4 difficulty=medium moves=20"
+  })
+}
+
+test "a hold carries on through an experiment that shares a setting, even at 0%" {
+  with_tough_players(() => {
+    publish(["experiment bonus in shop everyone 0% plain | rich moves=40 lives=5"])
+    start_and_disrupt("setting difficulty medium")
+    publish(["setting lives 4", "setting price 40"])
+    expect receive("1") == "push 4 price=40"
+    expect receive("2") == "push 4 price=40 lives=4"
+    expect send("1", "finish") == "ok 4 lives=4"
+  })
+}
+
+test "a level that holds something else gets a ramp down at once, but not an experiment's end" {
+  with_tough_players(() => {
+    (line, pushed, finished) = each(
+      ("ramp boards 0%", "push 3 difficulty=normal moves=20", "ok 3 music=on"),
+      ("remove rule boards", "", "ok 3 difficulty=normal moves=20 music=on"),
+    )
+    start_and_disrupt("setting music on")
+    publish([line])
+    expect receive("1") == pushed
+    expect receive("2") == "push 2 music=on\npush 3 difficulty=normal moves=20"
+    expect send("1", "finish") == finished
+  })
+}
+
+test "a setting that's held because it's newly tested holds its other experiments too" {
+  with_tough_players(() => {
+    start_and_disrupt("setting music on")
+    publish(["experiment next in shop everyone 100% same | wild difficulty=chaos"])
+    publish(["ramp boards 0%"])
+    expect send("1", "finish") == "ok 4 difficulty=normal moves=20 music=on"
+  })
+}
+
+test "a game that missed an experiment's removal resumes with its whole arm, even after a restart" {
+  with_tough_players(() => {
+    expect send("1", "start") == "ok 1"
+    close("1")
+    publish(["remove rule boards"])
+    hold_difficulty()
+    expect receive("2") == "push 2 difficulty=normal moves=20\npush 3 difficulty=medium"
+
+    restart_after_power_loss()
+    expect send("again", "resume 1 1 | difficulty=hard moves=30 price=50 lives=3") == "ok 3"
+    expect send("again", "finish") == "ok 3 difficulty=medium moves=20"
+  })
+}
+
+test "rollouts and targets tie no settings together" {
+  with_tough_players(() => {
+    audience = each("target deal everyone", "rollout deal everyone 99.9%")
+    publish(["{audience} price=40 lives=5"])
+    expect receive("1") == "push 2 price=40 lives=5"
+    start_and_disrupt("setting price 60")
+    publish(["remove rule deal"])
+    expect receive("1") == "push 4 lives=3"
+    expect send("1", "finish") == "ok 4 price=60"
   })
 }
 
@@ -1118,8 +1231,8 @@ test "a level that holds a pinned value gets none from the experiment that its p
     expect send("3", "start") == "ok 2"
     hold_difficulty()
     publish([each("remove pin boards 3", "remove rule boards")])
-    expect receive("3") == "push 4 moves=20"
-    expect send("3", "finish") == "ok 4 difficulty=medium price=40"
+    expect receive("3") == ""
+    expect send("3", "finish") == "ok 4 difficulty=medium moves=20 price=40"
   })
 }
 
