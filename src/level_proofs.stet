@@ -27,7 +27,7 @@ pub fn disrupt(take current: Release, take game: Session, draft: Draft) -> (Chan
   (pushed, game)
 }
 
-// ## A level never mixes two experiments of a group, or two arms of an experiment
+// ## A level never mixes two experiments of a group or two arms, and never splits an arm
 
 // The version that created each rule, if that was during the level. It tells an experiment from an
 // earlier one of the same name.
@@ -49,6 +49,8 @@ pub type Level {
   claim @first.explains(@game) and @second.explains(@game)
   claim not @first.clashes_with(@second)
   claim not @first.mixes_arms_with(@second)
+  claim not @first.is_split_from(@second)
+  claim @current.holds_whole_experiments(@began)
   // The rest says why.
   claim @game.level_began == @began and @began <= @current.version
   claim @first.has_only_new_rivals(@current, @births, @began)
@@ -134,6 +136,13 @@ spec fn Trace.has_only_new_arms(self, current: Release, began: Version) -> Bool 
       }
     }
   }
+}
+
+// Whether an experiment gave both settings when the game last got this one, and yet the other is
+// from different rules or traits. That's how a game would come to have half of an arm.
+spec fn Trace.is_split_from(self, other: Trace) -> Bool {
+  @book.ties(@setting, other.setting)
+    and not (identical(@book, other.book) and identical(@player, other.player))
 }
 
 pub fn Level.start(current: Release, take game: Session, first: Name, second: Name) -> Level {

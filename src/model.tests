@@ -146,6 +146,20 @@ pub fn Model.starts_testing(self, earlier: Model, setting: Str) -> Bool {
   })
 }
 
+// Whether this draft makes an experiment that gave the setting stop giving any of its settings.
+pub fn Model.stops_testing(self, earlier: Model, setting: Str) -> Bool {
+  earlier.rules.any(was => {
+    if was.group is none or not was.gives.has(setting) { return false }
+    now = @rules.first_where(rule => rule.name == was.name) else return true
+    now.group is none or was.gives.any(given => not now.gives.has(given))
+  })
+}
+
+// The settings of each experiment.
+pub fn Model.experiments(self) -> List<List<Text>> {
+  @rules.filter(rule => rule.group is not none).map(rule => copy rule.gives)
+}
+
 // ## Edits
 
 pub fn Model.begin_draft(edit self) { @published = @rules }

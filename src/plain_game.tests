@@ -5,12 +5,8 @@ import ./model { Model }
 pub data Level {
   began: Int,
   is_disrupted: Bool = false,  // whether there's been a disruptive publish during it
-  touched: Set<Text> = Set(),  // by those publishes
-  tested: Set<Text> = Set(),   // by experiments that started, or got new players or arms, in it
-}
-
-fn Level.holds(self, setting: Str) -> Bool {
-  @touched.has(setting) or (@is_disrupted and @tested.has(setting))
+  tested: Set<Text> = Set(),   // the settings that were newly tested during it
+  held: Set<Text> = Set(),
 }
 
 pub data PlainGame {
@@ -29,9 +25,19 @@ fn PlainGame.due(self, plain: Model) -> Map<Text, Text> { plain.values_for(@numb
 pub fn PlainGame.note_publish(edit self, earlier: Model, plain: Model, is_disruptive: Bool) {
   edit level = @level else return
   level.tested.extend(model.settings.filter(setting => plain.starts_testing(earlier, setting)))
+  level.tested.extend(model.settings.filter(setting => plain.stops_testing(earlier, setting)))
   if is_disruptive {
     level.is_disrupted = true
-    level.touched.extend(model.settings.filter(setting => plain.touches(earlier, setting)))
+    level.held.extend(model.settings.filter(setting => plain.touches(earlier, setting)))
+  }
+
+  if level.is_disrupted { level.held.add_all(level.tested) }
+
+  // No chain of experiments is longer than the list of settings.
+  for _ in model.settings {
+    for given in plain.experiments() {
+      if given.any(setting => level.held.has(setting)) { level.held.extend(given) }
+    }
   }
 }
 
@@ -65,7 +71,7 @@ pub fn PlainGame.hear(edit self, pairs: [Str], plain: Model) {
   }
 }
 
-fn PlainGame.is_holding(self, setting: Str) -> Bool { @level?.holds(setting) else false }
+fn PlainGame.is_holding(self, setting: Str) -> Bool { @level?.held.has(setting) else false }
 
 // The reply to `preview`, if `plain` is the draft.
 pub fn preview_of(games: [PlainGame], earlier: Model, plain: Model) -> Text {

@@ -51,6 +51,15 @@ pub spec fn Release.holds(self, name: Name, began: Version) -> Bool {
   @held_before.get(name) is some(version) and began < version
 }
 
+// Whether such a level holds all of each experiment's settings, or none of them.
+pub spec fn Release.holds_whole_experiments(self, began: Version) -> Bool {
+  every first: Name {
+    every second: Name {
+      if @book.ties(first, second) { @holds(first, began) == @holds(second, began) }
+    }
+  }
+}
+
 pub spec fn Release.is_newly_tested(self, name: Name, began: Version) -> Bool {
   @tested_since.get(name) is some(since) and began < since
 }

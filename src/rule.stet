@@ -51,6 +51,9 @@ pub spec fn Rule.gives(self, setting: Name) -> Bool {
   any arm in 0..@arm_count() { @value_in(arm, setting) is not none }
 }
 
+// Whether the rule is an experiment that gives the setting.
+pub spec fn Rule.tests(self, setting: Name) -> Bool { @kind is :experiment(_) and @gives(setting) }
+
 pub spec fn Rule.arm_count(self) -> Int {
   if @kind is :experiment(experiment) { experiment.arms.size } else { 1 }
 }

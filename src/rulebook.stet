@@ -274,6 +274,11 @@ pub fn Rulebook.is_in_segment(self, name: Name, player: Player) -> Bool {
   name == everyone or (@segments.get(name) is some(found) and found.matches(player.traits))
 }
 
+// Whether one experiment gives both settings, in any of its arms and at any percentage.
+pub spec fn Rulebook.ties(self, first: Name, second: Name) -> Bool {
+  any _, rule in @rules { rule.tests(first) and rule.tests(second) }
+}
+
 // ## Edits
 
 pub type Edit =
