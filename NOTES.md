@@ -17,6 +17,7 @@
 11. Going back never releases what a level is holding, nor gives a level values from two experiments of a group or two arms of an experiment.
 12. Between levels, a pinned player has their arm's values, except where a later rule gives them the same setting.
 13. Adding or removing a pin never changes what the rules give any other player.
+14. A level holds all of an experiment's settings, or none of them.
 
 ## Other rules
 - "Disruptive" marks a publish, and not a setting or a rule.
@@ -29,8 +30,11 @@
 - Adding or removing a pin touches all of its experiment's settings, even if the player has that arm anyway, and all those of the experiment in its group that has the player's bucket.
 - A level during which there's been a disruptive publish also holds the settings that were newly tested during it: all those of an experiment that started, was removed and written again, was restarted by a restore, got new buckets or changed its list of arm names (their number, their order or any name), and any that an experiment gained. Otherwise a player could have values from two experiments of one group, or from two arms of one experiment.
 - All of an experiment's settings are also newly tested when a change of pins brings it a player, or gives one of its players another arm, whatever their traits. That includes a player who comes back to it when their pin elsewhere in the group goes. Like any hold, this applies to every level that has seen a disruptive publish, and not just that player's.
-- A level that began under a broker from before rule 8 holds nothing extra. That broker saved no record of a change of arms, so a game that missed one, and resumes that level after the upgrade, can still get values from two arms.
-- An arm is known by its name. A publish that only changes values in the same arms newly tests nothing but the settings that it adds, so a level can hold one of an arm's old values beside another that's new.
+- When a publish makes an experiment stop giving a setting, as by removing it or writing it as a rollout, all the settings that it gave are newly tested. Ramping it down, even to 0%, doesn't do that.
+- A level that holds one of an experiment's settings, for any reason, holds every setting that any of its arms gives, even at 0%, whoever the player is. That carries on through experiments that share a setting. Rollouts and targets tie no settings together, and ties add nothing to a preview or to `touched`.
+- A level that began under a broker from before rule 14 can still get half of an arm. It holds whole experiments from the first publish after the upgrade, but not one that had already ended or lost a setting.
+- A broker from before rule 8 saved no record of a change of arms, so a level that began under it holds nothing extra for one. So a game that missed one, and resumes that level after the upgrade, can still get values from two arms.
+- An arm is known by its name. A publish that only changes values in the same arms newly tests nothing but the settings that it adds, unless it also drops one.
 - New traits take effect at once, even in a level, except on settings that are held.
 - A player who lacks a trait meets no condition on it, not even `!=`. A trait that isn't a whole number meets no comparison.
 - A saved segment may have a choice that begins with `<`, `>` or `!`. It's shown, is compared as text and doesn't stop a publish, but its line is refused if it's sent again.

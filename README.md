@@ -80,7 +80,7 @@ Defining a name again replaces it. If two rules give a player the same setting, 
 | `restore N` | Starts a draft that's exactly version N. It's refused with `error has_draft` if there's already a draft. |
 | `preview` | Counts the connected players whose values the draft would change: a `changes SETTING COUNT` line for each setting, and then totals. `in_level` is how many of them are in a level on a device that's affected. |
 | `publish` | Saves the whole draft, and pushes it. It's refused with `error conflict` if anyone has published since the draft began. |
-| `publish disruptive` | The same, but each setting that it touches stays as it is for players in a level, until they finish. Later changes to those settings wait with it. |
+| `publish disruptive` | The same, but each setting that it touches stays as it is for players in a level, until they finish. Later changes to those settings wait with it, and a level that holds one of an experiment's settings holds them all. |
 | `publish now` | The same as `publish`, but it may also undo a disruptive version. |
 | `discard` | Drops the draft. |
 | `keep` | After any error, `publish` is refused until you `keep` or `discard` the draft, so a script with a typo can't publish half of its edits. |
@@ -163,8 +163,10 @@ That the group's other experiments still get their whole percentages, and that `
 - No player is in two experiments from the same group under one set of rules, whatever their traits and pins.
 - During a level, a game never has values from two experiments of a group. One that's removed and written again, or restarted, counts as another.
 - During a level, a game never has values from two arms of one experiment. That leaves out a change of arms that an older broker published, as NOTES.md describes.
+- A level holds all of an experiment's settings, or none of them.
+- During a level, a game never has half of an arm. If an experiment gave two settings when the game last got one of them, it has both from the same rules and traits. A later rule can still win one of them, as it would between levels.
 
-The last two hold whatever is published, restored, held or missed, and however traits change. They're about each device by itself, and assume that a game that resumes says truly what it has. They don't keep an arm's values together: a level can hold one of them while another changes to a default, a rollout's or a target's value, or a new value in the arm of the same name.
+The last four hold whatever is published, restored, held or missed, and however traits change. They're about each device by itself, and assume that a game that resumes says truly what it has. The last two leave out a level that began under an older broker.
 
 **Pins**
 - Between levels, a pinned player has each of their arm's values, unless a later rule gives them that setting.
@@ -174,7 +176,7 @@ The last two hold whatever is published, restored, held or missed, and however t
 
 **Disruptive changes**
 - A disruptive publish holds every setting whose value it changes for anyone, so a game that's up to date in a level is sent nothing for it. Those settings don't change in a level that began before it, whatever is published later, and they catch up once the level is finished.
-- A level holds nothing until there's a disruptive publish during it. Then it holds only the settings that such a publish touched, and those that an experiment newly tested during the level. NOTES.md defines both.
+- A level holds nothing until there's a disruptive publish during it. Then it holds only the settings that such a publish touched, those that were newly tested during the level, and those that a chain of experiments links to one that it holds. NOTES.md defines them.
 - A publish doesn't touch a setting if it leaves alone its default and each rule that gives it. That includes the rule's segment, its place in the order, and which players of its buckets are pinned in its group. Exactly which other edits touch it is only tested.
 
 **Previews**

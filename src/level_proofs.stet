@@ -56,6 +56,7 @@ pub type Level {
   claim @first.has_only_new_rivals(@current, @births, @began)
   claim @second.has_only_new_rivals(@current, @births, @began)
   claim @first.has_only_new_arms(@current, @began) and @second.has_only_new_arms(@current, @began)
+  claim @first.stays_tied(@current, @began) and @second.stays_tied(@current, @began)
 
 spec fn Trace.explains(self, game: Session) -> Bool {
   @player.number == game.player.number
@@ -141,8 +142,21 @@ spec fn Trace.has_only_new_arms(self, current: Release, began: Version) -> Bool 
 // Whether an experiment gave both settings when the game last got this one, and yet the other is
 // from different rules or traits. That's how a game would come to have half of an arm.
 spec fn Trace.is_split_from(self, other: Trace) -> Bool {
+  opaque
   @book.ties(@setting, other.setting)
     and not (identical(@book, other.book) and identical(@player, other.player))
+}
+
+// Any setting that was tied to this one still is, or else both are newly tested. Either way, the
+// level holds both or neither.
+spec fn Trace.stays_tied(self, current: Release, began: Version) -> Bool {
+  opaque
+  every other: Name {
+    if @book.ties(@setting, other) {
+      current.book.ties(@setting, other)
+        or (current.is_newly_tested(@setting, began) and current.is_newly_tested(other, began))
+    }
+  }
 }
 
 pub fn Level.start(current: Release, take game: Session, first: Name, second: Name) -> Level {
@@ -171,6 +185,10 @@ pub fn Level.publish(edit self, draft: Draft, timing: Timing) {
   // So does one that gives the player another arm.
   proof arms_stay_new(@first, before, draft, @current, @began)
   proof arms_stay_new(@second, before, draft, @current, @began)
+
+  // And so does one that stops giving a setting.
+  proof ties_stay(@first, before, draft, @current, @began)
+  proof ties_stay(@second, before, draft, @current, @began)
 }
 
 fn births_after(take births: Births, draft: Draft, version: Version) -> Births {
@@ -206,6 +224,7 @@ pub fn Level.hear(edit self) {
     }
   }
 
+  proof tied_settings_move_together(@first, @second, first, second, @current, @game.player, @began)
   (@first, @second) = (first, second)
 }
 
@@ -215,6 +234,7 @@ fn Trace.updated(self, current: Release, births: Births, player: Player, began: 
   }
 
   claim if @has_only_new_arms(current, began) { result.has_only_new_arms(current, began) }
+  claim if @stays_tied(current, began) { result.stays_tied(current, began) }
 
   if (current.held_before.get(@setting) else 0) > began { return self }
   Trace { setting: @setting, book: current.book, births, player }
@@ -234,7 +254,7 @@ proof fn rivals_stay_new(
   require every setting: Name {
     after.is_newly_tested(setting, began)
       == (before.is_newly_tested(setting, began)
-        or revision.starts_testing(before.book, draft, setting))
+        or revision.newly_tests(before.book, draft, setting))
   }
 
   claim trace.has_only_new_rivals(after, births, began)
@@ -251,10 +271,48 @@ proof fn arms_stay_new(
   require every setting: Name {
     after.is_newly_tested(setting, began)
       == (before.is_newly_tested(setting, began)
-        or revision.starts_testing(before.book, draft, setting))
+        or revision.newly_tests(before.book, draft, setting))
   }
 
   claim trace.has_only_new_arms(after, began)
+}
+
+proof fn ties_stay(trace: Trace, before: Release, draft: Draft, after: Release, began: Version) {
+  require trace.stays_tied(before, began), identical(after.book, draft.book)
+  require every setting: Name {
+    after.is_newly_tested(setting, began)
+      == (before.is_newly_tested(setting, began)
+        or revision.newly_tests(before.book, draft, setting))
+  }
+
+  claim trace.stays_tied(after, began)
+}
+
+// Whether the trace is what `was` becomes when the game is brought up to date.
+spec fn Trace.follows(self, was: Trace, current: Release, player: Player, began: Version) -> Bool {
+  @setting == was.setting
+    and if current.holds(@setting, began) {
+      identical(self, was)
+    } else {
+      identical(@book, current.book) and identical(@player, player)
+    }
+}
+
+proof fn tied_settings_move_together(
+  first_was: Trace,
+  second_was: Trace,
+  first: Trace,
+  second: Trace,
+  current: Release,
+  player: Player,
+  began: Version,
+) {
+  require first.follows(first_was, current, player, began)
+  require second.follows(second_was, current, player, began)
+  require not first_was.is_split_from(second_was), first_was.stays_tied(current, began)
+  require current.holds_whole_experiments(began)
+
+  claim not first.is_split_from(second)
 }
 
 proof fn fresh_values_agree(first: Trace, second: Trace) {

@@ -481,6 +481,27 @@ test "a hold carries on through an experiment that shares a setting, even at 0%"
   })
 }
 
+test "a hold carries on along a chain of experiments, from either end, but not to later levels" {
+  with_broker(() => {
+    for at in 0..6 { draft(["setting s{at} 0"]) }
+
+    for at in [2, 0, 3, 1] {
+      draft(["experiment e{at} in g everyone 0% a s{at}=1 | b s{at + 1}=1"])
+    }
+
+    publish([])
+    expect send("1", "subscribe 1").starts_with("ok 1 ")
+    start_and_disrupt("setting s{each(0, 4)} 2")
+    expect send("2", "subscribe 2\nstart").ends_with("\nok 2")
+    for at in 0..6 { draft(["setting s{at} 3"]) }
+
+    publish([])
+    expect receive("1") == "push 3 s5=3"
+    expect receive("2") == "push 3 s0=3 s1=3 s2=3 s3=3 s4=3 s5=3"
+    expect send("1", "finish") == "ok 3 s0=3 s1=3 s2=3 s3=3 s4=3"
+  })
+}
+
 test "a level that holds something else gets a ramp down at once, but not an experiment's end" {
   with_tough_players(() => {
     (line, pushed, finished) = each(

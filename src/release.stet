@@ -3,7 +3,7 @@ import server/store
 import ./draft { Draft }
 import ./refusal { Refusal }
 import ./revision
-import ./rulebook { Rulebook }
+import ./rulebook { Rulebook, ties_make_links }
 import ./words { Name }
 
 // How many times the rules have been published.
@@ -17,7 +17,8 @@ pub type Release {
   // A setting can't change in a level that began before the version listed for it. An entry
   // outlives its setting, since a removal can be disruptive too.
   pub readonly held_before: Map<Name, Version> = Map(),
-  // The latest version in which an experiment took each setting to new buckets or arms.
+  // The latest version in which an experiment took each setting to new buckets or arms, or stopped
+  // giving it or another of its settings.
   pub readonly tested_since: Map<Name, Version> = Map(),
   pub readonly last_disruptive: Version = 0,
   // The version since which each rule has been neither removed nor restarted.
@@ -112,7 +113,13 @@ pub fn Release.publish(edit self, draft: Draft, timing: Timing) {
     }
   }
 
-  // Nothing is held for any other reason, apart from new experiments in a disrupted level.
+  // Every level holds all of an experiment's settings, or none of them.
+  claim if succeeds {
+    every began: Version { @holds_whole_experiments(began) }
+  }
+
+  // Nothing is held for any other reason, apart from what's newly tested in a disrupted level, and
+  // what experiments link to a held setting.
   claim if succeeds {
     @last_disruptive == if timing is :disruptive { @version } else { old @last_disruptive }
   }
@@ -120,7 +127,7 @@ pub fn Release.publish(edit self, draft: Draft, timing: Timing) {
   claim if succeeds {
     every name: Name {
       @tested_since.get(name)
-        == if revision.starts_testing(old @book, draft, name) {
+        == if revision.newly_tests(old @book, draft, name) {
           @version
         } else {
           (old @tested_since).get(name)
@@ -131,8 +138,12 @@ pub fn Release.publish(edit self, draft: Draft, timing: Timing) {
   claim every name: Name {
     every began: Version {
       if @holds(name, began) and not (old self).holds(name, began) {
-        (timing is :disruptive and revision.touches(old @book, @book, name))
-          or (began < @last_disruptive and @is_newly_tested(name, began))
+        any source: Name {
+          @book.links(source, name)
+            and ((old self).holds(source, began)
+              or (timing is :disruptive and revision.touches(old @book, @book, source))
+              or (began < @last_disruptive and @is_newly_tested(source, began)))
+        }
       }
     }
   }
@@ -142,14 +153,22 @@ pub fn Release.publish(edit self, draft: Draft, timing: Timing) {
   if timing is :disruptive {
     proof revision.every_change_is_touched(@book, draft.book)
     @last_disruptive = @version
-    for name in revision.touched_settings(@book, draft.book) { @held_before[name] = @version }
+    mark(edit @held_before, revision.touched_settings(@book, draft.book), @version)
   }
 
-  for name in revision.newly_tested_settings(@book, draft) { @tested_since[name] = @version }
-
+  mark(edit @tested_since, revision.newly_tested_settings(@book, draft), @version)
   hold_new_experiments(edit @held_before, @tested_since, @last_disruptive)
+  hold_whole_experiments(edit @held_before, draft.book)
   @created_in = creations_after(@created_in, draft, @version)
   @book = draft.book
+}
+
+fn mark(edit versions: Map<Name, Version>, settings: Set<Name>, version: Version) {
+  claim every name: Name {
+    versions.get(name) == if settings.has(name) { version } else { (old versions).get(name) }
+  }
+
+  for name in settings { versions[name] = version }
 }
 
 fn creations_after(
@@ -172,7 +191,8 @@ fn creations_after(
 // A held value may come from an experiment that has since given the player's bucket to another, or
 // put them in another arm. If the new values went out, the player would be playing both. So a level
 // that began before the latest disruptive publish also holds whatever experiments have started,
-// grown or changed their arms during it.
+// grown or changed their arms during it. It holds those that have ended or lost a setting too,
+// since the game may still have an arm that the rules no longer keep together.
 fn hold_new_experiments(
   edit held_before: Map<Name, Version>,
   tested_since: Map<Name, Version>,
@@ -191,4 +211,66 @@ fn hold_new_experiments(
   for name, since in tested_since {
     held_before[name] = max(held_before.get(name) else 0, min(since, last_disruptive))
   }
+}
+
+// An arm's values were designed together, so a level that holds one of an experiment's settings
+// holds them all. One of those may belong to another experiment too, so this repeats until nothing
+// is added.
+fn hold_whole_experiments(edit held_before: Map<Name, Version>, book: Rulebook) {
+  claim only_spreads(old held_before, held_before, book)
+  claim every first: Name {
+    every second: Name {
+      if book.ties(first, second) { held_before.get(first) == held_before.get(second) }
+    }
+  }
+
+  proof ties_make_links(book)
+  experiments = book.rules.values().map(rule => rule.tested_settings())
+  loop {
+    invariant only_spreads(old held_before, held_before, book)
+
+    var has_spread = false
+    for at, settings in experiments {
+      invariant only_spreads(old held_before, held_before, book)
+      invariant has_spread or every done in experiments[..at] { are_held_alike(held_before, done) }
+
+      if hold_together(edit held_before, settings) { has_spread = true }
+    }
+
+    if not has_spread { return }
+  }
+}
+
+// Whether no hold has been shortened, and each is one that a linked setting already had.
+spec fn only_spreads(
+  before: Map<Name, Version>,
+  after: Map<Name, Version>,
+  book: Rulebook,
+) -> Bool {
+  (every name, was in before { after.get(name) is some(now) and now >= was })
+    and every name, now in after {
+      any source, was in before { was == now and book.links(source, name) }
+    }
+}
+
+spec fn are_held_alike(held_before: Map<Name, Version>, settings: Set<Name>) -> Bool {
+  every first in settings {
+    every second in settings { held_before.get(first) == held_before.get(second) }
+  }
+}
+
+// Holds all of the settings wherever any of them is held. Returns false if they already were.
+fn hold_together(edit held_before: Map<Name, Version>, settings: Set<Name>) -> Bool {
+  claim are_held_alike(held_before, settings)
+  claim result or identical(held_before, old held_before)
+  claim every name, was in old held_before { held_before.get(name) is some(now) and now >= was }
+  claim every name, now in held_before {
+    (old held_before).get(name) == now
+      or (settings.has(name) and any source in settings { (old held_before).get(source) == now })
+  }
+
+  latest = settings.keys().filter_map(name => held_before.get(name)).max() else return false
+  if settings.all(name => held_before.get(name) == latest) { return false }
+  mark(edit held_before, settings, latest)
+  true
 }

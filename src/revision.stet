@@ -103,8 +103,48 @@ spec fn keeps_buckets(was: Rule, now: Rule) -> Bool {
 }
 
 // The settings through which an experiment could reach a bucket or a player that it didn't before,
-// or put a player in another arm.
+// or put a player in another arm, and all those of an experiment that stops giving one.
 pub fn newly_tested_settings(before: Rulebook, draft: Draft) -> Set<Name> {
+  claim every setting: Name { result.has(setting) == newly_tests(before, draft, setting) }
+
+  started_settings(before, draft).union(stopped_settings(before, draft.book))
+}
+
+pub spec fn newly_tests(before: Rulebook, draft: Draft, setting: Name) -> Bool {
+  starts_testing(before, draft, setting) or stops_testing(before, draft.book, setting)
+}
+
+fn stopped_settings(before: Rulebook, after: Rulebook) -> Set<Name> {
+  claim every setting: Name { result.has(setting) == stops_testing(before, after, setting) }
+
+  var stopped = Set<Name>()
+  for name, was in before.rules {
+    invariant every setting: Name {
+      stopped.has(setting) == any done, rule in before.rules {
+        not _rest.has(done) and rule.tests(setting) and drops_a_setting(rule, after, done)
+      }
+    }
+
+    given = was.tested_settings()
+    kept = after.rules.get(name)?.tested_settings() else Set()
+    if not kept.has_all(given) { stopped.add_all(given) }
+  }
+
+  stopped
+}
+
+// Whether an experiment that gave this setting has stopped giving any of its settings.
+spec fn stops_testing(before: Rulebook, after: Rulebook, setting: Name) -> Bool {
+  any name, was in before.rules { was.tests(setting) and drops_a_setting(was, after, name) }
+}
+
+spec fn drops_a_setting(was: Rule, after: Rulebook, name: Name) -> Bool {
+  any setting: Name {
+    was.tests(setting) and not (after.rules.get(name) is some(now) and now.tests(setting))
+  }
+}
+
+fn started_settings(before: Rulebook, draft: Draft) -> Set<Name> {
   claim every setting: Name {
     result.has(setting) == starts_testing(before, draft, setting)
   }
@@ -185,7 +225,7 @@ fn find_arm(
 // Whether an experiment with this setting has started, gained buckets or gained the setting. One
 // that takes a removed rule's name has started, even if it gets the same buckets, and so has one
 // whose list of arms has changed, or that has a player in an arm that they weren't in.
-pub spec fn starts_testing(before: Rulebook, draft: Draft, setting: Name) -> Bool {
+spec fn starts_testing(before: Rulebook, draft: Draft, setting: Name) -> Bool {
   any name, _ in draft.book.rules { rule_starts_testing(before, draft, name, setting) }
 }
 

@@ -51,6 +51,13 @@ pub spec fn Rule.gives(self, setting: Name) -> Bool {
   any arm in 0..@arm_count() { @value_in(arm, setting) is not none }
 }
 
+// The settings that a level holds together. A rollout has none.
+pub fn Rule.tested_settings(self) -> Set<Name> {
+  claim every setting: Name { result.has(setting) == @tests(setting) }
+
+  if @kind is :experiment(_) { Set.of(@settings()) } else { Set() }
+}
+
 // Whether the rule is an experiment that gives the setting.
 pub spec fn Rule.tests(self, setting: Name) -> Bool { @kind is :experiment(_) and @gives(setting) }
 
