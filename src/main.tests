@@ -1,5 +1,6 @@
 // These tests run the real main on a simulated network, disk and clock.
 import random
+import runtime
 import tasks
 import time
 import server/scenarios {
@@ -218,6 +219,23 @@ test "a publish that can't be saved reaches no game" {
     expect send("game", "ping") == "ok 0"
 
     set_disk_fault(:ok)
+    publish(["keep"])
+    expect receive("game") == "push 1 lives=3"
+  })
+}
+
+test "a publish that the store hasn't the memory for says so, and can be sent again" {
+  with_broker(() => {
+    expect send("game", "subscribe 7") == "ok 0"
+    draft(["setting lives 3"])
+    runtime.simulate_memory_shortage(true)
+    expect send("ann", "publish").starts_with("error no_memory ")
+    expect send("ann", "show") == "setting lives 3\nok 0"
+    expect send("game", "ping") == "ok 0"
+    expect send("late", "subscribe 8") == "bye no_memory"
+
+    runtime.simulate_memory_shortage(false)
+    expect send("ann", "publish").starts_with("error incomplete ")
     publish(["keep"])
     expect receive("game") == "push 1 lives=3"
   })

@@ -272,6 +272,44 @@ fn fill_a_group_with_pins(port: net.Port) {
   compare(game.receive(), "push 3 board=plain")
 }
 
+// These take some 400 KB to write, and over twenty times that in memory.
+fn bulky_segments() -> List<Text> {
+  choices = List.filled_by(256, at => "{at}").join(",")
+  conditions = List.filled_by(16, at => "t{at}={choices}").join(" ")
+  List.filled_by(32, at => "segment s{at} {conditions}")
+}
+
+// The draft has to be the bulky segments and this price.
+fn Client.show_the_bulky_draft(edit self, price: Int, version: Int) {
+  compare(@ask("show"), "setting price {price}")
+  for line in bulky_segments() { compare(@receive(), line) }
+
+  compare(@receive(), "ok {version}")
+}
+
+// The broker has room to publish the segments, but not to go on replacing them.
+fn publish_while_memory_is_short(port: net.Port) {
+  var designer = sign_in(port, 0), game = Client(port), version = 1
+  compare(game.ask("subscribe 1"), "ok 0")
+  for line in bulky_segments() { compare(designer.ask(line), "ok") }
+
+  compare(designer.ask("publish"), "ok 1")
+  for price in 1..=5 {
+    designer = sign_in(port, version)
+    compare(designer.ask("setting price {price}"), "ok")
+    reply = designer.ask("publish")
+    if reply.starts_with("error no_memory ") {
+      designer.show_the_bulky_draft(price, version)
+    } else {
+      version += 1
+      compare(reply, "ok {version}")
+      compare(game.receive(), "push {version} price={price}")
+    }
+  }
+
+  compare(game.ask("ping"), "ok {version}")
+}
+
 fn main() {
   port = settings.port("PORT") else panic("PORT isn't set")
   with_broker(port, () => push_to_a_crowd(port))
@@ -289,5 +327,11 @@ fn main() {
     () => fill_the_history_of_a_small_broker(port),
     folder: "small",
     memory_limit: "128MB",
+  )
+  with_broker(
+    port,
+    () => publish_while_memory_is_short(port),
+    folder: "short",
+    memory_limit: "64MB",
   )
 }
