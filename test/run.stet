@@ -6,6 +6,7 @@ import exec
 import net
 import settings
 import streams
+import system
 import tasks
 
 const token = "0123456789abcdef0123456789abcdef"
@@ -279,12 +280,29 @@ fn bulky_segments() -> List<Text> {
   List.filled_by(32, at => "segment s{at} {conditions}")
 }
 
-// The draft has to be the bulky segments and this price.
-fn Client.show_the_bulky_draft(edit self, price: Int, version: Int) {
-  compare(@ask("show"), "setting price {price}")
-  for line in bulky_segments() { compare(@receive(), line) }
+// What `show` says of a draft that has those and a price.
+fn bulky_draft(price: Int, version: Int) -> Text {
+  "setting price {price}\n{bulky_segments().join("\n")}\nok {version}"
+}
 
-  compare(@receive(), "ok {version}")
+// Reads the lines up to an `ok`. Returns none if the broker runs out of memory first, and says so.
+fn Client.receive_reply(edit self) -> Text? {
+  var reply = ""
+  loop {
+    line = @receive()
+    if line.starts_with("ok") { return reply + line }
+    if line.starts_with("bye ") or line.starts_with("error ") {
+      compare(line, "bye no_memory")
+      return none
+    }
+
+    reply.add("{line}\n")
+  }
+}
+
+fn Client.request(edit self, line: Str) -> Text? {
+  @socket.add("{line}\n".bytes)
+  @receive_reply()
 }
 
 // The broker has room to publish the segments, but not to go on replacing them.
@@ -299,7 +317,7 @@ fn publish_while_memory_is_short(port: net.Port) {
     compare(designer.ask("setting price {price}"), "ok")
     reply = designer.ask("publish")
     if reply.starts_with("error no_memory ") {
-      designer.show_the_bulky_draft(price, version)
+      compare(designer.request("show") else "bye", bulky_draft(price, version))
     } else {
       version += 1
       compare(reply, "ok {version}")
@@ -308,6 +326,63 @@ fn publish_while_memory_is_short(port: net.Port) {
   }
 
   compare(game.ask("ping"), "ok {version}")
+}
+
+// The draft fits, with no room for a copy of it, nor even for all of its text.
+fn show_a_draft_that_fills_memory(port: net.Port) {
+  var designer = sign_in(port, 0)
+  compare(designer.ask("setting price 1"), "ok")
+  for line in bulky_segments() { compare(designer.ask(line), "ok") }
+
+  compare(designer.ask("publish").first_bytes(16), "error no_memory ")
+  compare(designer.request("show") else "bye", bulky_draft(1, 0))
+  for at in 1..32 { compare(designer.ask("remove segment s{at}"), "ok") }
+
+  compare(designer.ask("keep"), "ok")
+  compare(designer.ask("publish"), "ok 1")
+}
+
+// Each designer stays, with any draft, so that memory runs out at a different point for each limit.
+// Returns the last version that was confirmed.
+fn crowd_out_the_designers(port: net.Port) -> Int {
+  var game = Client(port), stayers = List<Client>(), version = 0
+  compare(game.ask("subscribe 1"), "ok 0")
+  for price in 1..=6 {
+    var designer = sign_in(port, version)
+    edits: List<Text> = ["setting price {price}"]
+    if not (edits + bulky_segments()).all(line => designer.request(line) is not none) { continue }
+
+    // Some send their next line before the reply comes, as a script does.
+    next: Text? = if price % 2 == 1 { none } else if version > 0 { "show 1" } else { "preview" }
+    reply = designer.ask(if next is some(line) { "publish\n{line}" } else { "publish" })
+    is_refused = reply.starts_with("error no_memory ")
+    if not is_refused {
+      version += 1
+      compare(reply, "ok {version}")
+      compare(game.receive(), "push {version} price={price}")
+    }
+
+    compare(game.ask("ping"), "ok {version}")
+    if next is not none and designer.receive_reply() is none { continue }
+    if is_refused {
+      // A draft can leave so little room that even sending takes too much.
+      shown = designer.request("show") else continue
+      compare(shown, bulky_draft(price, version))
+    }
+
+    stayers.push(designer)
+  }
+
+  version
+}
+
+// Wherever memory runs out, the designer is told, and just the confirmed publishes are saved.
+fn run_out_of_memory(port: net.Port, megabytes: Int) {
+  var version = 0
+  folder = "memory-{megabytes}"
+  memory_limit = system.any_setting("{megabytes}MB")
+  with_broker(port, () => { version = crowd_out_the_designers(port) }, folder, memory_limit)
+  with_broker(port, () => { _ = sign_in(port, version) }, folder)
 }
 
 fn main() {
@@ -334,4 +409,6 @@ fn main() {
     folder: "short",
     memory_limit: "64MB",
   )
+  with_broker(port, () => show_a_draft_that_fills_memory(port), "filled", memory_limit: "19MB")
+  for megabytes in 16..=80 by 2 { run_out_of_memory(port, megabytes) }
 }
