@@ -10,7 +10,7 @@
 4. A game is sent every setting whose value changed for its player, and no other.
 5. A disruptive change doesn't reach a player in the middle of a level, and whatever a level held reaches the game when it finishes.
 6. A preview counts the players that publishing would affect, and changes nothing for them.
-7. Only a designer can change the rules, and a confirmed publish is never lost or half applied.
+7. Only a designer can change the rules, a publish that's refused changes nothing, and a confirmed one is never lost or half applied.
 8. During a level, a game never has values from two arms of one experiment.
 9. Once a restored version is published unedited, every player who is between levels has exactly the values that it gave for their number and traits.
 10. A confirmed publish is in the history, even after a crash, and what's listed for it never changes while it's kept.
@@ -54,4 +54,6 @@
 - A player may connect from several devices. Each has its own traits and level, and a preview counts the player once. So a phone in a level can hold one experiment's values while a tablet gets those of the next in its group.
 - `start` in a level is refused, and `finish` between levels does nothing.
 - `resume` is refused for a version that hasn't been published.
+- Only `publish` gets `error no_memory`. Any other line that runs out of memory ends its connection with `bye no_memory`, and so can a publish if there's no room even to refuse it.
+- A caller who is turned away while memory is short gets `bye no_memory`, and not `bye full`.
 - A game may stay silent for any time. A designer is disconnected after an hour of silence, and a caller who sends no first line after a minute.

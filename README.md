@@ -85,7 +85,7 @@ Defining a name again replaces it. If two rules give a player the same setting, 
 | `discard` | Drops the draft. |
 | `keep` | After any error, `publish` is refused until you `keep` or `discard` the draft, so a script with a typo can't publish half of its edits. |
 
-A refused line gets `error CODE explanation`, and a refused first line also closes the connection. After `error unconfirmed`, or no reply to `publish`, sign in again and check with `show`. The broker ends a connection with `bye full`, `bye idle`, `bye too_long` or `bye shutdown`.
+A refused line gets `error CODE explanation`, and a refused first line also closes the connection. After `error unconfirmed`, or a `bye` or no reply to `publish`, sign in again and check with `show`. The broker ends a connection with `bye full`, `bye no_memory`, `bye idle`, `bye too_long` or `bye shutdown`.
 
 ## Pins
 
@@ -138,6 +138,26 @@ The latest 100 versions are kept. Those before the current one may take 32 MiB (
 The broker takes a connection for each 512 KB of its memory (`STET_MEMORY`, or else the machine's), up to about two thirds of its limit on open files. Games get `bye full` when only 16 are left, so that designers can still sign in.
 
 The broker serves on one core, and counts previews on another thread. With 10,000 games and 30 experiments, a publish reached everyone in 0.3 s, using 250 MB. With every limit reached, that took 7 to 14 s, during which other replies waited, and 1.8 GB. A full history adds a millisecond or two to a publish of 30 experiments. With every limit reached, it adds about half a second, and 150 MB while that's saved. The most pins that one group can have, 8,192, add about 0.2 s to a publish.
+
+## Memory
+
+Allow about 70 MB, plus 12 times the size of `show`, plus 600 bytes for each choice in a condition and each value in a rule. That covers one draft and a full history. Add an eighth for each other draft that's open, and 25 to 120 KB for each game, depending on its settings and traits. These rules could be published again and again, with one game connected:
+
+| Rules | Size of `show` | Least `STET_MEMORY` |
+|-|-|-|
+| 100 settings and 30 experiments | 3 KB | 20 MB |
+| 4,000 long choices and values | 360 KB | 55 MB |
+| 131,000 short choices | 470 KB | 115 MB |
+| A million short choices | 3.8 MB | 630 MB |
+| The most settings, segments, experiments and pins, with 560,000 long choices and values | 42 MB | 810 MB |
+
+Replacing rules takes more memory than publishing them the first time, so a broker can take rules that it then can't change. A publish that it hasn't the memory for gets `error no_memory`. Nothing is published, and the draft stays. If it may have been saved, it gets `error unconfirmed` instead. To recover from `error no_memory`:
+
+1. Copy the draft out with `show`, since it's lost with its connection.
+2. Have other designers `discard` their drafts, or remove large segments and rules from yours. Then send `keep`, and publish again.
+3. If that isn't enough, restart the broker with a larger `STET_MEMORY`, such as `STET_MEMORY=2GB`, and make the edits again.
+
+A connection that can't be kept for lack of memory ends with `bye no_memory`. A designer then loses their draft, and a game should connect again later, with `resume` if it's in a level. If the broker was partway through a line, those words follow what it had sent, so ignore that part.
 
 ## What's proved
 
@@ -198,4 +218,4 @@ Every save also checks that the version never goes back, that the rules change o
 
 ## What's tested
 
-Random histories of edits, pins, restores, publishes, levels and reconnections are compared with a plain model. It checks every value of every game after each step, held or not, and all of each preview, with players on several devices, long and short levels, and arms that are reordered, renamed, added and dropped. It also checks which experiments restart, when a timing has to be chosen, and the lines of `history`. Shorter histories run against the whole broker, with power cuts. Random drafts resize, move and remove experiments. Other tests cover parsing, every spelling of an operator in up to four characters, conditions, an older broker's data, the history's limits, the spread of buckets, sign-in, races, stalled games, crashes and a failing disk. test/run.stet tries the built broker with a crowd, very large rules and a group full of pins, and checks that games are served during a preview, that a designer can publish when it's full, and that the largest rules can be restored.
+Random histories of edits, pins, restores, publishes, levels and reconnections are compared with a plain model. It checks every value of every game after each step, held or not, and all of each preview, with players on several devices, long and short levels, and arms that are reordered, renamed, added and dropped. It also checks which experiments restart, when a timing has to be chosen, and the lines of `history`. Shorter histories run against the whole broker, with power cuts. Random drafts resize, move and remove experiments. Other tests cover parsing, every spelling of an operator in up to four characters, conditions, an older broker's data, the history's limits, the spread of buckets, sign-in, races, stalled games, crashes, a failing disk and a store that's short of memory. test/run.stet tries the built broker with a crowd, very large rules and a group full of pins, and checks that games are served during a preview, that a designer can publish when it's full, and that the largest rules can be restored. It also runs out of memory under many limits, and checks that designers are told, that refused drafts stay and that confirmed publishes are kept.

@@ -3,6 +3,7 @@
 import cores
 import error
 import shared_state
+import tasks
 import server/listener
 import server/rules
 import server/saved_state
@@ -13,9 +14,12 @@ import ./protocol { DesignerRequest, max_line_size }
 import ./refusal { Refusal }
 import ./release { Timing, Version }
 import ./roster
-import ./rulebook { Edit }
+import ./rulebook { Edit, Rulebook }
 import ./state { current_release, database }
 import ./words { Name }
+
+// `show` sends its lines once it has this many bytes of them.
+const piece_size = 16 << 10
 
 type Desk {
   designer: Text,
@@ -33,24 +37,34 @@ pub fn serve(edit connection: listener.Connection, designer: Str) {
     connection.mark_idle()
     line = connection.read_line(max_line_size)
     if line.trim().is_empty() { continue }
-    reply = desk.answer(protocol.parse_designer_request(line)) catch reason {
+    reply = desk.answer(
+      edit connection,
+      protocol.parse_designer_request(line),
+    ) catch Refusal(reason) {
       desk.has_refused_line = true
       reason.reply()
     }
 
     connection.send(reply)
+
+    // Replies to a script are held back, and would be lost if memory ran out on its next line.
+    if line.words().first() == "publish" { connection.flush() }
   }
 }
 
-fn Desk.answer(edit self, request: DesignerRequest) -> Text {
+// Returns what's left to send of the reply.
+fn Desk.answer(edit self, edit connection: listener.Connection, request: DesignerRequest) -> Text {
   match request {
     :change(change) => @apply(change)
     :show => {
-      view = @view()
-      return "{listing.of_rulebook(view.book)}ok {view.base}\n"
+      if @draft is some(draft) { return show(edit connection, draft.book, draft.base) }
+      current = current_release()
+      return show(edit connection, current.book, current.version)
     }
-    :show_version(version) =>
-      return "{listing.of_rulebook(database.state().book(version))}ok {version}\n"
+    :show_version(version) => {
+      book = database.state().book(version)
+      return show(edit connection, book, version)
+    }
     :history => {
       saved = database.state()
       return "{listing.of_history(saved.versions())}ok {saved.release().version}\n"
@@ -65,8 +79,20 @@ fn Desk.answer(edit self, request: DesignerRequest) -> Text {
   "ok\n"
 }
 
-// The draft, or the published rules if nothing has been edited.
-fn Desk.view(self) -> Draft { @draft else current_release().draft() }
+// Sends the rules in pieces, and returns the last. That takes next to no memory, so a designer can
+// still copy out a draft that there's no room to publish.
+fn show(edit connection: listener.Connection, book: Rulebook, version: Version) -> Text {
+  var piece = ""
+  listing.write_rulebook(book, line => {
+    piece.add(line)
+    if piece.size >= piece_size {
+      connection.send(piece)
+      piece.clear()
+    }
+  })
+
+  "{piece}ok {version}\n"
+}
 
 fn Desk.apply(edit self, change: Edit) {
   if edit @draft is some(draft) { return draft.apply(change) }
@@ -92,7 +118,7 @@ fn Desk.preview(self) -> Preview {
   claim never uses network
 
   current = current_release()
-  draft = @view()
+  draft = @draft else current.draft()
   if draft.base != current.version { fail Refusal.conflict }
   connected = roster.everyone()
   cores.compute(() => preview.count(connected, current.book, draft.book))
@@ -102,20 +128,39 @@ fn Desk.preview(self) -> Preview {
 // Returns the new version once it's on disk.
 fn Desk.publish(edit self, timing: Timing?) -> Version fails Refusal {
   // A publish is one change, and is confirmed only if the store has saved it.
-  claim saved_state.Database.change.calls.size <= 1
+  claim save.calls.size <= 1
+  claim never uses saved_state.Database.change except [save]
   claim if succeeds { saved_state.Database.change returned _ }
 
   draft = @draft else fail Refusal.no_draft
   if @has_refused_line { fail Refusal.incomplete }
-  version = database.change(rules.no_caller(), (state, tx) => {
-    next = state.publish(draft, timing, @designer, tx.now)
-    tx.log_after_commit("{@designer} published version {next}")
-    next
-  }) catch error.Error(failure) {
-    Log.line("can't save a publish: {failure}")
-    fail if failure.had_no_effect() { Refusal.try_later } else { Refusal.unconfirmed }
+
+  // If the save runs out of memory, that stops only the save, and not this connection.
+  version = tasks.isolated(() => save(draft, timing, @designer)) catch tasks.StopReport(stop) {
+    Log.line("can't save a publish: {stop}")
+    fail refusal_for(stop.had_side_effect, stop.reason is :memory)
   }
 
   @draft = none
   version
+}
+
+fn save(draft: Draft, timing: Timing?, designer: Str) -> Version fails Refusal {
+  claim saved_state.Database.change.calls.size <= 1
+  claim if succeeds { saved_state.Database.change returned _ }
+
+  database.change(rules.no_caller(), (state, tx) => {
+    next = state.publish(draft, timing, designer, tx.now)
+    tx.log_after_commit("{designer} published version {next}")
+    next
+  }) catch error.Error(failure) {
+    Log.line("can't save a publish: {failure}")
+    fail refusal_for(not failure.had_no_effect(), failure.cause is :no_memory)
+  }
+}
+
+table refusal_for(may_be_saved: Bool, is_out_of_memory: Bool) -> Refusal {
+  true  | _     => :unconfirmed
+  false | true  => :no_memory
+  false | false => :try_later
 }

@@ -9,21 +9,18 @@ import ./rulebook { Rulebook }
 import ./segment { Condition }
 import ./words { Name, Values }
 
-// The rules, as the commands that define them.
-pub fn of_rulebook(book: Rulebook) -> Text {
-  var text = ""
-  for name, value in book.defaults { text.add("setting {name} {value}\n") }
+// Passes on the rules a line at a time, as the commands that define them.
+pub fn write_rulebook<E>(book: Rulebook, write: fn(Str) fails E) fails E {
+  for name, value in book.defaults { write("setting {name} {value}\n") }
   for name, segment in book.segments {
-    text.add("segment {name} {segment.conditions.map(condition_word).join(" ")}\n")
+    write("segment {name} {segment.conditions.map(condition_word).join(" ")}\n")
   }
 
   for name, rule in book.rules {
-    text.add("{rule_line(name, rule)}\n")
+    write("{rule_line(name, rule)}\n")
     pins = rule.pins()
-    for number in pins.keys().sorted() { text.add("pin {name} {number} {pins[number]}\n") }
+    for number in pins.keys().sorted() { write("pin {name} {number} {pins[number]}\n") }
   }
-
-  text
 }
 
 pub fn of_preview(counts: Preview) -> Text {

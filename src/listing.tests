@@ -13,7 +13,9 @@ test "the rules are shown as they were written" {
     "pin pricing 18446744073709551615 cheap",
     "target last everyone lives=1",
   ]
-  expect of_rulebook(book_of(lines)).lines() == lines
+  var shown = ""
+  write_rulebook(book_of(lines), line => shown.add(line))
+  expect shown.lines() == lines
 }
 
 test "a version's line has the time in whole seconds, and its settings sorted" {

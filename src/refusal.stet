@@ -23,6 +23,7 @@ pub type Refusal =
   | conflict
   | disruptive
   | try_later
+  | no_memory
   | unconfirmed
 
 // The word after "error" is for programs, and the rest is for people.
@@ -49,6 +50,7 @@ pub fn Refusal.reply(self) -> Text {
     :disruptive =>
       "disruptive it undoes a disruptive version, so keep it and publish disruptive or now"
     :try_later => "try_later nothing was changed"
+    :no_memory => "no_memory the broker is short of memory, so the draft is kept but not published"
     :unconfirmed => "unconfirmed the draft may or may not have been published"
   }
 

@@ -47,7 +47,8 @@ pub fn handle_connection(edit connection: listener.Connection, tokens: config.To
 
 pub fn send_goodbye(socket: net.Conn, reason: listener.EndReason) {
   why = match reason {
-    :full => "full"
+    :full => if config.has_memory_for_growth() { "full" } else { "no_memory" }
+    :stopped(:memory) => "no_memory"  // If that cut a write short, this one sends nothing.
     :idle => "idle"
     :draining => "shutdown"
     :too_long => "too_long"
