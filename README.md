@@ -8,6 +8,10 @@ A broker that works out each connected player's settings from the rules that des
     TOKEN=$(od -An -N16 -tx1 /dev/urandom | tr -d ' ')
     DESIGNERS=ann:$TOKEN tmp/main --listen 127.0.0.1:7000 --data data
 
+**On every start after the first, set `DATA_THERE=1`.** The broker then exits with code 2 if `--data` names a folder that has no data. Without it, a wrong path starts an empty broker, which gives games no settings.
+
+    DATA_THERE=1 DESIGNERS=ann:$TOKEN tmp/main --listen 127.0.0.1:7000 --data data
+
 `DESIGNERS` is `name:token` pairs, with commas between them. Games aren't signed in and nothing is encrypted, so outside a trusted network, put the broker behind a TLS proxy. It's also the proxy's job to keep strangers from taking the games' places, as by limiting each address's connections. The broker lets anyone subscribe, and stay for as long as they like.
 
 Games and designers send lines of text to the same TCP port, so `nc 127.0.0.1 7000` will do for a client. Here are one of each, where `>` is sent and `<` is received:
@@ -218,4 +222,4 @@ Every save also checks that the version never goes back, that the rules change o
 
 ## What's tested
 
-Random histories of edits, pins, restores, publishes, levels and reconnections are compared with a plain model. It checks every value of every game after each step, held or not, and all of each preview, with players on several devices, long and short levels, and arms that are reordered, renamed, added and dropped. It also checks which experiments restart, when a timing has to be chosen, and the lines of `history`. Shorter histories run against the whole broker, with power cuts. Random drafts resize, move and remove experiments. Other tests cover parsing, every spelling of an operator in up to four characters, conditions, an older broker's data, the history's limits, the spread of buckets, sign-in, races, stalled games, crashes, a failing disk and a store that's short of memory. test/run.stet tries the built broker with a crowd, very large rules and a group full of pins, and checks that games are served during a preview, that a designer can publish when it's full, and that the largest rules can be restored. It also runs out of memory under many limits, and checks that designers are told, that refused drafts stay and that confirmed publishes are kept.
+Random histories of edits, pins, restores, publishes, levels and reconnections are compared with a plain model. It checks every value of every game after each step, held or not, and all of each preview, with players on several devices, long and short levels, and arms that are reordered, renamed, added and dropped. It also checks which experiments restart, when a timing has to be chosen, and the lines of `history`. Shorter histories run against the whole broker, with power cuts. Random drafts resize, move and remove experiments. Other tests cover parsing, every spelling of an operator in up to four characters, conditions, an older broker's data, the history's limits, the spread of buckets, sign-in, races, stalled games, crashes, a wrong data folder, a failing disk and a store that's short of memory. test/run.stet tries the built broker with a crowd, very large rules and a group full of pins, and checks that games are served during a preview, that a designer can publish when it's full, and that the largest rules can be restored. It also runs out of memory under many limits, and checks that designers are told, that refused drafts stay and that confirmed publishes are kept.

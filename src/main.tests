@@ -1451,6 +1451,22 @@ test "through any history, with power cuts, the broker's lines agree with the mo
   })
 }
 
+// ## The data folder
+
+test "with DATA_THERE=1, the broker refuses a folder that has no data, and starts on its own" {
+  with_broker(() => {
+    publish(["setting moves 20"])
+    send_sigterm()
+    since = checkpoint()
+    start(["DATA_THERE=1", "--listen", "127.0.0.1:8090", "--data", "elsewhere"])
+    expect since.exit_codes() == [2] and since.was_logged("DATA_THERE")
+    expect not since.output().contains("listening")
+
+    start(["--listen", "127.0.0.1:8090", "--data", "data"])
+    expect send("game", "subscribe 1") == "ok 1 moves=20"
+  })
+}
+
 // ## Connections
 
 test "a game that stops reading holds up nobody, and ends with the newest values" {
