@@ -19,6 +19,8 @@
 13. Adding or removing a pin never changes what the rules give any other player.
 14. A level holds all of an experiment's settings, or none of them.
 
+These hold for one run of versions. Going back to a copy of the data starts another, with the limit that README.md gives.
+
 ## Other rules
 - "Disruptive" marks a publish, and not a setting or a rule.
 - A level outlasts a lost connection if the game comes back with `resume`, and says what it has. A plain `subscribe` means that the level is over, so it gets the published values, including any that were waiting.

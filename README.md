@@ -163,6 +163,12 @@ Replacing rules takes more memory than publishing them the first time, so a brok
 
 A connection that can't be kept for lack of memory ends with `bye no_memory`. A designer then loses their draft, and a game should connect again later, with `resume` if it's in a level. If the broker was partway through a line, those words follow what it had sent, so ignore that part.
 
+## Copying the data
+
+Stop the broker with SIGTERM, wait for it to exit, and copy the whole folder, as with `cp -a data copy`. Then start it again. Don't copy the folder while the broker is running, or copy only some of its files. To go back to a copy, stop the broker, put the copy in place of the whole folder, and start it with `DATA_THERE=1`. To undo a publish, use `restore` instead, which keeps what levels are holding.
+
+**Going back to a copy can let a disruptive change reach a level.** The broker can't know what the copy lacks, so it forgets the later versions and their holds, and uses their numbers again. Say the copy has version 1, and a level began on version 2. Its `resume` gets `error unknown_version` until there's a second version 2. After that, it's taken for a level that began on the new one, so it's sent that version's values, even if they were published as disruptive. A level that began on version 1 loses whatever the forgotten versions held. So after going back, let the levels that were being played end before you publish.
+
 ## What's proved
 
 The proofs are about the functions that edit, publish and apply the rules, and they cover pinned players unless they say otherwise. What joins those functions to the outside is only tested: reading and writing lines, choosing an error's code, calling them in the right order with what was sent, and opening an older broker's data.
