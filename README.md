@@ -163,6 +163,12 @@ Replacing rules takes more memory than publishing them the first time, so a brok
 
 A connection that can't be kept for lack of memory ends with `bye no_memory`. A designer then loses their draft, and a game should connect again later, with `resume` if it's in a level. If the broker was partway through a line, those words follow what it had sent, so ignore that part.
 
+## Disk
+
+A publish writes all of the rules, even if it changes one line, and the space comes back only when the store tidies up. It can't keep up with quick publishes of very large rules. So allow 500 MB, plus 4 times the size of `show` for each publish that you may make without a minute's pause.
+
+For rules of up to about 500 KB, the 500 MB is enough: 1,000 publishes with no pause stayed under 450 MB. The largest rules take about 85 MB at rest, and each publish adds about 120 MB. Fifteen publishes, 3 s apart, took 2.4 GB at the peak, and a hundred more with no pause can take 15 GB. The folder shrinks again within about a minute of the last one. With such rules, put many edits in one publish.
+
 ## Copying the data
 
 Stop the broker with SIGTERM, wait for it to exit, and copy the whole folder, as with `cp -a data copy`. Then start it again. Don't copy the folder while the broker is running, or copy only some of its files. To go back to a copy, stop the broker, put the copy in place of the whole folder, and start it with `DATA_THERE=1`. To undo a publish, use `restore` instead, which keeps what levels are holding.
