@@ -1,7 +1,7 @@
 # Notes
 
 ## Open questions
-- The ticket for pins doesn't mention exclusive groups, and rule 2 outranks it. So a pin takes its player out of the group's other experiments, and an edit that would pin a player in two experiments of a group gets `error pinned`. Should a second `pin` move the player instead? It's refused for now, so that no pin is lost unasked.
+There are none.
 
 ## What must always hold
 1. From one published version to the next, raising the percentage of a rollout or an experiment never removes a player who was included, whatever percentages the draft tried on the way. An experiment that's removed and written again, or that a restore restarts, is a new one. A change to a player's own pins can still take them out.
@@ -31,7 +31,7 @@ These hold for one run of versions. Going back to a copy of the data starts anot
 - Who a rule reaches is judged by its segment's list of conditions, its group, its buckets in any order, its number of arms, its pins with the places of their arms, and which players of its buckets are pinned elsewhere in its group. So an edit to a rule at 0% touches its settings as it would at any other percentage. A rule that moves past another touches all of its own settings.
 - Adding or removing a pin touches all of its experiment's settings, even if the player has that arm anyway, and all those of the experiment in its group that has the player's bucket.
 - A level during which there's been a disruptive publish also holds the settings that were newly tested during it: all those of an experiment that started, was removed and written again, was restarted by a restore, got new buckets or changed its list of arm names (their number, their order or any name), and any that an experiment gained. Otherwise a player could have values from two experiments of one group, or from two arms of one experiment.
-- All of an experiment's settings are also newly tested when a change of pins brings it a player, or gives one of its players another arm, whatever their traits. That includes a player who comes back to it when their pin elsewhere in the group goes. Like any hold, this applies to every level that has seen a disruptive publish, and not just that player's.
+- All of an experiment's settings are also newly tested when a change of pins brings it a player, or gives one of its players another arm, whatever their traits. That includes a player who comes back to it when their pin elsewhere in the group goes. Like any hold, this applies to every level that has seen a disruptive publish, and not just that player's, so a change of pins may delay settings for other players.
 - When a publish makes an experiment stop giving a setting, as by removing it or writing it as a rollout, all the settings that it gave are newly tested. Ramping it down, even to 0%, doesn't do that.
 - A level that holds one of an experiment's settings, for any reason, holds every setting that any of its arms gives, even at 0%, whoever the player is. That carries on through experiments that share a setting. Rollouts and targets tie no settings together, and ties add nothing to a preview or to `touched`.
 - A level that began under a broker from before rule 14 can still get half of an arm. It holds whole experiments from the first publish after the upgrade, but not one that had already ended or lost a setting.
@@ -49,6 +49,7 @@ These hold for one run of versions. Going back to a copy of the data starts anot
 - Restoring a rollout over a published experiment of the same name is like writing it again. If the draft then makes it an experiment in its published group, it gets its published buckets back.
 - The current version can be restored too, and publishing that makes a new version that touches nothing.
 - A version number is read as `resume` reads it, from 0 to 2^63 - 1. `error syntax` comes before `error has_draft`, and `error disruptive` after `incomplete` and `conflict`.
+- A pin takes its player out of the group's other experiments. A second pin in the group gets `error pinned`, and doesn't move the player.
 - A pin that a draft drops doesn't come back with its arm or its experiment, as buckets do.
 - Pins play no part in whether a restore restarts an experiment.
 - A `pin` that has several faults gets the first of `error syntax`, `missing`, `limit` and `pinned`.

@@ -95,6 +95,8 @@ A refused line gets `error CODE explanation`, and a refused first line also clos
 
 A pin lets a tester play an arm on their own account, which needn't be connected. It's part of the rules, so it's drafted, previewed, published, saved and restored with them. It takes no buckets and none of the percentage, and a later rule still wins. `show` lists an experiment's pins after its own line, lowest player first. Both edits get `error missing` if there's no such experiment, arm or pin.
 
+Games aren't signed in, so anyone who gives a pinned player's number gets that arm, even at 0%. Don't count on a pin to keep an arm's values secret.
+
 `ramp` keeps an experiment's pins. Writing it again keeps those whose arm it still has, by name. Removing it, or writing it as a rollout or a target, drops them all.
 
 Groups stay exclusive. A pinned player is in none of the group's other experiments, even one that has their bucket. Pinning them in a second one gets `error pinned`, and so does moving an experiment to a group where a player whose pin it keeps is already pinned. Remove one of the pins first, which can be in the same draft.

@@ -46,3 +46,7 @@ None of these breaks a written rule. The six cases above are still open.
 7. **A broker that can't find its data serves games with no settings.** After `setting moves 20`, `publish`, start it with the wrong `--data`, as when it's run from another folder. It logs a warning, and `subscribe 1` gets just `ok 0`. A game that was in a level has its `resume` refused. With `DATA_THERE=1`, the broker refuses to start instead, but only the log mentions that. Should README.md tell people to set it?
 8. **After going back to a copy of the data, a disruptive change can reach a level.** Send `setting moves 20`, `publish`, copy the folder, and send `setting moves 25`, `publish`. Player 1 starts a level on version 2. Start the broker on the copy, and send `setting moves 5`, `publish disruptive`, which is a second version 2. Then `resume 1 2 | moves=25` gets `ok 2 moves=5`. README.md says nothing of backups. Should it, and warn that version numbers are then used again?
 9. **Quick publishes of the largest rules take gigabytes of disk.** Each one-line publish adds about 120 MB, and the store can't clear up as fast. The folder reached 3 GB after 25 publishes that were 3 s apart, and 15 GB after 100 more with no pause. A restart then took 14 s. Left alone for a minute, 3 GB fell to 81 MB. Rules of 320 KB stayed under 330 MB through 2,000 publishes. Should README.md give the disk that's needed, as it does the memory?
+
+## 2027-01-09, the owner's answers
+
+All nine cases are settled. Cases 1 and 5 are fixed. Cases 2, 3, 4 and 6 are rules now, and README.md covers 7, 8 and 9.
