@@ -167,9 +167,9 @@ A connection that can't be kept for lack of memory ends with `bye no_memory`. A 
 
 ## Disk
 
-A publish writes all of the rules, even if it changes one line, and the space comes back only when the store tidies up. It can't keep up with quick publishes of very large rules. So allow 500 MB, plus 4 times the size of `show` for each publish that you may make without a minute's pause.
+A publish writes all of the rules, even if it changes one line, and the space comes back only when the store tidies up. It can't keep up with quick publishes of very large rules. So allow 1 GB, plus 4 times the size of `show` for each publish that you may make without a minute's pause.
 
-For rules of up to about 500 KB, the 500 MB is enough: 1,000 publishes with no pause stayed under 450 MB. The largest rules take about 85 MB at rest, and each publish adds about 120 MB. Fifteen publishes, 3 s apart, took 2.4 GB at the peak, and a hundred more with no pause can take 15 GB. The folder shrinks again within about a minute of the last one. With such rules, put many edits in one publish.
+For rules of up to about 500 KB, the 1 GB is enough: 1,000 publishes with no pause reached about 450 MB. The largest rules take about 85 MB at rest, and each publish adds about 120 MB. Fifteen publishes, 3 s apart, took 2.4 GB at the peak, and a hundred more with no pause can take 15 GB. The folder shrinks again within about a minute of the last one. With such rules, put many edits in one publish.
 
 ## Copying the data
 
