@@ -48,7 +48,7 @@ pub fn handle_connection(edit connection: listener.Connection, tokens: config.To
 pub fn send_goodbye(socket: net.Conn, reason: listener.EndReason) {
   why = match reason {
     :full => if config.has_memory_for_growth() { "full" } else { "no_memory" }
-    :stopped(:memory) => "no_memory"  // If that cut a write short, this one sends nothing.
+    :stopped(:memory) => "no_memory"  // It may follow part of a line, as README.md warns.
     :idle => "idle"
     :draining => "shutdown"
     :too_long => "too_long"
