@@ -49,7 +49,7 @@ Games and designers send lines of text to the same TCP port, so `nc 127.0.0.1 70
 
 | Line | Meaning |
 |-|-|
-| `subscribe PLAYER TRAIT=VALUE…` | The first line. The reply has every setting. |
+| `subscribe PLAYER TRAIT=VALUE…` | The first line. The reply has every setting. It ends any level that the game was in, so nothing is left waiting. |
 | `resume PLAYER VERSION TRAIT=VALUE… \| SETTING=VALUE…` | The first line, after losing a connection during a level. Give the version from the reply to `start`, and the values that the game has. Disruptive changes go on waiting. |
 | `traits TRAIT=VALUE…` | Replaces all of the player's traits. |
 | `start` | Starts a level. Begin play when the reply comes, since a push may already be on its way. |
