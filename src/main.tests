@@ -4,49 +4,28 @@ import runtime
 import tasks
 import time
 import server/scenarios {
-  checkpoint, close, power_loss, send_sigterm, set_disk_fault, start, wait, write_bytes,
+  checkpoint, close, send_sigterm, set_disk_fault, start, wait, write_bytes,
 }
-import ./helpers { without_times }
 import ./model { Model }
 import ./plain_game { Level, PlainGame, preview_of }
 import ./plain_history { PlainHistory }
+import ./scenes/clients {
+  anns_token, bobs_token, draft, history, login, publish, receive, restart_after, send,
+}
 
 with scenarios
-
-const token = "0123456789abcdef0123456789abcdef"
-const bobs_token = "fedcba9876543210fedcba9876543210"
 
 // Starts the broker, with a designer signed in on the connection "ann".
 fn with_broker(files: [(Str, [u8])] = [], scene: fn()) {
   scenarios.run(
     main,
-    settings: ["DESIGNERS=ann:{token},bob:{bobs_token}", "--listen", "127.0.0.1:8090"],
+    settings: ["DESIGNERS=ann:{anns_token},bob:{bobs_token}", "--listen", "127.0.0.1:8090"],
     files: files,
     () => {
       login("ann")
       scene()
     },
   )
-}
-
-// Sends lines on the named connection, which stays open, and returns what arrives.
-fn send(connection: Str, lines: Str) -> Text {
-  write_bytes(connection, "{lines}\n", 10s).bytes().utf8_lossy().trim_end()
-}
-
-fn receive(connection: Str) -> Text {
-  write_bytes(connection, "", 1s).bytes().utf8_lossy().trim_end()
-}
-
-fn login(connection: Str) { expect send(connection, "login {token}").starts_with("ok ") }
-
-fn draft(edits: [Str]) {
-  for line in edits { expect send("ann", line) == "ok" }
-}
-
-fn publish(edits: [Str], command: Str = "publish") {
-  draft(edits)
-  expect send("ann", command).starts_with("ok ")
 }
 
 // ## Designers
@@ -106,15 +85,13 @@ test "whatever fails, a publish is saved whole or not at all, and a confirmed on
   with_broker(() => {
     draft(["setting hint_price 50", "setting lives 3"])
     reply = simulate(() => send("ann", "publish"))
-    power_loss()
-    start([])
+    restart_after(:power_loss)
 
-    login("bo")
-    shown = send("bo", "show")
+    shown = send("ann", "show")
     was_saved = shown == "setting hint_price 50\nsetting lives 3\nok 1"
     expect was_saved or shown == "ok 0"
     line = "version 1 by=ann at=T timing=immediate touched=hint_price,lives"
-    expect history("bo") == if was_saved { "{line}\nok 1" } else { "ok 0" }
+    expect history() == if was_saved { "{line}\nok 1" } else { "ok 0" }
     if reply == "ok 1" { expect was_saved }
     if reply.starts_with("error try_later") { expect not was_saved }
   })
@@ -163,8 +140,7 @@ test "players get the same values after reconnecting, even to a restarted broker
     first = List.filled_by(6, at => send("first-{at}", "subscribe {at} level=3 os=ios"))
     expect Set.of(first) == Set.of(["ok 1 hint_price=30", "ok 1 hint_price=50"])
 
-    power_loss()
-    start([])
+    restart_after(:power_loss)
     expect List.filled_by(6, at => send("second-{at}", "subscribe {at} os=ios level=3")) == first
   })
 }
@@ -181,7 +157,7 @@ test "a game can't use a designer's commands" {
       "restore 1",
       "pin boards 7 gentle",
       "preview",
-      "login {token}",
+      "login {anns_token}",
     ] {
       expect send("game", line).starts_with("error syntax")
     }
@@ -286,8 +262,7 @@ test "a level that's resumed after a restart still holds its disruptive changes"
   with_broker(() => {
     disrupt_a_level()
     publish(["setting hint_price 30"])
-    power_loss()
-    start([])
+    restart_after(:power_loss)
     expect send("again", "resume 7 1 os=ios | board=easy hint_price=50") == "ok 3 hint_price=30"
     expect send("again", "finish") == "ok 3 board=hard"
     expect send("lost", "resume 7 4 | board=easy").starts_with("error unknown_version")
@@ -429,8 +404,7 @@ test "a game that missed a swap of arms resumes in its old arm, even after a res
     expect receive("2") == "push 2 difficulty=easy moves=15"
     expect receive("4") == "push 2 difficulty=hard moves=30"
 
-    power_loss()
-    start([])
+    restart_after(:power_loss)
     expect send("again", "resume 1 1 | difficulty=hard moves=30 price=50") == "ok 3"
     expect send("again", "finish") == "ok 3 difficulty=easy moves=15"
   })
@@ -551,7 +525,7 @@ test "a game that missed an experiment's removal resumes with its whole arm, eve
     hold_difficulty()
     expect receive("2") == "push 2 difficulty=normal moves=20\npush 3 difficulty=medium"
 
-    restart_after_power_loss()
+    restart_after(:power_loss)
     expect send("again", "resume 1 1 | difficulty=hard moves=30 price=50 lives=3") == "ok 3"
     expect send("again", "finish") == "ok 3 difficulty=medium moves=20"
   })
@@ -777,16 +751,6 @@ fn with_four_players(scene: fn()) {
   })
 }
 
-fn restart_after_power_loss() {
-  power_loss()
-  start([])
-  close("ann")
-  login("ann")
-}
-
-// The reply to `history`, with T for each time.
-fn history(connection: Str = "ann") -> Text { without_times(send(connection, "history")) }
-
 test "the history says who published each version, when and how, and what it touched" {
   with_four_players(() => {
     publish(["remove rule hints"], "publish disruptive")
@@ -805,7 +769,7 @@ test "the history says who published each version, when and how, and what it tou
     at = time.parse(listed.words().list()[3].trim_prefix("at=")) else panic("that's no time")
     expect earliest.round_down(1s) <= at <= Clock.now()
     expect send("ann", "publish") == "ok 4"
-    restart_after_power_loss()
+    restart_after(:power_loss)
     expect send("ann", "history").lines()[1..4] == listed.lines()[..3]
   })
 }
@@ -816,7 +780,7 @@ test "whatever fails, a publish and the version that it replaced are kept togeth
     first = Text(send("ann", "history").cut('\n').0)
     draft(["setting price 40"])
     reply = simulate(() => send("ann", "publish"))
-    restart_after_power_loss()
+    restart_after(:power_loss)
 
     was_saved = send("ann", "show") == "setting price 40\nok 2"
     if reply == "ok 2" { expect was_saved }
@@ -836,7 +800,7 @@ test "the history of an older broker's data begins with its current version" {
     expect history() == "version 2\nok 2"
     expect send("ann", "show 1").starts_with("error unknown_version ")
     publish(["discard", "setting price 5"])
-    restart_after_power_loss()
+    restart_after(:power_loss)
     expect history() == "version 3 by=ann at=T timing=immediate touched=price\nversion 2\nok 3"
     expect send("ann", "show 2") == "setting price 40\nok 2"
     publish(["restore 2"])
@@ -850,7 +814,7 @@ test "a version is shown as it was then, even after a restart, and the draft is 
     second = send("ann", "show")
     publish(["remove rule boards", "remove setting moves"])
     third = send("ann", "show")
-    restart_after_power_loss()
+    restart_after(:power_loss)
 
     draft(["setting price 45"])
     expect send("ann", "show 1") == "{first_rules.join("\n")}\nok 1"
@@ -886,7 +850,7 @@ test "the latest 100 versions are kept" {
   with_broker(() => {
     for version in 1..=101 { publish(["setting price {version}"]) }
 
-    restart_after_power_loss()
+    restart_after(:power_loss)
     expect send("ann", "show 1").starts_with("error unknown_version ")
     rest = "by=ann at=T timing=immediate touched=price"
     expect history() == List.filled_by(100, at => "version {101 - at} {rest}\n").join("") + "ok 101"
@@ -940,13 +904,11 @@ test "a removed experiment is restored with its players, as a new version" {
     ]
 
     listed = send("ann", "history")
-    scenarios.kill()
-    start([])
-    login("again")
-    expect send("again", "history") == listed
+    restart_after(:kill)
+    expect send("ann", "history") == listed
 
     // It has the same buckets as in version 2, but has been restarted since.
-    expect send("again", "restore 2\ndiscard\nrestore 4") == "restarts boards\nok\nok\nok"
+    expect send("ann", "restore 2\ndiscard\nrestore 4") == "restarts boards\nok\nok\nok"
   })
 }
 
@@ -1181,8 +1143,7 @@ test "a pin holds at 0%, outside the segment, and for a player who connects afte
     normal = "push 2 difficulty=normal moves=20"
     expect four_pushes() == [normal, "", normal, "push 2 difficulty=hard moves=30"]
     expect send("4", "traits level=1") == "ok 2"
-    scenarios.kill()
-    start([])
+    restart_after(:kill)
     expect send("last", "subscribe 18446744073709551615") == "ok 2 difficulty=easy moves=15"
   })
 }
@@ -1330,7 +1291,7 @@ test "data from before pins opens with its history, and its experiments take pin
     ]
 
     publish(["restore 1", "pin boards 2 gentle"], "publish now")
-    restart_after_power_loss()
+    restart_after(:power_loss)
     expect send("ann", "show 1") == "{veteran_rules.join("\n")}\nok 1"
     expect send("ann", "show") == "{veteran_rules.join("\n")}\npin boards 2 gentle\nok 3"
   })
@@ -1339,7 +1300,7 @@ test "data from before pins opens with its history, and its experiments take pin
 // ## Random histories
 
 // What the model expects of a running broker. A game's connection is named for its position.
-type History {
+type Playthrough {
   plain: Model = Model(),
   past: PlainHistory = PlainHistory(),
   version: Int = 1,
@@ -1347,14 +1308,14 @@ type History {
 }
 
 // Sends a game's line, and checks the reply against the model.
-fn History.ask(edit self, at: Size, line: Str) {
+fn Playthrough.ask(edit self, at: Size, line: Str) {
   reply = send("game-{at}", line)
   words = reply.words().list()
   expect words.first_items(2).join(" ") == "ok {@version}"
   @games[at].hear(words[2..], @plain)
 }
 
-fn History.connect(edit self, at: Size) {
+fn Playthrough.connect(edit self, at: Size) {
   @games[at].is_online = true
   game = copy @games[at]
   if game.level is some(level) {
@@ -1366,12 +1327,12 @@ fn History.connect(edit self, at: Size) {
   }
 }
 
-fn History.disconnect(edit self, at: Size) {
+fn Playthrough.disconnect(edit self, at: Size) {
   close("game-{at}")
   @games[at].is_online = false
 }
 
-fn History.play(edit self, edit rng: random.Rng) {
+fn Playthrough.play(edit self, edit rng: random.Rng) {
   at = rng.below(@games.size)
   if not @games[at].is_online { return @connect(at) }
   match rng.below(5) {
@@ -1391,7 +1352,7 @@ fn History.play(edit self, edit rng: random.Rng) {
   }
 }
 
-fn History.publish(edit self, edit rng: random.Rng) {
+fn Playthrough.publish(edit self, edit rng: random.Rng) {
   earlier = @plain
   var edits = 1 + rng.below(3)
   if @past.begin_draft(edit @plain, edit rng) is some((version, restarted)) {
@@ -1425,8 +1386,8 @@ fn History.publish(edit self, edit rng: random.Rng) {
   }
 }
 
-fn History.cut_the_power(edit self) {
-  restart_after_power_loss()
+fn Playthrough.cut_the_power(edit self) {
+  restart_after(:power_loss)
   expect history() == "{@past.lines()}ok {@version}"
   for at in 0..@games.size {
     if @games[at].is_online { @disconnect(at) }
@@ -1439,13 +1400,13 @@ test "through any history, with power cuts, the broker's lines agree with the mo
   with_broker(() => {
     numbers: List<u64> = [0, 1, 0, 2]
     var rng = random.new(seed)
-    var history = History { games: numbers.map(number => PlainGame { number, is_online: false }) }
+    var run = Playthrough { games: numbers.map(number => PlainGame { number, is_online: false }) }
     publish(model.opening)
     for _ in 0..150 {
       match rng.below(20) {
-        0 => history.cut_the_power()
-        1..=7 => history.publish(edit rng)
-        else => history.play(edit rng)
+        0 => run.cut_the_power()
+        1..=7 => run.publish(edit rng)
+        else => run.play(edit rng)
       }
     }
   })
