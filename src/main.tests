@@ -10,13 +10,17 @@ import ./model { Model }
 import ./plain_game { Level, PlainGame, preview_of }
 import ./plain_history { PlainHistory }
 import ./scenes/clients {
-  anns_token, bobs_token, draft, history, login, publish, receive, restart_after, send,
+  anns_token, bobs_token, draft, history, login, publish, pushes, receive, restart_after, send,
+}
+import ./scenes/setups {
+  boards, boards_for_all, boards_for_half_of_veterans, gentle, hints, hints_and_boards, tough,
+  with_players,
 }
 
 with scenarios
 
 // Starts the broker, with a designer signed in on the connection "ann".
-fn with_broker(files: [(Str, [u8])] = [], scene: fn()) {
+pub fn with_broker(files: [(Str, [u8])] = [], scene: fn()) {
   scenarios.run(
     main,
     settings: ["DESIGNERS=ann:{anns_token},bob:{bobs_token}", "--listen", "127.0.0.1:8090"],
@@ -324,45 +328,32 @@ test "a player who still has a removed experiment's values doesn't get its names
 
 // ## Levels that meet a change of arms
 
-const gentle = "gentle difficulty=easy moves=15"
-const tough = "tough difficulty=hard moves=30"
-
-fn boards(arms: [Str]) -> Text { "experiment boards in play everyone 100% {arms.join(" | ")}" }
-
-// Players 1 and 2 are in `tough`, and 4 is in `gentle`. Players 1 and 4 are in a level.
-fn with_boards(scene: fn()) {
-  with_broker(() => {
-    draft(["setting difficulty normal", "setting moves 20", "setting price 50"])
-    publish([boards([gentle, tough])])
-    expect send("1", "subscribe 1\nstart") == "ok 1 difficulty=hard moves=30 price=50\nok 1"
-    expect send("2", "subscribe 2") == "ok 1 difficulty=hard moves=30 price=50"
-    expect send("4", "subscribe 4\nstart") == "ok 1 difficulty=easy moves=15 price=50\nok 1"
-    scene()
-  })
+// Each of these players starts a level on version 1.
+fn start_levels(players: [Int]) {
+  for number in players { expect send("{number}", "start") == "ok 1" }
 }
 
 fn hold_difficulty() { publish(["setting difficulty medium"], "publish disruptive") }
 
-fn swap_arms() { publish([boards([tough, gentle])]) }
-
-// What has been pushed to players 1, 2 and 4.
-fn pushes() -> List<Text> { ["1", "2", "4"].map(name => receive(name)) }
+fn swap_arms() { publish([boards(arms: [tough, gentle])]) }
 
 test "a level that holds one of an experiment's settings holds them all if its arms are swapped" {
-  with_boards(() => {
+  with_players(boards_for_all, () => {
+    start_levels([1, 4])
     hold_difficulty()
     swap_arms()
-    expect pushes() == ["", "push 3 difficulty=easy moves=15", ""]
+    expect pushes([1, 2, 4]) == ["", "push 3 difficulty=easy moves=15", ""]
     expect send("1", "finish") == "ok 3 difficulty=easy moves=15"
     expect send("4", "finish") == "ok 3 difficulty=hard moves=30"
   })
 }
 
 test "a level holds an experiment's settings when it gains an arm, but no others" {
-  with_boards(() => {
+  with_players(boards_for_all, () => {
+    start_levels([1, 4])
     hold_difficulty()
-    publish([boards([gentle, tough, "wild difficulty=chaos moves=5"]), "setting price 40"])
-    expect pushes()
+    publish([boards(arms: [gentle, tough, "wild difficulty=chaos moves=5"]), "setting price 40"])
+    expect pushes([1, 2, 4])
       == ["push 3 price=40", "push 3 difficulty=easy moves=15 price=40", "push 3 price=40"]
     expect send("1", "finish") == "ok 3 difficulty=easy moves=15"
     expect send("4", "finish") == "ok 3 difficulty=chaos moves=5"
@@ -370,34 +361,38 @@ test "a level holds an experiment's settings when it gains an arm, but no others
 }
 
 test "a level holds an experiment's settings when an arm is renamed, even another player's" {
-  with_boards(() => {
+  with_players(boards_for_all, () => {
+    start_levels([1, 4])
     hold_difficulty()
-    publish([boards(["mild difficulty=easy moves=15", "tough difficulty=hard moves=35"])])
-    expect pushes() == ["", "push 3 moves=35", ""]
+    publish([boards(arms: ["mild difficulty=easy moves=15", "tough difficulty=hard moves=35"])])
+    expect pushes([1, 2, 4]) == ["", "push 3 moves=35", ""]
     expect send("1", "finish") == "ok 3 moves=35"
     expect send("4", "finish") == "ok 3"
   })
 }
 
 test "swapped arms reach a level at once if it has seen no disruptive publish" {
-  with_boards(() => {
+  with_players(boards_for_all, () => {
+    start_levels([1, 4])
     swap_arms()
     easy = "push 2 difficulty=easy moves=15"
-    expect pushes() == [easy, easy, "push 2 difficulty=hard moves=30"]
+    expect pushes([1, 2, 4]) == [easy, easy, "push 2 difficulty=hard moves=30"]
   })
 }
 
 test "a new value in the same arms waits in a level that holds another of their settings" {
-  with_boards(() => {
+  with_players(boards_for_all, () => {
+    start_levels([1, 4])
     hold_difficulty()
-    publish([boards([gentle, "tough difficulty=hard moves=35"])])
-    expect pushes() == ["", "push 3 moves=35", ""]
+    publish([boards(arms: [gentle, "tough difficulty=hard moves=35"])])
+    expect pushes([1, 2, 4]) == ["", "push 3 moves=35", ""]
     expect send("1", "finish") == "ok 3 moves=35"
   })
 }
 
 test "a game that missed a swap of arms resumes in its old arm, even after a restart" {
-  with_boards(() => {
+  with_players(boards_for_all, () => {
+    start_levels([1, 4])
     close("1")
     swap_arms()
     hold_difficulty()
@@ -405,25 +400,12 @@ test "a game that missed a swap of arms resumes in its old arm, even after a res
     expect receive("4") == "push 2 difficulty=hard moves=30"
 
     restart_after(:power_loss)
-    expect send("again", "resume 1 1 | difficulty=hard moves=30 price=50") == "ok 3"
+    expect send("again", "resume 1 1 | difficulty=hard moves=30 price=50 lives=3") == "ok 3"
     expect send("again", "finish") == "ok 3 difficulty=easy moves=15"
   })
 }
 
 // ## Levels that hold a whole experiment
-
-// Players 1 and 2 are in `tough`, and between levels.
-fn with_tough_players(scene: fn()) {
-  with_broker(() => {
-    draft(["setting difficulty normal", "setting moves 20", "setting price 50", "setting lives 3"])
-    publish([boards([gentle, tough])])
-    for number in ["1", "2"] {
-      expect send(number, "subscribe {number}") == "ok 1 difficulty=hard moves=30 price=50 lives=3"
-    }
-
-    scene()
-  })
-}
 
 // Player 1 starts a level, and then the edit is published as disruptive.
 fn start_and_disrupt(line: Str) {
@@ -432,7 +414,7 @@ fn start_and_disrupt(line: Str) {
 }
 
 test "a level that holds one of an arm's values gets none from the target that replaces it" {
-  with_tough_players(() => {
+  with_players(boards_for_all, () => {
     start_and_disrupt("setting difficulty medium")
     publish(["target winner everyone difficulty=easy moves=15", "setting price 40"])
     expect receive("1") == "push 3 price=40"
@@ -443,9 +425,9 @@ test "a level that holds one of an arm's values gets none from the target that r
 }
 
 test "a level keeps its whole arm when that's revised and then ramped down" {
-  with_tough_players(() => {
+  with_players(boards_for_all, () => {
     start_and_disrupt("setting difficulty medium")
-    publish([boards([gentle, "tough difficulty=hard moves=35"])])
+    publish([boards(arms: [gentle, "tough difficulty=hard moves=35"])])
     publish(["ramp boards 0%"])
     expect receive("2") == "push 3 moves=35\npush 4 difficulty=medium moves=20"
     expect send("1", "finish") == "ok 4 difficulty=medium moves=20"
@@ -453,7 +435,7 @@ test "a level keeps its whole arm when that's revised and then ramped down" {
 }
 
 test "a level keeps its whole arm when its pin is removed" {
-  with_tough_players(() => {
+  with_players(boards_for_all, () => {
     publish(["ramp boards 0%", "pin boards 1 tough"])
     start_and_disrupt("setting difficulty medium")
     publish(["remove pin boards 1"])
@@ -463,7 +445,7 @@ test "a level keeps its whole arm when its pin is removed" {
 }
 
 test "a hold carries on through an experiment that shares a setting, even at 0%" {
-  with_tough_players(() => {
+  with_players(boards_for_all, () => {
     publish(["experiment bonus in shop everyone 0% plain | rich moves=40 lives=5"])
     start_and_disrupt("setting difficulty medium")
     publish(["setting lives 4", "setting price 40"])
@@ -495,7 +477,7 @@ test "a hold carries on along a chain of experiments, from either end, but not t
 }
 
 test "a level that holds something else gets a ramp down at once, but not an experiment's end" {
-  with_tough_players(() => {
+  with_players(boards_for_all, () => {
     (line, pushed, finished) = each(
       ("ramp boards 0%", "push 3 difficulty=normal moves=20", "ok 3 music=on"),
       ("remove rule boards", "", "ok 3 difficulty=normal moves=20 music=on"),
@@ -509,7 +491,7 @@ test "a level that holds something else gets a ramp down at once, but not an exp
 }
 
 test "a setting that's held because it's newly tested holds its other experiments too" {
-  with_tough_players(() => {
+  with_players(boards_for_all, () => {
     start_and_disrupt("setting music on")
     publish(["experiment next in shop everyone 100% same | wild difficulty=chaos"])
     publish(["ramp boards 0%"])
@@ -518,7 +500,7 @@ test "a setting that's held because it's newly tested holds its other experiment
 }
 
 test "a game that missed an experiment's removal resumes with its whole arm, even after a restart" {
-  with_tough_players(() => {
+  with_players(boards_for_all, () => {
     expect send("1", "start") == "ok 1"
     close("1")
     publish(["remove rule boards"])
@@ -532,7 +514,7 @@ test "a game that missed an experiment's removal resumes with its whole arm, eve
 }
 
 test "rollouts and targets tie no settings together" {
-  with_tough_players(() => {
+  with_players(boards_for_all, () => {
     audience = each("target deal everyone", "rollout deal everyone 99.9%")
     publish(["{audience} price=40 lives=5"])
     expect receive("1") == "push 2 price=40 lives=5"
@@ -546,7 +528,7 @@ test "rollouts and targets tie no settings together" {
 // ## Slips in conditions
 
 test "a condition with a mistyped operator is refused, and the right spellings are shown" {
-  with_boards(() => {
+  with_players(boards_for_all, () => {
     before = send("ann", "show")
     slip = each("level=>10", "level=<10", "os=!ios", "level!=>10", "level=5,>10", "level=>=10")
     reply = send("ann", "segment v {slip}")
@@ -557,14 +539,14 @@ test "a condition with a mistyped operator is refused, and the right spellings a
 }
 
 test "an operator's characters may come later in a choice, or begin a trait or a value" {
-  with_boards(() => {
+  with_players(boards_for_all, () => {
     publish(["segment v level>=10 tag=a>b,c!", "target sale v price=<5"])
     expect send("2", "traits level=10 tag=a>b age=<13") == "ok 2 price=<5"
   })
 }
 
-// The log of an older broker, less its padding. Version 1 has the rules of `with_boards`, and
-// version 2 adds `segment v level=>10` and `target sale v price=30`.
+// The log of an older broker, less its padding. Version 1 has the rules of `boards_for_all`
+// without `lives`, and version 2 adds `segment v level=>10` and `target sale v price=30`.
 const log_with_slip: [u8] = embed "saved_slip.bin"
 
 test "a slip that's already saved is shown, means what it did, and doesn't stop a publish" {
@@ -645,18 +627,9 @@ fn with_shoppers(scene: fn()) {
       second_trial,
     ])
     publish(["remove rule first"])
-    expect shoppers.map(number => send("game-{number}", "subscribe {number}"))
+    expect shoppers.map(number => send("{number}", "subscribe {number}"))
       == [70, 50, 70, 50, 30].map(price => "ok 2 price={price} lives=3")
     scene()
-  })
-}
-
-// Publishes the draft, and returns what each shopper who was sent anything got.
-fn publish_to_shoppers() -> List<Text> {
-  publish([])
-  shoppers.filter_map(number => {
-    heard = receive("game-{number}")
-    if heard.is_empty() { none } else { "{number}: {heard}" }
   })
 }
 
@@ -664,7 +637,8 @@ test "an experiment that's raised keeps its players, though the draft tried a lo
   with_shoppers(() => {
     draft(["ramp second 3%", "ramp second 30%"])
     expect send("ann", "preview") == "changes price 1\nok players=5 affected=1 in_level=0"
-    expect publish_to_shoppers() == ["9: push 3 price=30"]
+    publish([])
+    expect pushes(shoppers) == ["", "", "", "push 3 price=30", ""]
   })
 }
 
@@ -677,14 +651,15 @@ test "an experiment that's written again as it was published has the same player
     )
     draft([tried, second_trial])
     expect send("ann", "preview") == "ok players=5 affected=0 in_level=0"
-    expect publish_to_shoppers().is_empty()
+    publish([])
+    expect pushes(shoppers) == ["", "", "", "", ""]
   })
 }
 
 test "an experiment that ends up lower keeps those that lowering it in one step would" {
   with_shoppers(() => {
-    draft(["ramp second 0%", "ramp second 15%"])
-    expect publish_to_shoppers() == ["4: push 3 price=50"]
+    publish(["ramp second 0%", "ramp second 15%"])
+    expect pushes(shoppers) == ["", "", "push 3 price=50", "", ""]
   })
 }
 
@@ -692,7 +667,8 @@ test "an experiment gets its players back from one that started meanwhile, which
   with_shoppers(() => {
     draft(["ramp second 3%", third_trial, "ramp second 20%"])
     expect send("ann", "preview") == "changes lives 2\nok players=5 affected=2 in_level=0"
-    expect publish_to_shoppers() == ["3: push 3 lives=5", "9: push 3 lives=5"]
+    publish([])
+    expect pushes(shoppers) == ["", "push 3 lives=5", "", "push 3 lives=5", ""]
   })
 }
 
@@ -706,53 +682,27 @@ test "getting its players back can't take an experiment's group over 100%" {
 
 test "a lowering that's published gives up its buckets" {
   with_shoppers(() => {
-    draft(["ramp second 3%"])
-    expect publish_to_shoppers() == ["2: push 3 price=50", "4: push 3 price=50"]
-    draft(["ramp second 30%"])
-    expect publish_to_shoppers() == ["3: push 4 price=70", "9: push 4 price=30"]
+    publish(["ramp second 3%"])
+    expect pushes(shoppers) == ["push 3 price=50", "", "push 3 price=50", "", ""]
+    publish(["ramp second 30%"])
+    expect pushes(shoppers) == ["", "push 4 price=70", "", "push 4 price=30", ""]
   })
 }
 
 test "an experiment that's removed and written again is a new one" {
   with_shoppers(() => {
-    draft(["remove rule second", second_trial])
-    expect publish_to_shoppers() == [
-      "2: push 3 price=50",
-      "3: push 3 price=70",
-      "4: push 3 price=50",
-      "9: push 3 price=30",
-      "12: push 3 price=50",
+    publish(["remove rule second", second_trial])
+    expect pushes(shoppers) == [
+      "push 3 price=50", "push 3 price=70", "push 3 price=50", "push 3 price=30", "push 3 price=50",
     ]
   })
 }
 
 // ## History
 
-const first_rules: [Str] = [
-  "setting difficulty normal",
-  "setting moves 20",
-  "setting price 50",
-  "experiment hints in play everyone 50% full | cheap price=40",
-  "experiment boards in play everyone 50% gentle difficulty=easy moves=15"
-    + " | tough difficulty=hard moves=30",
-]
-
-// Player 1 (bucket 97) is in `full`, 3 (415) in `cheap`, 2 (799) in `tough` and 4 (997) in
-// `gentle`. Each one's connection is named for their number.
-fn with_four_players(scene: fn()) {
-  with_broker(() => {
-    expect send("bob", "login {bobs_token}") == "ok 0"
-    publish(first_rules)
-    expect send("1", "subscribe 1") == "ok 1 difficulty=normal moves=20 price=50"
-    expect send("2", "subscribe 2") == "ok 1 difficulty=hard moves=30 price=50"
-    expect send("3", "subscribe 3") == "ok 1 difficulty=normal moves=20 price=40"
-    expect send("4", "subscribe 4") == "ok 1 difficulty=easy moves=15 price=50"
-    scene()
-  })
-}
-
 test "the history says who published each version, when and how, and what it touched" {
-  with_four_players(() => {
+  with_players(hints_and_boards, () => {
+    expect send("bob", "login {bobs_token}") == "ok 1"
     publish(["remove rule hints"], "publish disruptive")
     wait(90s)
     earliest = Clock.now()
@@ -809,15 +759,15 @@ test "the history of an older broker's data begins with its current version" {
 }
 
 test "a version is shown as it was then, even after a restart, and the draft is left alone" {
-  with_four_players(() => {
-    publish(["remove rule hints", "segment vips vip=yes", first_rules[3]])
+  with_players(hints_and_boards, () => {
+    publish(["remove rule hints", "segment vips vip=yes", hints])
     second = send("ann", "show")
     publish(["remove rule boards", "remove setting moves"])
     third = send("ann", "show")
     restart_after(:power_loss)
 
     draft(["setting price 45"])
-    expect send("ann", "show 1") == "{first_rules.join("\n")}\nok 1"
+    expect send("ann", "show 1") == "{hints_and_boards.listing()}\nok 1"
     expect send("ann", "show 2") == second
     expect send("ann", "show 3") == third
     expect send("ann", "show") == third.replace("setting price 50", "setting price 45")
@@ -862,20 +812,18 @@ test "the latest 100 versions are kept" {
 
 // ## Going back
 
-// What has been pushed to players 1 to 4.
-fn four_pushes() -> List<Text> { ["1", "2", "3", "4"].map(name => receive(name)) }
-
 // Publishes the edits, and passes over what that sends the four players.
 fn move_on(edits: [Str], command: Str = "publish") {
   publish(edits, command)
-  _ = four_pushes()
+  _ = pushes()
 }
 
 test "a removed experiment is restored with its players, as a new version" {
-  with_four_players(() => {
+  with_players(hints_and_boards, () => {
+    expect send("bob", "login {bobs_token}") == "ok 1"
     move_on(["remove rule hints"])
     expect send("bob", "remove rule boards\nsetting price 5\npublish") == "ok\nok\nok 3"
-    _ = four_pushes()
+    _ = pushes()
 
     expect send("ann", "restore 2") == "restarts boards\nok"
     expect send("ann", "show") == send("ann", "show 2").replace("ok 2", "ok 3")
@@ -887,14 +835,14 @@ test "a removed experiment is restored with its players, as a new version" {
     ]
 
     expect send("ann", "publish") == "ok 4"
-    expect four_pushes() == [
+    expect pushes() == [
       "push 4 price=50",
       "push 4 difficulty=hard moves=30 price=50",
       "push 4 price=50",
       "push 4 difficulty=easy moves=15 price=50",
     ]
 
-    expect send("ann", "show 1") == "{first_rules.join("\n")}\nok 1"
+    expect send("ann", "show 1") == "{hints_and_boards.listing()}\nok 1"
     expect history().lines() == [
       "version 4 by=ann at=T timing=immediate touched=difficulty,moves,price restores=2",
       "version 3 by=bob at=T timing=immediate touched=difficulty,moves,price",
@@ -913,14 +861,14 @@ test "a removed experiment is restored with its players, as a new version" {
 }
 
 test "an experiment carries on if it has only shrunk, but restarts if it has other buckets" {
-  with_four_players(() => {
+  with_players(hints_and_boards, () => {
     move_on(["remove rule hints", "ramp boards 10%"])
     expect send("ann", "restore 1") == "restarts hints\nok"
     move_on(["discard", "ramp boards 0%"])
     move_on(["ramp boards 10%"])
     expect send("ann", "restore 1") == "restarts hints\nrestarts boards\nok"
     publish([])
-    expect four_pushes() == [
+    expect pushes() == [
       "push 5 difficulty=normal moves=20",
       "push 5 difficulty=hard moves=30",
       "push 5 price=40",
@@ -930,20 +878,20 @@ test "an experiment carries on if it has only shrunk, but restarts if it has oth
 }
 
 test "an experiment restarts if it's now in another group or a rollout, but not once it's back" {
-  with_four_players(() => {
-    publish([each(first_rules[3].replace("play", "shop"), "rollout hints everyone 50% price=40")])
+  with_players(hints_and_boards, () => {
+    publish([each(hints.replace("play", "shop"), "rollout hints everyone 50% price=40")])
     expect send("ann", "restore 1") == "restarts hints\nok"
-    publish(["discard", first_rules[3]])
+    publish(["discard", hints])
     expect send("ann", "restore 1") == "ok"
   })
 }
 
 test "an experiment that carries on takes its published buckets back from one that restarts" {
-  with_four_players(() => {
+  with_players(hints_and_boards, () => {
     move_on(["remove rule hints", "ramp boards 80%"])
     expect send("ann", "restore 1") == "restarts hints\nok"
     publish(["ramp hints 20%", "ramp boards 80%"])
-    expect four_pushes() == ["", "", "push 3 price=40", ""]
+    expect pushes() == ["", "", "push 3 price=40", ""]
     expect history()
       .starts_with("version 3 by=ann at=T timing=immediate touched=price restores=1\n")
   })
@@ -965,13 +913,14 @@ test "an older broker's experiments carry on until they're removed, and its slip
     publish(["ramp boards 10%", "remove rule sale", "remove segment v"])
     publish(["restore 2"])
     expect send("ann", "show") == shown.replace("ok 2", "ok 4")
-    publish(["remove rule boards", boards([gentle, tough])])
+    publish(["remove rule boards", boards()])
     expect send("ann", "restore 2") == "restarts boards\nok"
   })
 }
 
 test "a restore loses no edits, can conflict, and needs a version that's still kept" {
-  with_four_players(() => {
+  with_players(hints_and_boards, () => {
+    expect send("bob", "login {bobs_token}") == "ok 1"
     for line in ["restore 0", "restore 2", "show 2"] {
       expect send("ann", line).starts_with("error unknown_version ")
     }
@@ -1004,14 +953,14 @@ test "a restore loses no edits, can conflict, and needs a version that's still k
 }
 
 test "undoing a disruptive change needs a choice of timing, and can wait for levels too" {
-  with_four_players(() => {
+  with_players(hints_and_boards, () => {
     move_on(["setting moves 25"], "publish disruptive")
     expect send("1", "start") == "ok 2"
     draft(["restore 1"])
     expect send("ann", "publish").starts_with("error disruptive ")
     expect send("ann", "publish disruptive").starts_with("error incomplete ")
     expect send("ann", "keep\npublish disruptive") == "ok\nok 3"
-    expect four_pushes() == ["", "", "push 3 moves=20", ""]
+    expect pushes() == ["", "", "push 3 moves=20", ""]
     expect send("1", "finish") == "ok 3 moves=20"
     expect history()
       .starts_with("version 3 by=ann at=T timing=disruptive touched=moves restores=1\n")
@@ -1019,7 +968,8 @@ test "undoing a disruptive change needs a choice of timing, and can wait for lev
 }
 
 test "an edited restore needs that choice too, but any other refusal comes first" {
-  with_four_players(() => {
+  with_players(hints_and_boards, () => {
+    expect send("bob", "login {bobs_token}") == "ok 1"
     publish(["setting moves 25"], "publish disruptive")
     publish(["setting price 60"])
     draft(["restore 1", "setting moves 25"])
@@ -1032,7 +982,7 @@ test "an edited restore needs that choice too, but any other refusal comes first
 }
 
 test "going back releases nothing that a level is holding" {
-  with_four_players(() => {
+  with_players(hints_and_boards, () => {
     expect send("1", "start") == "ok 1"
     move_on(["setting moves 25"], "publish disruptive")
     expect send("3", "start") == "ok 2"
@@ -1040,9 +990,9 @@ test "going back releases nothing that a level is holding" {
 
     publish(["restore 2"])
     back = "push 4 price=50"
-    expect four_pushes() == [back, back, "push 4 moves=25", back]
+    expect pushes() == [back, back, "push 4 moves=25", back]
     publish(["restore 1"], "publish now")
-    expect four_pushes() == ["", "", "push 5 moves=20", ""]
+    expect pushes() == ["", "", "push 5 moves=20", ""]
     expect send("1", "finish") == "ok 5"
     expect history()
       .starts_with("version 5 by=ann at=T timing=immediate touched=moves restores=1\n")
@@ -1050,14 +1000,14 @@ test "going back releases nothing that a level is holding" {
 }
 
 test "a level that holds an experiment's value gets none from the namesake that's restored" {
-  with_four_players(() => {
-    arms = "gentle difficulty=soft moves=10 | tough difficulty=brutal moves=40"
-    move_on(["remove rule boards", "experiment boards in play everyone 50% {arms}"])
+  with_players(hints_and_boards, () => {
+    arms = ["gentle difficulty=soft moves=10", "tough difficulty=brutal moves=40"]
+    move_on(["remove rule boards", boards("everyone 50%", arms)])
     expect send("2", "start") == "ok 2"
     move_on(["setting difficulty medium"], "publish disruptive")
     expect send("ann", "restore 1\npublish now") == "restarts boards\nok\nok 4"
     normal = "push 4 difficulty=normal"
-    expect four_pushes() == [normal, "", normal, "push 4 difficulty=easy moves=15"]
+    expect pushes() == [normal, "", normal, "push 4 difficulty=easy moves=15"]
     expect send("2", "finish") == "ok 4 difficulty=hard moves=30"
   })
 }
@@ -1084,64 +1034,38 @@ test "when a restore races a disruptive publish, only one of them is published" 
 
 // ## Pins
 
-const veteran_rules: [Str] = [
-  "setting difficulty normal",
-  "setting moves 20",
-  "segment veterans level>=50",
-  "experiment boards in play veterans 50% gentle difficulty=easy moves=15"
-    + " | tough difficulty=hard moves=30",
-]
-
-// Players 1 and 3 are in `tough`, and 2 and 4 aren't in the experiment.
-fn with_veterans(scene: fn()) {
-  with_broker(() => {
-    publish(veteran_rules)
-    for number in 1..=4 {
-      values = if number is 1 | 3 {
-        "difficulty=hard moves=30"
-      } else {
-        "difficulty=normal moves=20"
-      }
-
-      expect send("{number}", "subscribe {number} level=80") == "ok 1 {values}"
-    }
-
-    scene()
-  })
-}
-
 fn pins_in(command: Str) -> List<Text> {
   send("ann", command).lines().filter(line => line.starts_with("pin ")).map(line => Text(line))
 }
 
 test "a pin brings its player into an arm, can be replaced, and can be removed" {
-  with_veterans(() => {
+  with_players(boards_for_half_of_veterans, () => {
     draft(["pin boards 2 gentle"])
     expect send("ann", "preview")
       == "changes difficulty 1\nchanges moves 1\nok players=4 affected=1 in_level=0"
     publish([])
-    expect four_pushes() == ["", "push 2 difficulty=easy moves=15", "", ""]
+    expect pushes() == ["", "push 2 difficulty=easy moves=15", "", ""]
     publish(["pin boards 2 tough"])
-    expect four_pushes() == ["", "push 3 difficulty=hard moves=30", "", ""]
+    expect pushes() == ["", "push 3 difficulty=hard moves=30", "", ""]
     publish(["remove pin boards 2"])
-    expect four_pushes() == ["", "push 4 difficulty=normal moves=20", "", ""]
+    expect pushes() == ["", "push 4 difficulty=normal moves=20", "", ""]
   })
 }
 
 test "a player who is in the experiment anyway goes back to their own arm when their pin goes" {
-  with_veterans(() => {
+  with_players(boards_for_half_of_veterans, () => {
     publish(["pin boards 1 gentle", "pin boards 3 tough"])
-    expect four_pushes() == ["push 2 difficulty=easy moves=15", "", "", ""]
+    expect pushes() == ["push 2 difficulty=easy moves=15", "", "", ""]
     publish(["remove pin boards 1", "remove pin boards 3"])
-    expect four_pushes() == ["push 3 difficulty=hard moves=30", "", "", ""]
+    expect pushes() == ["push 3 difficulty=hard moves=30", "", "", ""]
   })
 }
 
 test "a pin holds at 0%, outside the segment, and for a player who connects after a restart" {
-  with_veterans(() => {
+  with_players(boards_for_half_of_veterans, () => {
     publish(["pin boards 4 tough", "pin boards 18446744073709551615 gentle", "ramp boards 0%"])
     normal = "push 2 difficulty=normal moves=20"
-    expect four_pushes() == [normal, "", normal, "push 2 difficulty=hard moves=30"]
+    expect pushes() == [normal, "", normal, "push 2 difficulty=hard moves=30"]
     expect send("4", "traits level=1") == "ok 2"
     restart_after(:kill)
     expect send("last", "subscribe 18446744073709551615") == "ok 2 difficulty=easy moves=15"
@@ -1149,55 +1073,56 @@ test "a pin holds at 0%, outside the segment, and for a player who connects afte
 }
 
 test "a later rule wins over a pin" {
-  with_veterans(() => {
+  with_players(boards_for_half_of_veterans, () => {
     generous = "target generous everyone moves=40"
     publish([generous, "pin boards 2 tough"])
     more = "push 2 moves=40"
-    expect four_pushes() == [more, "push 2 difficulty=hard moves=40", more, more]
-    expect send("ann", "show") == "{veteran_rules.join("\n")}\npin boards 2 tough\n{generous}\nok 2"
+    expect pushes() == [more, "push 2 difficulty=hard moves=40", more, more]
+    expect send("ann", "show")
+      == "{boards_for_half_of_veterans.listing()}\npin boards 2 tough\n{generous}\nok 2"
   })
 }
 
 test "pins follow their arms by name, go with their experiment, and are restored with it" {
-  with_veterans(() => {
+  with_players(boards_for_half_of_veterans, () => {
     move_on(["pin boards 10 gentle", "pin boards 4 tough", "pin boards 2 gentle"])
     pins: List<Text> = ["pin boards 2 gentle", "pin boards 4 tough", "pin boards 10 gentle"]
     expect pins_in("show") == pins
 
-    rewritten = "experiment boards in play veterans 0% plain | {gentle}"
+    rewritten = boards("veterans 0%", ["plain", gentle])
     publish([rewritten])
     normal = "push 3 difficulty=normal moves=20"
-    expect four_pushes() == [normal, "", normal, normal]
+    expect pushes() == [normal, "", normal, normal]
     expect pins_in("show") == [pins[0], pins[2]]
     expect pins_in("show 2") == pins
 
     publish(["remove rule boards", rewritten])
-    expect four_pushes() == ["", "push 4 difficulty=normal moves=20", "", ""]
+    expect pushes() == ["", "push 4 difficulty=normal moves=20", "", ""]
     expect pins_in("show").is_empty()
 
     expect send("ann", "restore 2") == "restarts boards\nok"
     publish([])
     hard = "push 5 difficulty=hard moves=30"
-    expect four_pushes() == [hard, "push 5 difficulty=easy moves=15", hard, hard]
+    expect pushes() == [hard, "push 5 difficulty=easy moves=15", hard, hard]
   })
 }
 
 test "a pinned player leaves the experiment that has their bucket, until the pin goes" {
-  with_four_players(() => {
+  with_players(hints_and_boards, () => {
     publish(["pin boards 3 gentle"])
-    expect four_pushes() == ["", "", "push 2 difficulty=easy moves=15 price=50", ""]
+    expect pushes() == ["", "", "push 2 difficulty=easy moves=15 price=50", ""]
     expect send("ann", "pin hints 3 cheap\ndiscard")
       == "error pinned player 3 is pinned in boards, which is in the same group\nok"
     publish(["remove pin boards 3"])
-    expect four_pushes() == ["", "", "push 3 difficulty=normal moves=20 price=40", ""]
+    expect pushes() == ["", "", "push 3 difficulty=normal moves=20 price=40", ""]
   })
 }
 
 test "a disruptive pin waits for the end of its player's level" {
-  with_veterans(() => {
+  with_players(boards_for_half_of_veterans, () => {
     expect send("2", "start") == "ok 1"
     publish(["pin boards 2 gentle", "pin boards 4 tough"], "publish disruptive")
-    expect four_pushes() == ["", "", "", "push 2 difficulty=hard moves=30"]
+    expect pushes() == ["", "", "", "push 2 difficulty=hard moves=30"]
     expect send("2", "finish") == "ok 2 difficulty=easy moves=15"
     expect history()
       .starts_with("version 2 by=ann at=T timing=disruptive touched=difficulty,moves\n")
@@ -1205,7 +1130,7 @@ test "a disruptive pin waits for the end of its player's level" {
 }
 
 test "a disruptive pin also holds the values of the experiment that its player leaves" {
-  with_four_players(() => {
+  with_players(hints_and_boards, () => {
     expect send("3", "start") == "ok 1"
     publish(["pin boards 3 gentle"], "publish disruptive")
     expect send("3", "ping\nfinish\nstart") == "ok 2\nok 2 difficulty=easy moves=15 price=50\nok 2"
@@ -1215,7 +1140,8 @@ test "a disruptive pin also holds the values of the experiment that its player l
 }
 
 test "a level that holds one arm's value gets none from the arm that a pin or its removal gives" {
-  with_boards(() => {
+  with_players(boards_for_all, () => {
+    start_levels([1, 4])
     hold_difficulty()
     publish(["pin boards 1 gentle"])
     expect send("1", "ping\nfinish\nstart") == "ok 3\nok 3 difficulty=easy moves=15\nok 3"
@@ -1226,7 +1152,7 @@ test "a level that holds one arm's value gets none from the arm that a pin or it
 }
 
 test "a level that holds a pinned value gets none from the experiment that its player returns to" {
-  with_four_players(() => {
+  with_players(hints_and_boards, () => {
     move_on(["pin boards 3 gentle"])
     expect send("3", "start") == "ok 2"
     hold_difficulty()
@@ -1237,7 +1163,7 @@ test "a level that holds a pinned value gets none from the experiment that its p
 }
 
 test "a pin needs an experiment, one of its arms, a player's number and room" {
-  with_veterans(() => {
+  with_players(boards_for_half_of_veterans, () => {
     draft(["target generous everyone moves=40"])
     for line in [
       "pin nothing 2 gentle",
@@ -1263,23 +1189,23 @@ test "a pin needs an experiment, one of its arms, a player's number and room" {
 }
 
 test "a pin that's dropped with its arm or its experiment doesn't come back with it" {
-  with_veterans(() => {
+  with_players(boards_for_half_of_veterans, () => {
     publish(["pin boards 2 tough"])
-    draft(["ramp boards 10%", veteran_rules[3]])
+    draft(["ramp boards 10%", boards("veterans 50%")])
     expect pins_in("show") == ["pin boards 2 tough"]
     tried = each(
       "remove rule boards",
       "rollout boards veterans 50% moves=30",
       "target boards veterans moves=30",
-      "experiment boards in play veterans 50% gentle | hard",
+      boards("veterans 50%", ["gentle", "hard"]),
     )
-    draft([tried, veteran_rules[3]])
+    draft([tried, boards("veterans 50%")])
     expect pins_in("show").is_empty()
   })
 }
 
-// The log of a broker that had no pins, less its padding. It published `veteran_rules`, and then
-// `ramp boards 0%`.
+// The log of a broker that had no pins, less its padding. It published the rules of
+// `boards_for_half_of_veterans`, and then `ramp boards 0%`.
 const log_without_pins: [u8] = embed "saved_without_pins.bin"
 
 test "data from before pins opens with its history, and its experiments take pins" {
@@ -1292,8 +1218,9 @@ test "data from before pins opens with its history, and its experiments take pin
 
     publish(["restore 1", "pin boards 2 gentle"], "publish now")
     restart_after(:power_loss)
-    expect send("ann", "show 1") == "{veteran_rules.join("\n")}\nok 1"
-    expect send("ann", "show") == "{veteran_rules.join("\n")}\npin boards 2 gentle\nok 3"
+    expect send("ann", "show 1") == "{boards_for_half_of_veterans.listing()}\nok 1"
+    expect send("ann", "show")
+      == "{boards_for_half_of_veterans.listing()}\npin boards 2 gentle\nok 3"
   })
 }
 

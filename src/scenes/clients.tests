@@ -15,6 +15,11 @@ pub fn receive(connection: Str) -> Text {
   write_bytes(connection, "", 1s).bytes().utf8_lossy().trim_end()
 }
 
+// What each of these players has been sent, on the connection that's named for their number.
+pub fn pushes(players: [Int] = [1, 2, 3, 4]) -> List<Text> {
+  players.map(number => receive("{number}"))
+}
+
 // Signs in as ann, whatever the connection is called.
 pub fn login(connection: Str) {
   expect send(connection, "login {anns_token}").starts_with("ok ")
