@@ -34,6 +34,12 @@ pub fn publish(edits: [Str], command: Str = "publish") {
   expect send("ann", command).starts_with("ok ")
 }
 
+// Publishes the edits, and passes over what that sends players 1 to 4.
+pub fn move_on(edits: [Str], command: Str = "publish") {
+  publish(edits, command)
+  _ = pushes()
+}
+
 // The reply to `history`, with T for each time.
 pub fn history(connection: Str = "ann") -> Text { without_times(send(connection, "history")) }
 
