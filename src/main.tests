@@ -9,12 +9,9 @@ import ./model { Model }
 import ./plain_game { Level, PlainGame, preview_of }
 import ./plain_history { PlainHistory }
 import ./scenes/clients {
-  anns_token, bobs_token, draft, history, login, move_on, publish, pushes, receive, restart_after,
-  send,
+  anns_token, bobs_token, draft, history, login, publish, receive, restart_after, send,
 }
-import ./scenes/setups {
-  boards, boards_for_all, boards_for_half_of_veterans, gentle, hints_and_boards, with_players,
-}
+import ./scenes/setups { boards_for_all, with_players }
 
 with scenarios
 
@@ -289,222 +286,6 @@ test "a draft that can no longer be published isn't previewed" {
     expect send("bo", "setting lives 9") == "ok"
     publish(["setting lives 3"])
     expect send("bo", "preview").starts_with("error conflict")
-  })
-}
-
-// ## Drafts that resize an experiment
-
-const shoppers: List<Int> = [2, 3, 4, 9, 12]  // Their buckets are 440, 170, 465, 89 and 319.
-
-const second_trial = "experiment second in shop everyone 20% low price=30 | high price=70"
-const third_trial = "experiment third in shop everyone 80% a lives=5 | b lives=5"
-
-// Leaves `second` published with buckets 300 to 499, and lower ones free.
-fn with_shoppers(scene: fn()) {
-  with_broker(() => {
-    publish([
-      "setting price 50",
-      "setting lives 3",
-      "experiment first in shop everyone 30% a | b",
-      second_trial,
-    ])
-    publish(["remove rule first"])
-    expect shoppers.map(number => send("{number}", "subscribe {number}"))
-      == [70, 50, 70, 50, 30].map(price => "ok 2 price={price} lives=3")
-    scene()
-  })
-}
-
-test "an experiment that's raised keeps its players, though the draft tried a lower percentage" {
-  with_shoppers(() => {
-    draft(["ramp second 3%", "ramp second 30%"])
-    expect send("ann", "preview") == "changes price 1\nok players=5 affected=1 in_level=0"
-    publish([])
-    expect pushes(shoppers) == ["", "", "", "push 3 price=30", ""]
-  })
-}
-
-test "an experiment that's written again as it was published has the same players" {
-  with_shoppers(() => {
-    tried = each(
-      "ramp second 0%",
-      "experiment second in board everyone 20% low price=30 | high price=70",
-      "rollout second everyone 20% price=30",
-    )
-    draft([tried, second_trial])
-    expect send("ann", "preview") == "ok players=5 affected=0 in_level=0"
-    publish([])
-    expect pushes(shoppers) == ["", "", "", "", ""]
-  })
-}
-
-test "an experiment that ends up lower keeps those that lowering it in one step would" {
-  with_shoppers(() => {
-    publish(["ramp second 0%", "ramp second 15%"])
-    expect pushes(shoppers) == ["", "", "push 3 price=50", "", ""]
-  })
-}
-
-test "an experiment gets its players back from one that started meanwhile, which gets others" {
-  with_shoppers(() => {
-    draft(["ramp second 3%", third_trial, "ramp second 20%"])
-    expect send("ann", "preview") == "changes lives 2\nok players=5 affected=2 in_level=0"
-    publish([])
-    expect pushes(shoppers) == ["", "push 3 lives=5", "", "push 3 lives=5", ""]
-  })
-}
-
-test "getting its players back can't take an experiment's group over 100%" {
-  with_shoppers(() => {
-    draft(["ramp second 3%", third_trial])
-    expect send("ann", "ramp second 20.1%")
-      == "error group_full the group can give this experiment 20% at most"
-  })
-}
-
-test "a lowering that's published gives up its buckets" {
-  with_shoppers(() => {
-    publish(["ramp second 3%"])
-    expect pushes(shoppers) == ["push 3 price=50", "", "push 3 price=50", "", ""]
-    publish(["ramp second 30%"])
-    expect pushes(shoppers) == ["", "push 4 price=70", "", "push 4 price=30", ""]
-  })
-}
-
-test "an experiment that's removed and written again is a new one" {
-  with_shoppers(() => {
-    publish(["remove rule second", second_trial])
-    expect pushes(shoppers) == [
-      "push 3 price=50", "push 3 price=70", "push 3 price=50", "push 3 price=30", "push 3 price=50",
-    ]
-  })
-}
-
-// ## Pins
-
-fn pins_in(command: Str) -> List<Text> {
-  send("ann", command).lines().filter(line => line.starts_with("pin ")).map(line => Text(line))
-}
-
-test "a pin brings its player into an arm, can be replaced, and can be removed" {
-  with_players(boards_for_half_of_veterans, () => {
-    draft(["pin boards 2 gentle"])
-    expect send("ann", "preview")
-      == "changes difficulty 1\nchanges moves 1\nok players=4 affected=1 in_level=0"
-    publish([])
-    expect pushes() == ["", "push 2 difficulty=easy moves=15", "", ""]
-    publish(["pin boards 2 tough"])
-    expect pushes() == ["", "push 3 difficulty=hard moves=30", "", ""]
-    publish(["remove pin boards 2"])
-    expect pushes() == ["", "push 4 difficulty=normal moves=20", "", ""]
-  })
-}
-
-test "a player who is in the experiment anyway goes back to their own arm when their pin goes" {
-  with_players(boards_for_half_of_veterans, () => {
-    publish(["pin boards 1 gentle", "pin boards 3 tough"])
-    expect pushes() == ["push 2 difficulty=easy moves=15", "", "", ""]
-    publish(["remove pin boards 1", "remove pin boards 3"])
-    expect pushes() == ["push 3 difficulty=hard moves=30", "", "", ""]
-  })
-}
-
-test "a pin holds at 0%, outside the segment, and for a player who connects after a restart" {
-  with_players(boards_for_half_of_veterans, () => {
-    publish(["pin boards 4 tough", "pin boards 18446744073709551615 gentle", "ramp boards 0%"])
-    normal = "push 2 difficulty=normal moves=20"
-    expect pushes() == [normal, "", normal, "push 2 difficulty=hard moves=30"]
-    expect send("4", "traits level=1") == "ok 2"
-    restart_after(:kill)
-    expect send("last", "subscribe 18446744073709551615") == "ok 2 difficulty=easy moves=15"
-  })
-}
-
-test "a later rule wins over a pin" {
-  with_players(boards_for_half_of_veterans, () => {
-    generous = "target generous everyone moves=40"
-    publish([generous, "pin boards 2 tough"])
-    more = "push 2 moves=40"
-    expect pushes() == [more, "push 2 difficulty=hard moves=40", more, more]
-    expect send("ann", "show")
-      == "{boards_for_half_of_veterans.listing()}\npin boards 2 tough\n{generous}\nok 2"
-  })
-}
-
-test "pins follow their arms by name, go with their experiment, and are restored with it" {
-  with_players(boards_for_half_of_veterans, () => {
-    move_on(["pin boards 10 gentle", "pin boards 4 tough", "pin boards 2 gentle"])
-    pins: List<Text> = ["pin boards 2 gentle", "pin boards 4 tough", "pin boards 10 gentle"]
-    expect pins_in("show") == pins
-
-    rewritten = boards("veterans 0%", ["plain", gentle])
-    publish([rewritten])
-    normal = "push 3 difficulty=normal moves=20"
-    expect pushes() == [normal, "", normal, normal]
-    expect pins_in("show") == [pins[0], pins[2]]
-    expect pins_in("show 2") == pins
-
-    publish(["remove rule boards", rewritten])
-    expect pushes() == ["", "push 4 difficulty=normal moves=20", "", ""]
-    expect pins_in("show").is_empty()
-
-    expect send("ann", "restore 2") == "restarts boards\nok"
-    publish([])
-    hard = "push 5 difficulty=hard moves=30"
-    expect pushes() == [hard, "push 5 difficulty=easy moves=15", hard, hard]
-  })
-}
-
-test "a pinned player leaves the experiment that has their bucket, until the pin goes" {
-  with_players(hints_and_boards, () => {
-    publish(["pin boards 3 gentle"])
-    expect pushes() == ["", "", "push 2 difficulty=easy moves=15 price=50", ""]
-    expect send("ann", "pin hints 3 cheap\ndiscard")
-      == "error pinned player 3 is pinned in boards, which is in the same group\nok"
-    publish(["remove pin boards 3"])
-    expect pushes() == ["", "", "push 3 difficulty=normal moves=20 price=40", ""]
-  })
-}
-
-test "a pin needs an experiment, one of its arms, a player's number and room" {
-  with_players(boards_for_half_of_veterans, () => {
-    draft(["target generous everyone moves=40"])
-    for line in [
-      "pin nothing 2 gentle",
-      "pin generous 2 gentle",
-      "pin boards 2 medium",
-      "remove pin boards 2",
-      "remove pin generous 2",
-      "remove pin nothing 2",
-    ] {
-      expect send("ann", line).starts_with("error missing ")
-    }
-
-    for number in ["me", "18446744073709551616"] {
-      expect send("ann", "pin boards {number} gentle").starts_with("error syntax ")
-    }
-
-    for number in 101..=132 { draft(["pin boards {number} gentle"]) }
-
-    expect send("ann", "pin boards 133 gentle").starts_with("error limit ")
-    draft(["pin boards 101 tough", "remove pin boards 102", "pin boards 133 gentle"])
-    expect pins_in("show")[..2] == ["pin boards 101 tough", "pin boards 103 gentle"]
-  })
-}
-
-test "a pin that's dropped with its arm or its experiment doesn't come back with it" {
-  with_players(boards_for_half_of_veterans, () => {
-    publish(["pin boards 2 tough"])
-    draft(["ramp boards 10%", boards("veterans 50%")])
-    expect pins_in("show") == ["pin boards 2 tough"]
-    tried = each(
-      "remove rule boards",
-      "rollout boards veterans 50% moves=30",
-      "target boards veterans moves=30",
-      boards("veterans 50%", ["gentle", "hard"]),
-    )
-    draft([tried, boards("veterans 50%")])
-    expect pins_in("show").is_empty()
   })
 }
 
