@@ -8,7 +8,7 @@ with scenarios
 
 // The log of an older broker, less its padding. Version 1 has the rules of `boards_for_all`
 // without `lives`, and version 2 adds `segment v level=>10` and `target sale v price=30`.
-const log_with_slip: [u8] = embed "../saved_slip.bin"
+const log_with_slip: [u8] = embed "saved_slip.bin"
 
 test "a slip that's already saved is shown, means what it did, and doesn't stop a publish" {
   with_broker(files: [("data/state.1", log_with_slip)], () => {
@@ -32,7 +32,7 @@ test "an older broker's experiments carry on until they're removed, and its slip
 
 // The log of a broker that kept no history, less its padding. It published `setting price 50`, and
 // then `setting price 40`.
-const log_without_history: [u8] = embed "../saved_without_history.bin"
+const log_without_history: [u8] = embed "saved_without_history.bin"
 
 test "the history of an older broker's data begins with its current version" {
   with_broker(files: [("data/state.1", log_without_history)], () => {
@@ -49,7 +49,7 @@ test "the history of an older broker's data begins with its current version" {
 
 // The log of a broker that had no pins, less its padding. It published the rules of
 // `boards_for_half_of_veterans`, and then `ramp boards 0%`.
-const log_without_pins: [u8] = embed "../saved_without_pins.bin"
+const log_without_pins: [u8] = embed "saved_without_pins.bin"
 
 test "data from before pins opens with its history, and its experiments take pins" {
   with_broker(files: [("data/state.1", log_without_pins)], () => {
