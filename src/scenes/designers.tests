@@ -4,7 +4,7 @@ import tasks
 import server/scenarios { close, set_disk_fault, write_bytes }
 import ../main { with_broker }
 import ./clients { draft, history, login, publish, receive, restart_after, send }
-import ./setups { boards_for_all, with_players }
+import ./setups { boards_for_all, one_veteran, with_players }
 
 with scenarios
 
@@ -45,6 +45,17 @@ test "a draft with a refused line isn't published until its designer keeps it" {
   })
 }
 
+test "a full rollout is shown as a target, until it's ramped down" {
+  with_players(one_veteran, () => {
+    earlier = one_veteran.listing()
+    draft(["rollout sale everyone 100% price=40"])
+    expect send("ann", "show") == "{earlier}\ntarget sale everyone price=40\nok 1"
+    draft(["ramp sale 12.5%"])
+    expect send("ann", "show") == "{earlier}\nrollout sale everyone 12.5% price=40\nok 1"
+    expect receive("1") == ""
+  })
+}
+
 test "a condition with a mistyped operator is refused, and the right spellings are shown" {
   with_players(boards_for_all, () => {
     before = send("ann", "show")
@@ -64,6 +75,16 @@ test "an operator's characters may come later in a choice, or begin a trait or a
 }
 
 // ## Publishing
+
+test "a mistyped publish is refused, and publishes nothing" {
+  with_broker(() => {
+    draft(["setting lives 3"])
+    expect send("ann", each("publish later", "publish now disruptive"))
+      == "error syntax no command has that form here"
+    expect send("ann", "publish").starts_with("error incomplete ")
+    expect history() == "ok 0"
+  })
+}
 
 test "when two designers publish at once, one is told of the conflict" {
   with_broker(() => {

@@ -3,6 +3,7 @@ import tasks
 import server/scenarios
 import ../main { with_broker }
 import ./clients { anns_token, draft, publish, receive, restart_after, send }
+import ./setups { one_veteran, with_players }
 
 with scenarios
 
@@ -38,6 +39,24 @@ test "a rule is pushed only to its segment, which a player can enter and leave" 
     expect send("novice", "traits level=10") == "ok 2 hint_price=30"
     expect send("novice", "traits level=11") == "ok 2"
     expect send("novice", "traits") == "ok 2 hint_price=50"
+  })
+}
+
+test "values are text, so another spelling of the same number is a change" {
+  with_players(one_veteran, () => {
+    publish(["target sale everyone price=40"])
+    expect receive("1") == "push 2 price=40"
+    publish(["target sale everyone price=040"])
+    expect receive("1") == "push 3 price=040"
+  })
+}
+
+test "too many traits change nothing" {
+  with_players(one_veteran, () => {
+    traits = List.filled_by(65, at => "t{at}=1")
+    expect send("1", "traits {traits.join(" ")}") == "error limit at most 64 traits"
+    expect send("1", "ping") == "ok 1"
+    expect send("1", "traits {traits[..64].join(" ")}") == "ok 1 difficulty=normal moves=20"
   })
 }
 

@@ -4,7 +4,7 @@ import server/scenarios { close }
 import ../main { with_broker }
 import ./clients { draft, history, move_on, publish, pushes, receive, restart_after, send }
 import ./setups {
-  boards, boards_for_all, boards_for_half_of_veterans, gentle, hints_and_boards, tough,
+  boards, boards_for_all, boards_for_half_of_veterans, gentle, hints_and_boards, one_veteran, tough,
   with_players,
 }
 
@@ -74,6 +74,16 @@ test "a level that's resumed after a restart still holds its disruptive changes"
     expect send("again", "resume 7 1 os=ios | board=easy hint_price=50") == "ok 3 hint_price=30"
     expect send("again", "finish") == "ok 3 board=hard"
     expect send("lost", "resume 7 4 | board=easy").starts_with("error unknown_version")
+  })
+}
+
+test "each device has its own level" {
+  with_players(one_veteran, () => {
+    start_and_disrupt("setting difficulty medium")
+    publish(["ramp boards 0%"])
+    expect send("tablet", "subscribe 1 level=80") == "ok 3 difficulty=medium moves=20 price=50"
+    expect send("1", "ping") == "ok 3"
+    expect send("1", "finish") == "ok 3 difficulty=medium moves=20"
   })
 }
 
@@ -322,6 +332,27 @@ test "a level keeps its whole arm when its pin is removed" {
     publish(["remove pin boards 1"])
     expect receive("2") == "push 2 difficulty=normal moves=20\npush 3 difficulty=medium"
     expect send("1", "finish") == "ok 4 difficulty=medium moves=20"
+  })
+}
+
+test "new traits take effect in a level, but don't split an arm that it holds" {
+  with_players(one_veteran, () => {
+    publish(["target sale veterans price=40"])
+    expect receive("1") == "push 2 price=40"
+    start_and_disrupt("setting difficulty medium")
+    expect send("1", "traits level=1") == "ok 3 price=50"
+    expect send("1", "finish") == "ok 3 difficulty=medium moves=20"
+  })
+}
+
+test "a level holds a setting that a restore takes from an experiment" {
+  with_players(one_veteran, () => {
+    publish([boards("veterans 100%", ["{gentle} price=45", "{tough} price=60"])])
+    expect receive("1") == "push 2 price=60"
+    start_and_disrupt("setting music on")
+    expect send("ann", "restore 1\npublish now") == "ok\nok 4"
+    expect receive("1") == ""
+    expect send("1", "finish") == "ok 4 price=50"
   })
 }
 

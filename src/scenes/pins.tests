@@ -1,7 +1,9 @@
 // Pinning a player to an arm. Pins that meet a level are in levels.tests.
 import server/scenarios
-import ./clients { draft, move_on, publish, pushes, restart_after, send }
-import ./setups { boards, boards_for_half_of_veterans, gentle, hints_and_boards, with_players }
+import ./clients { draft, move_on, publish, pushes, receive, restart_after, send }
+import ./setups {
+  boards, boards_for_half_of_veterans, gentle, hints_and_boards, one_veteran, with_players,
+}
 
 with scenarios
 
@@ -112,6 +114,19 @@ test "a pin needs an experiment, one of its arms, a player's number and room" {
     expect send("ann", "pin boards 133 gentle").starts_with("error limit ")
     draft(["pin boards 101 tough", "remove pin boards 102", "pin boards 133 gentle"])
     expect pins_in("show")[..2] == ["pin boards 101 tough", "pin boards 103 gentle"]
+  })
+}
+
+test "a pin that has several faults gets the first" {
+  with_players(one_veteran, () => {
+    draft(["experiment hints in play everyone 0% full | cheap price=40", "pin boards 1 gentle"])
+    for number in 101..=132 { draft(["pin hints {number} cheap"]) }
+
+    expect send("ann", "pin hints 1 none").starts_with("error missing ")
+    expect send("ann", "pin hints 1 cheap").starts_with("error limit ")
+    draft(["remove pin hints 101"])
+    expect send("ann", "pin hints 1 cheap").starts_with("error pinned ")
+    expect receive("1") == ""
   })
 }
 

@@ -79,5 +79,17 @@ pub const boards_for_half_of_veterans: Setup = Setup {
   ],
 }
 
+pub const one_veteran: Setup = Setup {
+  rules: [
+    "setting difficulty normal",
+    "setting moves 20",
+    "setting price 50",
+    "segment veterans level>=50",
+    boards("veterans 100%"),
+  ],
+  traits: "level=80",
+  players: [(1, "difficulty=hard moves=30 price=50")],
+}
+
 // What `show` lists for the setup's rules, without its last line.
 pub fn Setup.listing(self) -> Text { @rules.join("\n") }

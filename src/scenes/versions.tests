@@ -6,7 +6,7 @@ import ../main { with_broker }
 import ./clients {
   bobs_token, draft, history, move_on, publish, pushes, receive, restart_after, send,
 }
-import ./setups { hints, hints_and_boards, with_players }
+import ./setups { hints, hints_and_boards, one_veteran, with_players }
 
 with scenarios
 
@@ -146,6 +146,14 @@ test "a removed experiment is restored with its players, as a new version" {
 
     // It has the same buckets as in version 2, but has been restarted since.
     expect send("ann", "restore 2\ndiscard\nrestore 4") == "restarts boards\nok\nok\nok"
+  })
+}
+
+test "the current version can be restored, as a new one that touches nothing" {
+  with_players(one_veteran, () => {
+    expect send("ann", "restore 1\npublish") == "ok\nok 2"
+    expect history().lines()[0] == "version 2 by=ann at=T timing=immediate touched= restores=1"
+    expect receive("1") == ""
   })
 }
 
