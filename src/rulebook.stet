@@ -1,4 +1,6 @@
 // Everything that designers have written. An edit that's refused leaves it as it was.
+part rulebook_pins, rulebook_proofs
+
 import bytes { Bytes }
 import ./buckets { Bucket, bucket_count, Share }
 import ./player { Player, PlayerNumber }
@@ -152,13 +154,6 @@ pub spec fn Rulebook.arm_in(self, name: Name, group: Name, number: PlayerNumber)
   experiment.arm_of(name, number)
 }
 
-// Whether the player is pinned in another experiment of this one's group.
-pub fn Rulebook.is_pinned_away(self, name: Name, number: PlayerNumber) -> Bool {
-  @rules.get(name) is some(rule)
-    and rule.kind is :experiment(experiment)
-    and @rules.any((other, rival) => other != name and rival.has_pin_in(experiment.group, number))
-}
-
 // Like `includes`, but it doesn't search every other rule for pins.
 fn Rulebook.applies(
   self,
@@ -179,95 +174,6 @@ fn Rulebook.applies(
   }
 
   rule.covers(name, player.number) and @is_in_segment(rule.segment, player)
-}
-
-// The arm that the player is pinned to, in the experiment of this name.
-pub spec fn Rulebook.pin(self, name: Name, number: PlayerNumber) -> Name? {
-  (try @rules.get(name)).pin(number)
-}
-
-pub spec fn Rulebook.is_pinned_in(self, group: Name, number: PlayerNumber) -> Bool {
-  any _, rule in @rules { rule.has_pin_in(group, number) }
-}
-
-pub fn Rulebook.pinned_players(self, group: Name) -> Set<PlayerNumber> {
-  claim every number: PlayerNumber { result.has(number) == @is_pinned_in(group, number) }
-
-  var numbers = Set<PlayerNumber>()
-  for _, rule in @rules {
-    invariant every number: PlayerNumber {
-      numbers.has(number)
-        == any name, done in @rules { not _rest.has(name) and done.has_pin_in(group, number) }
-    }
-
-    if rule.kind is :experiment(experiment) and experiment.group == group {
-      numbers.extend(experiment.pins.keys())
-    }
-  }
-
-  numbers
-}
-
-fn Rulebook.pinned_groups(self, number: PlayerNumber) -> Set<Name> {
-  claim every group: Name { result.has(group) == @is_pinned_in(group, number) }
-
-  var groups = Set<Name>()
-  for _, rule in @rules {
-    if rule.kind is :experiment(experiment) and experiment.pins.has(number) {
-      groups.add(experiment.group)
-    }
-  }
-
-  groups
-}
-
-// A player never gets a value from a rule that they aren't in.
-pub proof fn values_come_from_own_rules(book: Rulebook, player: Player, setting: Name) {
-  claim book.values_for(player).get(setting) == book.defaults.get(setting)
-    or any name, _ in book.rules {
-      book.includes(name, player)
-        and book.values_for(player).get(setting) == book.offer(name, player, setting)
-    }
-
-  if book.winner(player, setting) is some(name) {
-    prove book.includes(name, player)
-    prove book.values_for(player).get(setting) == book.offer(name, player, setting)
-  }
-}
-
-// A game that reconnects may list the same traits in another order.
-pub proof fn same_traits_get_same_values(
-  book: Rulebook,
-  player: Player,
-  again: Player,
-  setting: Name,
-) {
-  require player.number == again.number, player.traits == again.traits
-
-  claim book.values_for(player).get(setting) == book.values_for(again).get(setting)
-
-  prove every _, segment in book.segments {
-    segment.matches(player.traits) == segment.matches(again.traits)
-  } by {
-    same_conditions_match_alike(segment, segment, player.traits, again.traits)
-  }
-
-  prove every name, _ in book.rules { book.includes(name, player) == book.includes(name, again) }
-}
-
-// No player is in two experiments from the same exclusive group, even if their traits change.
-pub proof fn groups_are_exclusive(
-  book: Rulebook,
-  first: Name,
-  second: Name,
-  player: Player,
-  later: Player,
-) {
-  require first != second, player.number == later.number
-  require book.rules.has(first), book.rules.has(second)
-  require book.rules[first].group() is some(group) and book.rules[second].group() == group
-
-  claim not (book.includes(first, player) and book.includes(second, later))
 }
 
 pub fn Rulebook.is_in_segment(self, name: Name, player: Player) -> Bool {
@@ -352,16 +258,6 @@ spec fn Edit.pin_after(self, before: Rulebook, name: Name, number: PlayerNumber)
     }
     else => before.pin(name, number)
   }
-}
-
-// Whether the rules are those of `before`, in the same order, except for one player's pins.
-pub spec fn Rulebook.only_repins(self, before: Rulebook, number: PlayerNumber) -> Bool {
-  identical(@defaults, before.defaults)
-    and identical(@segments, before.segments)
-    and @rules.keys() == before.rules.keys()
-    and every name, was in before.rules {
-      @rules.get(name) is some(now) and now.only_repins(was, number)
-    }
 }
 
 // `published` has the rules whose buckets an experiment of the same name may take back.
@@ -470,25 +366,6 @@ fn Rulebook.put_rule(
   if @rules.size >= max_rules and not @rules.has(name) { fail Refusal.too_many("rules", max_rules) }
   if edit rule.kind is :experiment(experiment) { experiment.pins = @kept_pins(name, experiment) }
   @place(name, rule, share, published)
-}
-
-fn Rulebook.kept_pins(self, name: Name, rewritten: Experiment) -> Pins {
-  claim if succeeds {
-    every number: PlayerNumber {
-      result.get(number)
-        == if @pin(name, number) is some(arm) and rewritten.arms.has(arm) { arm } else { none }
-    }
-  }
-
-  claim if succeeds {
-    every number, _ in result { not @has_rival_pin(name, rewritten.group, number) }
-  }
-
-  was = @rules.get(name) else return Map()
-  kept = was.pins().filter((_, arm) => rewritten.arms.has(arm))
-  for number, _ in kept { @check_no_rival_pin(name, rewritten.group, number) }
-
-  kept
 }
 
 fn Rulebook.ramp(edit self, name: Name, share: Share, published: Map<Name, Rule>) {
@@ -664,47 +541,6 @@ fn Rulebook.free_buckets(self, group: Name) -> List<Bucket> {
 fn Rulebook.remove_rule(edit self, name: Name) {
   if not @rules.has(name) { fail Refusal.missing("rule", name) }
   @rules.retain((other, _) => other != name)
-}
-
-fn Rulebook.put_pin(edit self, name: Name, number: PlayerNumber, arm: Name) {
-  claim succeeds
-    == ((old @rules).get(name) is some(was)
-      and was.kind is :experiment(earlier)
-      and earlier.arms.has(arm)
-      and (earlier.pins.size < 32 or earlier.pins.has(number))
-      and not (old self).is_pinned_away(name, number))
-
-  var rule = copy @rules.get(name) else fail Refusal.missing("experiment", name)
-  :experiment(experiment) = edit rule.kind else fail Refusal.missing("experiment", name)
-  if not experiment.arms.has(arm) { fail Refusal.missing("arm", arm) }
-  if experiment.pins.size >= max_pins and not experiment.pins.has(number) {
-    fail Refusal.too_many("pins", max_pins)
-  }
-
-  @check_no_rival_pin(name, experiment.group, number)
-  experiment.pins[number] = arm  // allow(slow-guard): there are at most `max_pins`.
-  @rules[name] = rule
-}
-
-fn Rulebook.remove_pin(edit self, name: Name, number: PlayerNumber) {
-  claim succeeds == ((old self).pin(name, number) is not none)
-
-  edit rule = @rules.get(name) else fail Refusal.missing("experiment", name)
-  :experiment(experiment) = edit rule.kind else fail Refusal.missing("experiment", name)
-  if not experiment.pins.has(number) { fail Refusal.not_pinned(number) }
-  experiment.pins.swap_remove(number)  // allow(slow-guard): there are at most `max_pins`.
-}
-
-spec fn Rulebook.has_rival_pin(self, name: Name, group: Name, number: PlayerNumber) -> Bool {
-  any other, rule in @rules { other != name and rule.has_pin_in(group, number) }
-}
-
-fn Rulebook.check_no_rival_pin(self, name: Name, group: Name, number: PlayerNumber) {
-  claim fails == @has_rival_pin(name, group, number)
-
-  for other, rule in @rules {
-    if other != name and rule.has_pin_in(group, number) { fail Refusal.pinned(number, other) }
-  }
 }
 
 fn Rulebook.check_unused(self, is_user: fn(Rule) -> Bool) {
