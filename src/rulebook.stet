@@ -1,5 +1,6 @@
-// Everything that designers have written. An edit that's refused leaves it as it was.
-part rulebook_pins, rulebook_proofs
+// Everything that designers have written, and the values that it gives a player. The code that
+// changes it is in the parts.
+part rulebook_buckets, rulebook_edits, rulebook_pins, rulebook_proofs
 
 import bytes { Bytes }
 import ./buckets { Bucket, bucket_count, Share }
@@ -38,21 +39,6 @@ pub type Rulebook {
 pub Rulebook is Bytes
 
 pub fn Rulebook.new() -> Rulebook { Rulebook {} }
-
-pub spec fn are_apart(rules: Map<Name, Rule>) -> Bool {
-  every name, rule in rules {
-    every other_name, other in rules { name == other_name or rule.is_apart_from(other) }
-  }
-}
-
-// Whether each experiment has those of its published buckets that fit in it, and has them first.
-pub spec fn Rulebook.carries_on(self, published: Map<Name, Rule>) -> Bool {
-  every name, rule in @rules {
-    if published.get(name) is some(was) { rule.carries_on(was) }
-  }
-}
-
-// ## What a player gets
 
 pub fn Rulebook.values_for(self, player: Player) -> Values {
   claim every setting: Name { result.get(setting) == @value_of(player, setting) }
@@ -210,341 +196,5 @@ pub proof fn ties_make_links(book: Rulebook) {
         if book.links(first, middle) and book.ties(middle, last) { book.links(first, last) }
       }
     }
-  }
-}
-
-// ## Edits
-
-pub type Edit =
-  | put_setting(name: Name, value: Value)
-  | remove_setting(name: Name)
-  | put_segment(name: Name, segment: Segment)
-  | remove_segment(name: Name)
-  | put_rule(name: Name, rule: Rule, share: Share)
-  | ramp(name: Name, share: Share)
-  | remove_rule(name: Name)
-  | put_pin(name: Name, number: PlayerNumber, arm: Name)
-  | remove_pin(name: Name, number: PlayerNumber)
-
-// Whether the edit writes or removes the rule of this name. A `ramp` or a pin does neither.
-pub spec fn Edit.replaces_rule(self, name: Name) -> Bool {
-  self is :put_rule(other, _, _) | :remove_rule(other) and other == name
-}
-
-pub spec fn Edit.replaces_segment(self, name: Name) -> Bool {
-  self is :put_segment(other, _) | :remove_segment(other) and other == name
-}
-
-// Whether the edit, which led here from `before`, changed no rule or segment that it doesn't name,
-// apart from buckets and pins.
-pub spec fn Rulebook.spares_the_rest(self, before: Rulebook, change: Edit) -> Bool {
-  (every name, was in before.rules {
-    change.replaces_rule(name) or (@rules.get(name) is some(now) and now.is_resized(was))
-  })
-    and every name: Name {
-      change.replaces_segment(name) or identical(@segments.get(name), before.segments.get(name))
-    }
-}
-
-// The arm that a player is pinned to in an experiment, once the edit has been made to `before`.
-spec fn Edit.pin_after(self, before: Rulebook, name: Name, number: PlayerNumber) -> Name? {
-  match self {
-    :put_pin(named, player, arm) if named == name and player == number => arm
-    :remove_pin(named, player) if named == name and player == number => none
-    :remove_rule(named) if named == name => none
-    :put_rule(named, rule, _) if named == name => {
-      arm = try before.pin(name, number)
-      if rule.kind is :experiment(experiment) and experiment.arms.has(arm) { arm } else { none }
-    }
-    else => before.pin(name, number)
-  }
-}
-
-// `published` has the rules whose buckets an experiment of the same name may take back.
-pub fn Rulebook.apply(edit self, change: Edit, published: Map<Name, Rule>) {
-  claim if are_apart(published) and (old self).carries_on(published) { @carries_on(published) }
-  claim if fails { identical(self, old self) }
-  claim every name, _ in old @rules {
-    @rules.has(name) or (change is :remove_rule(removed) and removed == name)
-  }
-
-  claim @spares_the_rest(old self, change)
-  claim if succeeds and change is :put_rule(name, rule, share) {
-    @rules.get(name) is some(now) and now.is_resized(rule) and now.share() == share
-  }
-
-  claim if succeeds and change is :ramp(name, share) {
-    @rules.get(name) is some(now) and now.share() == share
-  }
-
-  claim if succeeds {
-    every name: Name {
-      every number: PlayerNumber {
-        @pin(name, number) == change.pin_after(old self, name, number)
-      }
-    }
-  }
-
-  claim if change is :put_pin(_, number, _) | :remove_pin(_, number) {
-    @only_repins(old self, number)
-  }
-
-  match change {
-    :put_setting(name, value) => @put_setting(name, value)
-    :remove_setting(name) => @remove_setting(name)
-    :put_segment(name, segment) => @put_segment(name, segment)
-    :remove_segment(name) => @remove_segment(name)
-    :put_rule(name, rule, share) => @put_rule(name, rule, share, published)
-    :ramp(name, share) => @ramp(name, share, published)
-    :remove_rule(name) => @remove_rule(name)
-    :put_pin(name, number, arm) => @put_pin(name, number, arm)
-    :remove_pin(name, number) => @remove_pin(name, number)
-  }
-}
-
-fn Rulebook.put_setting(edit self, name: Name, value: Value) {
-  if @defaults.size >= max_settings and not @defaults.has(name) {
-    fail Refusal.too_many("settings", max_settings)
-  }
-
-  @defaults[name] = value
-}
-
-fn Rulebook.remove_setting(edit self, name: Name) {
-  if not @defaults.has(name) { fail Refusal.missing("setting", name) }
-  @check_unused(rule => rule.settings().has(name))
-  @defaults.retain((other, _) => other != name)
-}
-
-fn Rulebook.put_segment(edit self, name: Name, segment: Segment) {
-  if name == everyone { fail Refusal.built_in }
-  if @segments.size >= max_segments and not @segments.has(name) {
-    fail Refusal.too_many("segments", max_segments)
-  }
-
-  @segments[name] = segment
-}
-
-fn Rulebook.remove_segment(edit self, name: Name) {
-  if name == everyone { fail Refusal.built_in }
-  if not @segments.has(name) { fail Refusal.missing("segment", name) }
-  @check_unused(rule => rule.segment == name)
-  @segments.retain((other, _) => other != name)
-}
-
-// A rule that replaces another of the same name takes its place in the order, and the pins to any
-// arms that it still has.
-fn Rulebook.put_rule(
-  edit self,
-  name: Name,
-  take rule: Rule,
-  share: Share,
-  published: Map<Name, Rule>,
-) {
-  // Writing a rule again with a higher percentage keeps its players, just as `ramp` does, apart
-  // from any whose pin goes with its arm.
-  claim if (old @rules).get(name) is some(was)
-      and share >= was.share()
-      and was.segment == (old rule).segment
-      and was.group() == (old rule).group() {
-    every player: Player {
-      if (old self).includes(name, player)
-          and @pin(name, player.number) == (old self).pin(name, player.number) {
-        @includes(name, player)
-      }
-    }
-  }
-
-  if rule.segment != everyone and not @segments.has(rule.segment) {
-    fail Refusal.missing("segment", rule.segment)
-  }
-
-  for setting in rule.settings() {
-    if not @defaults.has(setting) { fail Refusal.missing("setting", setting) }
-  }
-
-  if @rules.size >= max_rules and not @rules.has(name) { fail Refusal.too_many("rules", max_rules) }
-  if edit rule.kind is :experiment(experiment) { experiment.pins = @kept_pins(name, experiment) }
-  @place(name, rule, share, published)
-}
-
-fn Rulebook.ramp(edit self, name: Name, share: Share, published: Map<Name, Rule>) {
-  // Raising a percentage never removes a player who was already included.
-  claim if (old @rules).get(name) is some(was) and share >= was.share() {
-    every player: Player {
-      if (old self).includes(name, player) { @includes(name, player) }
-    }
-  }
-
-  claim if (old @rules).get(name) is some(was) and was.kind is :rollout(_) { succeeds }
-  claim if succeeds { @rules.get(name) is some(now) and now.share() == share }
-
-  rule = @rules.get(name) else fail Refusal.missing("rule", name)
-  @place(name, rule, share, published)
-}
-
-// Stores a rule, with enough buckets to make up `share`.
-fn Rulebook.place(
-  edit self,
-  name: Name,
-  take rule: Rule,
-  share: Share,
-  published: Map<Name, Rule>,
-) {
-  proved require rule.segment == everyone or @segments.has(rule.segment)
-  proved require every other, rival in @rules { other == name or not rule.shares_a_pin(rival) }
-
-  // The rule gets its whole percentage, and every other keeps its own.
-  claim if succeeds {
-    @rules.get(name) is some(now) and now.share() == share and now.is_resized(old rule)
-  }
-
-  claim every other, was in old @rules {
-    other == name
-      or (@rules.get(other) is some(now) and now.share() == was.share() and now.is_resized(was))
-  }
-
-  claim if succeeds {
-    every other, now in @rules {
-      if other == name {
-        now.has_same_pins(old rule)
-      } else {
-        (old @rules).get(other) is some(was) and now.has_same_pins(was)
-      }
-    }
-  }
-
-  match edit rule.kind {
-    :rollout(rollout) => rollout.share = share
-    :experiment(experiment) => experiment.buckets = @allot(name, experiment.group, share, published)
-  }
-
-  // Moving buckets changes no pins.
-  prove every other, rival in @rules {
-    if other != name {
-      not rule.shares_a_pin(rival) and not rival.shares_a_pin(rule)
-    }
-  } by {
-    same_pins_stay_apart(old rule, (old @rules)[other], rule, rival)
-  }
-
-  @rules[name] = rule
-}
-
-// Chooses an experiment's buckets. It shrinks by giving up its newest. It grows first into those
-// that it was published with, even if another has been given them since, and then into free ones.
-fn Rulebook.allot(
-  edit self,
-  name: Name,
-  group: Name,
-  share: Share,
-  published: Map<Name, Rule>,
-) -> List<Bucket> {
-  claim if fails { identical(self, old self) }
-  claim every other, rule in @rules {
-    (old @rules).get(other) is some(was) and rule.has_same_pins(was)
-  }
-
-  claim if are_apart(published) and (old self).carries_on(published) {
-    every other, rule in @rules {
-      if other != name and published.get(other) is some(was) { rule.carries_on(was) }
-    }
-  }
-
-  claim if succeeds and (old self).carries_on(published) {
-    buckets.begin_alike(result, buckets_of(published, name, group))
-  }
-
-  claim if succeeds {
-    every bucket in result {
-      every other, rule in @rules { other == name or not rule.has_bucket(group, bucket) }
-    }
-  }
-
-  kept = copy buckets_of(@rules, name, group).first_items(share)
-  var free = @free_buckets(group)
-  if kept.size + free.size < share { fail Refusal.group_full(kept.size + free.size) }
-
-  // What it has and what it was published with begin the same way, so only the rest is missing.
-  owed = buckets_of(published, name, group).first_items(share)
-  regained = owed[min(kept.size, owed.size)..]
-  free.retain(bucket => not regained.has(bucket))
-  @vacate(group, regained, edit free)
-  kept + regained + free[..share - kept.size - regained.size]
-}
-
-fn buckets_of(rules: Map<Name, Rule>, name: Name, group: Name) -> [Bucket] {
-  if rules.get(name) is some(rule)
-      and rule.kind is :experiment(experiment)
-      and experiment.group == group {
-    experiment.buckets
-  } else {
-    []
-  }
-}
-
-// Moves the group's experiments out of the `wanted` buckets, and into as many from `free`.
-fn Rulebook.vacate(edit self, group: Name, wanted: [Bucket], edit free: List<Bucket>) {
-  proved require every bucket in free { @is_free(group, bucket) and not wanted.has(bucket) }
-  claim every bucket in free { @is_free(group, bucket) and (old free).has(bucket) }
-  claim every bucket in wanted { @is_free(group, bucket) }
-  claim @rules.keys() == (old @rules).keys()
-  claim every name, rule in @rules {
-    (old @rules).get(name) is some(was) and rule.is_moved_from(was, group, wanted, old free)
-  }
-
-  names = @rules.keys()
-  for at, name in names {
-    invariant are_apart(@rules)
-    invariant every bucket in free { @is_free(group, bucket) and (old free).has(bucket) }
-    invariant every other, rule in @rules {
-      (old @rules).get(other) is some(was) and rule.is_moved_from(was, group, wanted, old free)
-    }
-
-    invariant @rules.keys() == names
-    invariant every other, rule in @rules {
-      if names[..at].has(other) {
-        every bucket in wanted { not rule.has_bucket(group, bucket) }
-      }
-    }
-
-    spec before = @rules
-    spec spare = free
-    @rules[name].vacate(group, wanted, edit free)
-
-    // Each of its buckets was either its own or free, so it still shares none.
-    prove every other, rule in before { other == name or before[name].is_apart_from(rule) }
-    prove every _, rule in before {
-      every bucket in spare { not rule.has_bucket(group, bucket) }
-    }
-
-    prove every other, rule in before { other == name or @rules[name].is_apart_from(rule) }
-    prove every other, rule in before { other == name or rule.is_apart_from(@rules[name]) }
-  }
-}
-
-spec fn Rulebook.is_free(self, group: Name, bucket: Bucket) -> Bool {
-  every _, rule in @rules { not rule.has_bucket(group, bucket) }
-}
-
-fn Rulebook.free_buckets(self, group: Name) -> List<Bucket> {
-  claim every bucket in result { @is_free(group, bucket) }
-
-  var free = List<Bucket>()
-  for bucket in 0..bucket_count {
-    if not @rules.any((_, rule) => rule.has_bucket(group, bucket)) { free.push(bucket) }
-  }
-
-  free
-}
-
-fn Rulebook.remove_rule(edit self, name: Name) {
-  if not @rules.has(name) { fail Refusal.missing("rule", name) }
-  @rules.retain((other, _) => other != name)
-}
-
-fn Rulebook.check_unused(self, is_user: fn(Rule) -> Bool) {
-  for name, rule in @rules {
-    if is_user(rule) { fail Refusal.in_use(name) }
   }
 }
