@@ -16,7 +16,7 @@ pub type Draft {
   claim are_apart(@published)
   claim every name, _ in @published { @book.rules.has(name) }
   // Whatever has been tried, each experiment is as if it had been resized in one step.
-  claim @book.carries_on(@published)
+  claim @book.buckets_agree_with(@published)
 
 pub fn Draft.new(base: Version, book: Rulebook) -> Draft {
   claim result.base == base and identical(result.book, book)
@@ -54,7 +54,7 @@ pub fn Draft.restore(current: Release, version: Version, book: Rulebook) -> Draf
 // restarted since, and has buckets that begin the same way.
 pub spec fn is_carried_on(name: Name, rule: Rule, version: Version, current: Release) -> Bool {
   now = current.book.rules.get(name) else return false
-  now.group() == rule.group() and current.created(name) <= version and rule.carries_on(now)
+  now.group() == rule.group() and current.created(name) <= version and rule.buckets_agree_with(now)
 }
 
 // In the rules' order.

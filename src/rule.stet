@@ -128,8 +128,9 @@ pub fn Rule.has_other_arms(self, was: Rule) -> Bool {
   now.arms.keys() != earlier.arms.keys()
 }
 
-// Whether the rule's buckets in a group begin as those of `was` do, as far as both lists go.
-pub spec fn Rule.carries_on(self, was: Rule) -> Bool {
+// Whether the rule's buckets begin as those of `was` do, as far as both lists go. Unless both are
+// experiments in one group, there's nothing to disagree about.
+pub spec fn Rule.buckets_agree_with(self, was: Rule) -> Bool {
   :experiment(now) = @kind else return true
   :experiment(earlier) = was.kind else return true
   now.group != earlier.group or buckets.begin_alike(now.buckets, earlier.buckets)
@@ -137,7 +138,8 @@ pub spec fn Rule.carries_on(self, was: Rule) -> Bool {
 
 // Whether both are experiments in one group, and one's buckets begin with all of the other's.
 pub fn Rule.lines_up_with(self, other: Rule) -> Bool {
-  claim result == (@group() is not none and @group() == other.group() and @carries_on(other))
+  claim result
+    == (@group() is not none and @group() == other.group() and @buckets_agree_with(other))
 
   :experiment(ours) = @kind else return false
   :experiment(theirs) = other.kind else return false
@@ -145,8 +147,9 @@ pub fn Rule.lines_up_with(self, other: Rule) -> Bool {
     and (ours.buckets.starts_with(theirs.buckets) or theirs.buckets.starts_with(ours.buckets))
 }
 
-// Whether the rule is `was`, except perhaps for its buckets and pins.
-pub spec fn Rule.is_resized(self, was: Rule) -> Bool {
+// A rule's design is its segment, its group, and its arms with their values. That's all of it but
+// its buckets and pins.
+pub spec fn Rule.has_same_design(self, was: Rule) -> Bool {
   @segment == was.segment and match (@kind, was.kind) {
     (:rollout(now), :rollout(earlier)) => identical(now.values, earlier.values)
     (:experiment(now), :experiment(earlier)) =>
@@ -164,7 +167,7 @@ pub spec fn Rule.has_same_pins(self, was: Rule) -> Bool {
 pub spec fn Rule.only_repins(self, was: Rule, number: PlayerNumber) -> Bool {
   :experiment(earlier) = was.kind else return identical(self, was)
   :experiment(now) = @kind else return false
-  @is_resized(was) and now.buckets == earlier.buckets and every other: PlayerNumber {
+  @has_same_design(was) and now.buckets == earlier.buckets and every other: PlayerNumber {
     other == number or now.pins.get(other) == earlier.pins.get(other)
   }
 }
@@ -181,7 +184,7 @@ pub spec fn Rule.is_moved_from(
   :experiment(earlier) = was.kind else return identical(self, was)
   if earlier.group != group { return identical(self, was) }
   :experiment(now) = @kind else return false
-  @is_resized(was)
+  @has_same_design(was)
     and identical(now.pins, earlier.pins)
     and now.buckets.size == earlier.buckets.size
     and (every bucket in now.buckets { earlier.buckets.has(bucket) or free.has(bucket) })

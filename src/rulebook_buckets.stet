@@ -8,9 +8,9 @@ pub spec fn are_apart(rules: Map<Name, Rule>) -> Bool {
 }
 
 // Whether each experiment has those of its published buckets that fit in it, and has them first.
-pub spec fn Rulebook.carries_on(self, published: Map<Name, Rule>) -> Bool {
+pub spec fn Rulebook.buckets_agree_with(self, published: Map<Name, Rule>) -> Bool {
   every name, rule in @rules {
-    if published.get(name) is some(was) { rule.carries_on(was) }
+    if published.get(name) is some(was) { rule.buckets_agree_with(was) }
   }
 }
 
@@ -27,12 +27,14 @@ fn Rulebook.place(
 
   // The rule gets its whole percentage, and every other keeps its own.
   claim if succeeds {
-    @rules.get(name) is some(now) and now.share() == share and now.is_resized(old rule)
+    @rules.get(name) is some(now) and now.share() == share and now.has_same_design(old rule)
   }
 
   claim every other, was in old @rules {
     other == name
-      or (@rules.get(other) is some(now) and now.share() == was.share() and now.is_resized(was))
+      or (@rules.get(other) is some(now)
+        and now.share() == was.share()
+        and now.has_same_design(was))
   }
 
   claim if succeeds {
@@ -76,13 +78,13 @@ fn Rulebook.allot(
     (old @rules).get(other) is some(was) and rule.has_same_pins(was)
   }
 
-  claim if are_apart(published) and (old self).carries_on(published) {
+  claim if are_apart(published) and (old self).buckets_agree_with(published) {
     every other, rule in @rules {
-      if other != name and published.get(other) is some(was) { rule.carries_on(was) }
+      if other != name and published.get(other) is some(was) { rule.buckets_agree_with(was) }
     }
   }
 
-  claim if succeeds and (old self).carries_on(published) {
+  claim if succeeds and (old self).buckets_agree_with(published) {
     buckets.begin_alike(result, buckets_of(published, name, group))
   }
 

@@ -25,7 +25,7 @@ pub spec fn Edit.replaces_segment(self, name: Name) -> Bool {
 // apart from buckets and pins.
 pub spec fn Rulebook.spares_the_rest(self, before: Rulebook, change: Edit) -> Bool {
   (every name, was in before.rules {
-    change.replaces_rule(name) or (@rules.get(name) is some(now) and now.is_resized(was))
+    change.replaces_rule(name) or (@rules.get(name) is some(now) and now.has_same_design(was))
   })
     and every name: Name {
       change.replaces_segment(name) or identical(@segments.get(name), before.segments.get(name))
@@ -48,7 +48,10 @@ spec fn Edit.pin_after(self, before: Rulebook, name: Name, number: PlayerNumber)
 
 // `published` has the rules whose buckets an experiment of the same name may take back.
 pub fn Rulebook.apply(edit self, change: Edit, published: Map<Name, Rule>) {
-  claim if are_apart(published) and (old self).carries_on(published) { @carries_on(published) }
+  claim if are_apart(published) and (old self).buckets_agree_with(published) {
+    @buckets_agree_with(published)
+  }
+
   claim if fails { identical(self, old self) }
   claim every name, _ in old @rules {
     @rules.has(name) or (change is :remove_rule(removed) and removed == name)
@@ -56,7 +59,7 @@ pub fn Rulebook.apply(edit self, change: Edit, published: Map<Name, Rule>) {
 
   claim @spares_the_rest(old self, change)
   claim if succeeds and change is :put_rule(name, rule, share) {
-    @rules.get(name) is some(now) and now.is_resized(rule) and now.share() == share
+    @rules.get(name) is some(now) and now.has_same_design(rule) and now.share() == share
   }
 
   claim if succeeds and change is :ramp(name, share) {

@@ -66,7 +66,7 @@ pub fn next_release(current: Release, edits: [Edit], timing: Timing) -> Release 
 
     invariant every name, was in current.book.rules {
       (any done in edits[..at] { done.replaces_rule(name) })
-        or (tried.book.rules.get(name) is some(now) and now.is_resized(was))
+        or (tried.book.rules.get(name) is some(now) and now.has_same_design(was))
     }
 
     invariant every name: Name {
