@@ -1,6 +1,7 @@
 // Proves what holds for a game during a level. The broker never runs this code.
 import ./changes { Changes }
 import ./draft { Draft }
+import ./holds { are_tied }
 import ./player { Player }
 import ./release { Release, Timing, Version }
 import ./revision
@@ -143,7 +144,7 @@ spec fn Trace.has_only_new_arms(self, current: Release, began: Version) -> Bool 
 // from different rules or traits. That's how a game would come to have half of an arm.
 spec fn Trace.is_split_from(self, other: Trace) -> Bool {
   opaque
-  @book.ties(@setting, other.setting)
+  are_tied(@book, @setting, other.setting)
     and not (identical(@book, other.book) and identical(@player, other.player))
 }
 
@@ -152,8 +153,8 @@ spec fn Trace.is_split_from(self, other: Trace) -> Bool {
 spec fn Trace.stays_tied(self, current: Release, began: Version) -> Bool {
   opaque
   every other: Name {
-    if @book.ties(@setting, other) {
-      current.book.ties(@setting, other)
+    if are_tied(@book, @setting, other) {
+      are_tied(current.book, @setting, other)
         or (current.is_newly_tested(@setting, began) and current.is_newly_tested(other, began))
     }
   }

@@ -1,9 +1,10 @@
 // The rules that are in force, and how a draft replaces them.
 import server/store
 import ./draft { Draft }
+import ./holds { are_linked, are_tied, hold_newly_tested, mark, spread_along_ties }
 import ./refusal { Refusal }
 import ./revision
-import ./rulebook { Rulebook, ties_make_links }
+import ./rulebook { Rulebook }
 import ./words { Name }
 
 // How many times the rules have been published.
@@ -56,7 +57,7 @@ pub spec fn Release.holds(self, name: Name, began: Version) -> Bool {
 pub spec fn Release.holds_whole_experiments(self, began: Version) -> Bool {
   every first: Name {
     every second: Name {
-      if @book.ties(first, second) { @holds(first, began) == @holds(second, began) }
+      if are_tied(@book, first, second) { @holds(first, began) == @holds(second, began) }
     }
   }
 }
@@ -118,8 +119,7 @@ pub fn Release.publish(edit self, draft: Draft, timing: Timing) {
     every began: Version { @holds_whole_experiments(began) }
   }
 
-  // Nothing is held for any other reason, apart from what's newly tested in a disrupted level, and
-  // what experiments link to a held setting.
+  // It records the latest disruptive version, and just the settings that are newly tested.
   claim if succeeds {
     @last_disruptive == if timing is :disruptive { @version } else { old @last_disruptive }
   }
@@ -135,11 +135,13 @@ pub fn Release.publish(edit self, draft: Draft, timing: Timing) {
     }
   }
 
+  // Nothing is held for any other reason, apart from what's newly tested in a disrupted level, and
+  // what experiments link to a held setting.
   claim every name: Name {
     every began: Version {
       if @holds(name, began) and not (old self).holds(name, began) {
         any source: Name {
-          @book.links(source, name)
+          are_linked(@book, source, name)
             and ((old self).holds(source, began)
               or (timing is :disruptive and revision.touches(old @book, @book, source))
               or (began < @last_disruptive and @is_newly_tested(source, began)))
@@ -157,18 +159,10 @@ pub fn Release.publish(edit self, draft: Draft, timing: Timing) {
   }
 
   mark(edit @tested_since, revision.newly_tested_settings(@book, draft), @version)
-  hold_new_experiments(edit @held_before, @tested_since, @last_disruptive)
-  hold_whole_experiments(edit @held_before, draft.book)
+  hold_newly_tested(edit @held_before, @tested_since, @last_disruptive)
+  spread_along_ties(edit @held_before, draft.book)
   @created_in = creations_after(@created_in, draft, @version)
   @book = draft.book
-}
-
-fn mark(edit versions: Map<Name, Version>, settings: Set<Name>, version: Version) {
-  claim every name: Name {
-    versions.get(name) == if settings.has(name) { version } else { (old versions).get(name) }
-  }
-
-  for name in settings { versions[name] = version }
 }
 
 fn creations_after(
@@ -186,91 +180,4 @@ fn creations_after(
   }
 
   after
-}
-
-// A held value may come from an experiment that has since given the player's bucket to another, or
-// put them in another arm. If the new values went out, the player would be playing both. So a level
-// that began before the latest disruptive publish also holds whatever experiments have started,
-// grown or changed their arms during it. It holds those that have ended or lost a setting too,
-// since the game may still have an arm that the rules no longer keep together.
-fn hold_new_experiments(
-  edit held_before: Map<Name, Version>,
-  tested_since: Map<Name, Version>,
-  last_disruptive: Version,
-) {
-  claim every name, was in old held_before { held_before.get(name) is some(now) and now >= was }
-  claim every name, since in tested_since {
-    held_before.get(name) is some(now) and now >= min(since, last_disruptive)
-  }
-
-  claim every name, now in held_before {
-    (old held_before).get(name) == now
-      or (tested_since.get(name) is some(since) and now == min(since, last_disruptive))
-  }
-
-  for name, since in tested_since {
-    held_before[name] = max(held_before.get(name) else 0, min(since, last_disruptive))
-  }
-}
-
-// An arm's values were designed together, so a level that holds one of an experiment's settings
-// holds them all. One of those may belong to another experiment too, so this repeats until nothing
-// is added.
-fn hold_whole_experiments(edit held_before: Map<Name, Version>, book: Rulebook) {
-  claim only_spreads(old held_before, held_before, book)
-  claim every first: Name {
-    every second: Name {
-      if book.ties(first, second) { held_before.get(first) == held_before.get(second) }
-    }
-  }
-
-  proof ties_make_links(book)
-  experiments = book.rules.values().map(rule => rule.tested_settings())
-  loop {
-    invariant only_spreads(old held_before, held_before, book)
-
-    var has_spread = false
-    for at, settings in experiments {
-      invariant only_spreads(old held_before, held_before, book)
-      invariant has_spread or every done in experiments[..at] { are_held_alike(held_before, done) }
-
-      if hold_together(edit held_before, settings) { has_spread = true }
-    }
-
-    if not has_spread { return }
-  }
-}
-
-// Whether no hold has been shortened, and each is one that a linked setting already had.
-spec fn only_spreads(
-  before: Map<Name, Version>,
-  after: Map<Name, Version>,
-  book: Rulebook,
-) -> Bool {
-  (every name, was in before { after.get(name) is some(now) and now >= was })
-    and every name, now in after {
-      any source, was in before { was == now and book.links(source, name) }
-    }
-}
-
-spec fn are_held_alike(held_before: Map<Name, Version>, settings: Set<Name>) -> Bool {
-  every first in settings {
-    every second in settings { held_before.get(first) == held_before.get(second) }
-  }
-}
-
-// Holds all of the settings wherever any of them is held. Returns false if they already were.
-fn hold_together(edit held_before: Map<Name, Version>, settings: Set<Name>) -> Bool {
-  claim are_held_alike(held_before, settings)
-  claim result or identical(held_before, old held_before)
-  claim every name, was in old held_before { held_before.get(name) is some(now) and now >= was }
-  claim every name, now in held_before {
-    (old held_before).get(name) == now
-      or (settings.has(name) and any source in settings { (old held_before).get(source) == now })
-  }
-
-  latest = settings.keys().filter_map(name => held_before.get(name)).max() else return false
-  if settings.all(name => held_before.get(name) == latest) { return false }
-  mark(edit held_before, settings, latest)
-  true
 }

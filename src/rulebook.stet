@@ -165,36 +165,3 @@ fn Rulebook.applies(
 pub fn Rulebook.is_in_segment(self, name: Name, player: Player) -> Bool {
   name == everyone or (@segments.get(name) is some(found) and found.matches(player.traits))
 }
-
-// Whether one experiment gives both settings, in any of its arms and at any percentage.
-pub spec fn Rulebook.ties(self, first: Name, second: Name) -> Bool {
-  any _, rule in @rules { rule.tests(first) and rule.tests(second) }
-}
-
-// Whether a chain of ties, perhaps an empty one, leads from one setting to the other. Then no set
-// of whole experiments has the first without the last.
-pub spec fn Rulebook.links(self, first: Name, last: Name) -> Bool {
-  opaque
-  every settings: Set<Name> {
-    if settings.has(first) and @splits_no_experiment(settings) { settings.has(last) }
-  }
-}
-
-spec fn Rulebook.splits_no_experiment(self, settings: Set<Name>) -> Bool {
-  every inside in settings {
-    every other: Name {
-      if @ties(inside, other) { settings.has(other) }
-    }
-  }
-}
-
-pub proof fn ties_make_links(book: Rulebook) {
-  claim every setting: Name { book.links(setting, setting) }
-  claim every first: Name {
-    every middle: Name {
-      every last: Name {
-        if book.links(first, middle) and book.ties(middle, last) { book.links(first, last) }
-      }
-    }
-  }
-}
