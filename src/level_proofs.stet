@@ -2,9 +2,9 @@
 import ./changes { Changes }
 import ./draft { Draft }
 import ./holds { are_tied }
+import ./newly_tested { newly_tests }
 import ./player { Player }
 import ./release { Release, Timing, Version }
-import ./revision
 import ./rulebook { groups_are_exclusive, Rulebook }
 import ./session { Session }
 import ./words { Name, Values }
@@ -254,8 +254,7 @@ proof fn rivals_stay_new(
   require every name: Name { draft.creates(name) or births.get(name) == earlier.get(name) }
   require every setting: Name {
     after.is_newly_tested(setting, began)
-      == (before.is_newly_tested(setting, began)
-        or revision.newly_tests(before.book, draft, setting))
+      == (before.is_newly_tested(setting, began) or newly_tests(before.book, draft, setting))
   }
 
   claim trace.has_only_new_rivals(after, births, began)
@@ -271,8 +270,7 @@ proof fn arms_stay_new(
   require trace.has_only_new_arms(before, began), identical(after.book, draft.book)
   require every setting: Name {
     after.is_newly_tested(setting, began)
-      == (before.is_newly_tested(setting, began)
-        or revision.newly_tests(before.book, draft, setting))
+      == (before.is_newly_tested(setting, began) or newly_tests(before.book, draft, setting))
   }
 
   claim trace.has_only_new_arms(after, began)
@@ -282,8 +280,7 @@ proof fn ties_stay(trace: Trace, before: Release, draft: Draft, after: Release, 
   require trace.stays_tied(before, began), identical(after.book, draft.book)
   require every setting: Name {
     after.is_newly_tested(setting, began)
-      == (before.is_newly_tested(setting, began)
-        or revision.newly_tests(before.book, draft, setting))
+      == (before.is_newly_tested(setting, began) or newly_tests(before.book, draft, setting))
   }
 
   claim trace.stays_tied(after, began)

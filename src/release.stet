@@ -2,9 +2,10 @@
 import server/store
 import ./draft { Draft }
 import ./holds { are_linked, are_tied, hold_newly_tested, mark, spread_along_ties }
+import ./newly_tested { newly_tested_settings, newly_tests }
 import ./refusal { Refusal }
-import ./revision
 import ./rulebook { Rulebook }
+import ./touched { every_change_is_touched, is_same_for_all, touched_settings, touches }
 import ./words { Name }
 
 // How many times the rules have been published.
@@ -100,9 +101,7 @@ pub fn Release.publish(edit self, draft: Draft, timing: Timing) {
   // What a disruptive publish touches is held in every level that has begun, and no later publish
   // lets it go.
   claim if succeeds and timing is :disruptive {
-    every name in revision.touched_settings(old @book, draft.book) {
-      @held_before.get(name) == @version
-    }
+    every name in touched_settings(old @book, draft.book) { @held_before.get(name) == @version }
   }
 
   claim every name, was in old @held_before { @held_before.get(name) is some(now) and now >= was }
@@ -110,7 +109,7 @@ pub fn Release.publish(edit self, draft: Draft, timing: Timing) {
   // That includes every setting whose value it changes for anyone.
   claim if succeeds and timing is :disruptive {
     every name: Name {
-      revision.is_same_for_all(old @book, @book, name) or @held_before.get(name) == @version
+      is_same_for_all(old @book, @book, name) or @held_before.get(name) == @version
     }
   }
 
@@ -127,7 +126,7 @@ pub fn Release.publish(edit self, draft: Draft, timing: Timing) {
   claim if succeeds {
     every name: Name {
       @tested_since.get(name)
-        == if revision.newly_tests(old @book, draft, name) {
+        == if newly_tests(old @book, draft, name) {
           @version
         } else {
           (old @tested_since).get(name)
@@ -143,7 +142,7 @@ pub fn Release.publish(edit self, draft: Draft, timing: Timing) {
         any source: Name {
           are_linked(@book, source, name)
             and ((old self).holds(source, began)
-              or (timing is :disruptive and revision.touches(old @book, @book, source))
+              or (timing is :disruptive and touches(old @book, @book, source))
               or (began < @last_disruptive and @is_newly_tested(source, began)))
         }
       }
@@ -153,12 +152,12 @@ pub fn Release.publish(edit self, draft: Draft, timing: Timing) {
   if draft.base != @version { fail Refusal.conflict }
   @version += 1
   if timing is :disruptive {
-    proof revision.every_change_is_touched(@book, draft.book)
+    proof every_change_is_touched(@book, draft.book)
     @last_disruptive = @version
-    mark(edit @held_before, revision.touched_settings(@book, draft.book), @version)
+    mark(edit @held_before, touched_settings(@book, draft.book), @version)
   }
 
-  mark(edit @tested_since, revision.newly_tested_settings(@book, draft), @version)
+  mark(edit @tested_since, newly_tested_settings(@book, draft), @version)
   hold_newly_tested(edit @held_before, @tested_since, @last_disruptive)
   spread_along_ties(edit @held_before, draft.book)
   @created_in = creations_after(@created_in, draft, @version)

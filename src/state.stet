@@ -6,8 +6,8 @@ import ./draft { Draft }
 import ./history { History, Publish }
 import ./refusal { Refusal }
 import ./release { Release, Timing, Version }
-import ./revision
 import ./rulebook { Rulebook }
+import ./touched { touched_settings }
 
 const only_row = "current"
 
@@ -85,7 +85,7 @@ pub fn State.publish(
   var next = @release().into_owned()
   next.publish(draft, timing)
   version = next.version
-  touched = revision.touched_settings(replaced.book, next.book)
+  touched = touched_settings(replaced.book, next.book)
   @history.add(Publish { designer, at, timing, touched, restores: draft.restores }, replaced)
   @releases.put(only_row, Frozen.of(next))
   version

@@ -1,5 +1,5 @@
 // Proves that a publish touches every setting that it changes, and none that it leaves alone.
-part of revision
+part of touched
 
 // A setting that isn't touched has the same value for every player.
 pub proof fn every_change_is_touched(before: Rulebook, after: Rulebook) {
@@ -43,7 +43,7 @@ proof fn untouched_offers_stay(
 
   claim before.offer(name, player, setting) == after.offer(name, player, setting)
 
-  if keeps_audience(before, after, name) and not has_moved_later(before, after, name) {
+  if has_same_audience_spec(before, after, name) and not has_moved_later(before, after, name) {
     was = before.rules[name]
     now = after.rules[name]
     if before.segments.get(was.segment) is some(first)
@@ -93,23 +93,4 @@ spec fn is_left_alone(before: Rulebook, after: Rulebook, name: Name) -> Bool {
     and every other, _ in after.rules {
       if before.comes_before(name, other) { after.comes_before(name, other) }
     }
-}
-
-// Without a pin, a player comes into an arm only if the experiment gains buckets or changes arms.
-proof fn unpinned_players_stay(
-  before: Rulebook,
-  after: Rulebook,
-  name: Name,
-  group: Name,
-  number: PlayerNumber,
-) {
-  require before.rules.get(name) is some(was)
-    and after.rules.get(name) is some(now)
-    and now.kind is :experiment(experiment)
-    and not now.has_other_arms(was)
-    and experiment.buckets.all(bucket => was.has_bucket(group, bucket))
-
-  claim before.is_pinned_in(group, number)
-    or after.is_pinned_in(group, number)
-    or not enters_an_arm(before, after, name, group, number)
 }
