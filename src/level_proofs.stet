@@ -241,6 +241,15 @@ fn Trace.updated(self, current: Release, births: Births, player: Player, began: 
   Trace { setting: @setting, book: current.book, births, player }
 }
 
+// Whether `after` has the draft's rules, and what's newly tested in a level from `began` is what
+// already was, plus what the draft newly tests. That's all that the next lemmas need of a publish.
+spec fn records_draft(before: Release, draft: Draft, after: Release, began: Version) -> Bool {
+  identical(after.book, draft.book) and every setting: Name {
+    after.is_newly_tested(setting, began)
+      == (before.is_newly_tested(setting, began) or newly_tests(before.book, draft, setting))
+  }
+}
+
 proof fn rivals_stay_new(
   trace: Trace,
   before: Release,
@@ -250,12 +259,9 @@ proof fn rivals_stay_new(
   births: Births,
   began: Version,
 ) {
-  require trace.has_only_new_rivals(before, earlier, began), identical(after.book, draft.book)
+  require trace.has_only_new_rivals(before, earlier, began)
+  require records_draft(before, draft, after, began)
   require every name: Name { draft.creates(name) or births.get(name) == earlier.get(name) }
-  require every setting: Name {
-    after.is_newly_tested(setting, began)
-      == (before.is_newly_tested(setting, began) or newly_tests(before.book, draft, setting))
-  }
 
   claim trace.has_only_new_rivals(after, births, began)
 }
@@ -267,21 +273,15 @@ proof fn arms_stay_new(
   after: Release,
   began: Version,
 ) {
-  require trace.has_only_new_arms(before, began), identical(after.book, draft.book)
-  require every setting: Name {
-    after.is_newly_tested(setting, began)
-      == (before.is_newly_tested(setting, began) or newly_tests(before.book, draft, setting))
-  }
+  require trace.has_only_new_arms(before, began)
+  require records_draft(before, draft, after, began)
 
   claim trace.has_only_new_arms(after, began)
 }
 
 proof fn ties_stay(trace: Trace, before: Release, draft: Draft, after: Release, began: Version) {
-  require trace.stays_tied(before, began), identical(after.book, draft.book)
-  require every setting: Name {
-    after.is_newly_tested(setting, began)
-      == (before.is_newly_tested(setting, began) or newly_tests(before.book, draft, setting))
-  }
+  require trace.stays_tied(before, began)
+  require records_draft(before, draft, after, began)
 
   claim trace.stays_tied(after, began)
 }

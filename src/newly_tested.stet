@@ -2,9 +2,9 @@
 // them, so that it never mixes experiments or arms. NOTES.md gives the rule in words.
 import ./draft { Draft }
 import ./player { PlayerNumber }
+import ./rule { Rule }
 import ./rulebook { Rulebook }
 import ./words { Name }
-import ./rule { Rule }
 
 // ## The definition, for claims
 

@@ -7,6 +7,23 @@ import ./rulebook { Edit, Rulebook }
 import ./session { Session }
 import ./words { Name }
 
+// ## Raising a percentage
+
+// If the rule is still in the same group, or still a rollout, and its percentage is no lower, it
+// has each of its players who is in its segment and isn't pinned out.
+spec fn raising_removes_nobody(before: Rulebook, after: Rulebook, name: Name) -> Bool {
+  was = before.rules.get(name) else return true
+  now = after.rules.get(name) else return true
+  if now.share() < was.share() or now.group() != was.group() { return true }
+  every player: Player {
+    if before.includes(name, player)
+        and after.is_in_segment(now.segment, player)
+        and not is_pinned_out(before, after, name, player.number) {
+      after.includes(name, player)
+    }
+  }
+}
+
 // Whether the player has lost their pin in the experiment, or has one elsewhere in its group. That
 // can take them out of it at any percentage.
 spec fn is_pinned_out(before: Rulebook, after: Rulebook, name: Name, number: PlayerNumber) -> Bool {
@@ -14,26 +31,19 @@ spec fn is_pinned_out(before: Rulebook, after: Rulebook, name: Name, number: Pla
     or after.is_pinned_away(name, number)
 }
 
+spec fn removes_rule(edits: [Edit], name: Name) -> Bool {
+  edits.any(change => change is :remove_rule(removed) and removed == name)
+}
+
 // What a designer does: begins a draft, tries any edits, of which some may be refused, and
 // publishes.
 pub fn next_release(current: Release, edits: [Edit], timing: Timing) -> Release {
   claim succeeds and result.version == current.version + 1
 
-  // Raising a percentage removes no player who is in the rule's segment. An experiment that changes
-  // group, or is removed on the way, is a new one.
+  // Raising a percentage removes nobody, unless it's an experiment that's removed on the way.
   claim succeeds and every name, was in current.book.rules {
-    if result.book.rules.get(name) is some(now)
-        and now.share() >= was.share()
-        and now.group() == was.group()
-        and (was.kind is :rollout(_)
-          or not edits.any(change => change is :remove_rule(removed) and removed == name)) {
-      every player: Player {
-        if current.book.includes(name, player)
-            and result.book.is_in_segment(now.segment, player)
-            and not is_pinned_out(current.book, result.book, name, player.number) {
-          result.book.includes(name, player)
-        }
-      }
+    if was.kind is :rollout(_) or not removes_rule(edits, name) {
+      raising_removes_nobody(current.book, result.book, name)
     }
   }
 
@@ -60,7 +70,7 @@ pub fn next_release(current: Release, edits: [Edit], timing: Timing) -> Release 
   for at, change in edits {
     invariant tried.base == current.version
     invariant every name, was in current.book.rules {
-      edits[..at].any(done => done is :remove_rule(removed) and removed == name)
+      removes_rule(edits[..at], name)
         or (tried.published.get(name) is some(still) and identical(still, was))
     }
 
@@ -82,39 +92,6 @@ pub fn next_release(current: Release, edits: [Edit], timing: Timing) -> Release 
   next
 }
 
-// What a game has once `book`, which was published as `version`, is restored and published
-// unedited.
-pub fn after_going_back(
-  take current: Release,
-  take game: Session,
-  version: Version,
-  book: Rulebook,
-  timing: Timing,
-) -> Session {
-  // Between levels, it has just what that version gave its player.
-  claim succeeds
-    and if (old game).level_began is none {
-      every setting: Name {
-        result.values.get(setting) == book.value_of((old game).player, setting)
-      }
-    }
-
-  // In a level, whatever was held stays as it was.
-  claim succeeds
-    and if (old game).level_began is some(began) {
-      every setting: Name {
-        if (old current).holds(setting, began) {
-          result.values.get(setting) == (old game).values.get(setting)
-        }
-      }
-    }
-
-  restored = Draft.restore(current, version, book)
-  current.publish(restored, timing)
-  _ = game.sync(current)
-  game
-}
-
 // Like `next_release`, for a draft that begins with a restore.
 pub fn next_restored_release(
   current: Release,
@@ -123,23 +100,13 @@ pub fn next_restored_release(
   edits: [Edit],
   timing: Timing,
 ) -> Release {
-  // Raising a percentage removes no player who is in the rule's segment, unless it's an experiment
-  // that restarts or is removed.
+  // Raising a percentage removes nobody, unless it's an experiment that restarts or is removed.
   claim succeeds and every name, was in current.book.rules {
-    if result.book.rules.get(name) is some(now)
-        and now.share() >= was.share()
-        and now.group() == was.group()
-        and (was.kind is :rollout(_)
-          or (book.rules.get(name) is some(rule)
-            and (rule.kind is :rollout(_) or is_carried_on(name, rule, version, current))
-            and not edits.any(change => change is :remove_rule(removed) and removed == name))) {
-      every player: Player {
-        if current.book.includes(name, player)
-            and result.book.is_in_segment(now.segment, player)
-            and not is_pinned_out(current.book, result.book, name, player.number) {
-          result.book.includes(name, player)
-        }
-      }
+    if was.kind is :rollout(_)
+        or (book.rules.get(name) is some(rule)
+          and (rule.kind is :rollout(_) or is_carried_on(name, rule, version, current))
+          and not removes_rule(edits, name)) {
+      raising_removes_nobody(current.book, result.book, name)
     }
   }
 
@@ -148,7 +115,7 @@ pub fn next_restored_release(
   for at, change in edits {
     invariant tried.base == current.version
     invariant every name, was in remembered {
-      edits[..at].any(done => done is :remove_rule(removed) and removed == name)
+      removes_rule(edits[..at], name)
         or (tried.published.get(name) is some(still) and identical(still, was))
     }
 
@@ -182,4 +149,39 @@ pub proof fn players_keep_their_arm(
         and after.offer(name, later, setting) == now.arms[arm].get(setting)
     }
   }
+}
+
+// ## Going back
+
+// What a game has once `book`, which was published as `version`, is restored and published
+// unedited.
+pub fn after_going_back(
+  take current: Release,
+  take game: Session,
+  version: Version,
+  book: Rulebook,
+  timing: Timing,
+) -> Session {
+  // Between levels, it has just what that version gave its player.
+  claim succeeds
+    and if (old game).level_began is none {
+      every setting: Name {
+        result.values.get(setting) == book.value_of((old game).player, setting)
+      }
+    }
+
+  // In a level, whatever was held stays as it was.
+  claim succeeds
+    and if (old game).level_began is some(began) {
+      every setting: Name {
+        if (old current).holds(setting, began) {
+          result.values.get(setting) == (old game).values.get(setting)
+        }
+      }
+    }
+
+  restored = Draft.restore(current, version, book)
+  current.publish(restored, timing)
+  _ = game.sync(current)
+  game
 }
