@@ -36,52 +36,62 @@ pub fn serve(edit connection: listener.Connection, designer: Str) {
   loop {
     connection.mark_idle()
     line = connection.read_line(max_line_size)
-    if line.trim().is_empty() { continue }
-    reply = desk.answer(
-      edit connection,
-      protocol.parse_designer_request(line),
-    ) catch Refusal(reason) {
-      desk.has_refused_line = true
-      reason.reply()
-    }
-
-    connection.send(reply)
-
-    // Replies to a script are held back, and would be lost if memory ran out on its next line.
-    if line.words().first() == "publish" { connection.flush() }
+    if not line.trim().is_empty() { desk.serve_line(edit connection, line) }
   }
 }
 
-// Returns what's left to send of the reply.
-fn Desk.answer(edit self, edit connection: listener.Connection, request: DesignerRequest) -> Text {
+fn Desk.serve_line(edit self, edit connection: listener.Connection, line: [u8]) {
+  request = protocol.parse_designer_request(line) catch reason {
+    return @refuse(edit connection, reason)
+  }
+
+  @answer(edit connection, request) catch Refusal(reason) { @refuse(edit connection, reason) }
+
+  // Replies to a script are held back, and would be lost if memory ran out on its next line.
+  if request is :publish(_) | :mistyped_publish { connection.flush() }
+}
+
+fn Desk.refuse(edit self, edit connection: listener.Connection, reason: Refusal) {
+  @has_refused_line = true
+  connection.send(reason.reply())
+}
+
+// Carries out the request and sends its whole reply, or else is refused before it sends anything.
+fn Desk.answer(edit self, edit connection: listener.Connection, request: DesignerRequest) {
   match request {
-    :change(change) => @apply(change)
-    :show => {
-      if @draft is some(draft) { return show(edit connection, draft.book, draft.base) }
+    :change(change) => {
+      @apply(change)
+      connection.send("ok\n")
+    }
+    :show => if @draft is some(draft) {
+      send_rules(edit connection, draft.book, draft.base)
+    } else {
       current = current_release()
-      return show(edit connection, current.book, current.version)
+      send_rules(edit connection, current.book, current.version)
     }
     :show_version(version) => {
       book = database.state().book(version)
-      return show(edit connection, book, version)
+      send_rules(edit connection, book, version)
     }
-    :history => {
-      saved = database.state()
-      return "{listing.of_history(saved.versions())}ok {saved.release().version}\n"
+    :history => connection.send(history_reply())
+    :restore(version) => connection.send(listing.of_restore(@restore(version)))
+    :preview => connection.send(listing.of_preview(@preview()))
+    :publish(timing) => connection.send("ok {@publish(timing)}\n")
+    :mistyped_publish => fail Refusal.unknown_command
+    :keep => {
+      @has_refused_line = false
+      connection.send("ok\n")
     }
-    :restore(version) => return @restore(version).map(name => "restarts {name}\n").join("") + "ok\n"
-    :preview => return listing.of_preview(@preview())
-    :publish(timing) => return "ok {@publish(timing)}\n"
-    :keep => @has_refused_line = false
-    :discard => self = Desk { designer: @designer }
+    :discard => {
+      self = Desk { designer: @designer }
+      connection.send("ok\n")
+    }
   }
-
-  "ok\n"
 }
 
-// Sends the rules in pieces, and returns the last. That takes next to no memory, so a designer can
-// still copy out a draft that there's no room to publish.
-fn show(edit connection: listener.Connection, book: Rulebook, version: Version) -> Text {
+// Sends the reply to `show` in pieces. That takes next to no memory, so a designer can still copy
+// out a draft that there's no room to publish.
+fn send_rules(edit connection: listener.Connection, book: Rulebook, version: Version) {
   var piece = ""
   listing.write_rulebook(book, line => {
     piece.add(line)
@@ -91,7 +101,12 @@ fn show(edit connection: listener.Connection, book: Rulebook, version: Version) 
     }
   })
 
-  "{piece}ok {version}\n"
+  connection.send("{piece}ok {version}\n")
+}
+
+fn history_reply() -> Text {
+  saved = database.state()
+  "{listing.of_history(saved.versions())}ok {saved.release().version}\n"
 }
 
 fn Desk.apply(edit self, change: Edit) {

@@ -28,6 +28,10 @@ pub fn of_preview(counts: Preview) -> Text {
   "{lines}ok players={counts.players} affected={counts.affected} in_level={counts.in_level}\n"
 }
 
+pub fn of_restore(restarted: [Name]) -> Text {
+  restarted.map(name => "restarts {name}\n").join("") + "ok\n"
+}
+
 pub fn of_history(versions: [(Version, Publish?)]) -> Text {
   var text = ""
   for (version, publish) in versions {

@@ -33,6 +33,7 @@ pub type DesignerRequest =
   | restore(Version)
   | preview
   | publish(Timing?)
+  | mistyped_publish  // It's refused, but answered as promptly as any other publish.
   | keep
   | discard
 
@@ -95,6 +96,7 @@ pub fn parse_designer_request(line: [u8]) -> DesignerRequest {
     ["publish"] => :publish(none)
     ["publish", "now"] => :publish(:immediate)
     ["publish", "disruptive"] => :publish(:disruptive)
+    ["publish", ..] => :mistyped_publish
     ["keep"] => :keep
     ["discard"] => :discard
     else => :change(parse_edit(parts))
