@@ -328,6 +328,25 @@ fn publish_while_memory_is_short(port: net.Port) {
   compare(game.ask("ping"), "ok {version}")
 }
 
+fn has_room_for_the_segments(port: net.Port) -> Bool {
+  var designer = sign_in(port, 0)
+  bulky_segments().all(line => designer.request(line) is not none)
+}
+
+// A limit that leaves 1 to 2 MB beside a draft of the segments, where all of its text at once takes
+// over 3 MB. It's found by trying, since the broker's code counts too, and what that takes depends
+// on the build and the machine.
+fn limit_that_the_segments_fill(port: net.Port) -> Setting {
+  for megabytes in 16..=24 {
+    var has_room = false
+    memory_limit = system.any_setting("{megabytes}MB")
+    with_broker(port, () => { has_room = has_room_for_the_segments(port) }, "trial", memory_limit)
+    if has_room { return system.any_setting("{megabytes + 1}MB") }
+  }
+
+  panic("a draft of the segments takes more memory than it used to")
+}
+
 // The draft fits, with no room for a copy of it, nor even for all of its text.
 fn show_a_draft_that_fills_memory(port: net.Port) {
   var designer = sign_in(port, 0)
@@ -409,6 +428,7 @@ fn main() {
     folder: "short",
     memory_limit: "64MB",
   )
-  with_broker(port, () => show_a_draft_that_fills_memory(port), "filled", memory_limit: "19MB")
+  memory_limit = limit_that_the_segments_fill(port)
+  with_broker(port, () => show_a_draft_that_fills_memory(port), "filled", memory_limit)
   for megabytes in 16..=80 by 2 { run_out_of_memory(port, megabytes) }
 }
