@@ -63,7 +63,7 @@ spec fn splits_no_experiment(book: Rulebook, settings: Set<Name>) -> Bool {
   }
 }
 
-proof fn ties_make_links(book: Rulebook) {
+pub proof fn ties_make_links(book: Rulebook) {
   claim every setting: Name { are_linked(book, setting, setting) }
   claim every first: Name {
     every middle: Name {
