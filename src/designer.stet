@@ -151,16 +151,23 @@ fn Desk.publish(edit self, timing: Timing?) -> Version fails Refusal {
   if @has_refused_line { fail Refusal.incomplete }
 
   // If the save runs out of memory, that stops only the save, and not this connection.
-  version = tasks.isolated(() => save(draft, timing, @designer)) catch tasks.StopReport(stop) {
-    Log.line("can't save a publish: {stop}")
-    fail refusal_for(stop.had_side_effect, stop.reason is :memory)
+  version = tasks.isolated(() => save(draft, timing, @designer)) catch failure {
+    fail match failure {
+      // The draft conflicts, or needs a choice of timing.
+      Refusal(reason) => reason
+      // The store gave up, as when the disk fails or it sees that memory is short.
+      error.Error(report) =>
+        failed_save("{report}", not report.had_no_effect(), report.cause is :no_memory)
+      // The save was stopped partway, as when memory ran out.
+      tasks.StopReport(stop) => failed_save("{stop}", stop.had_side_effect, stop.reason is :memory)
+    }
   }
 
   @draft = none
   version
 }
 
-fn save(draft: Draft, timing: Timing?, designer: Str) -> Version fails Refusal {
+fn save(draft: Draft, timing: Timing?, designer: Str) -> Version {
   claim saved_state.Database.change.calls.size <= 1
   claim if succeeds { saved_state.Database.change returned _ }
 
@@ -168,14 +175,11 @@ fn save(draft: Draft, timing: Timing?, designer: Str) -> Version fails Refusal {
     next = state.publish(draft, timing, designer, tx.now)
     tx.log_after_commit("{designer} published version {next}")
     next
-  }) catch error.Error(failure) {
-    Log.line("can't save a publish: {failure}")
-    fail refusal_for(not failure.had_no_effect(), failure.cause is :no_memory)
-  }
+  })
 }
 
-table refusal_for(may_be_saved: Bool, is_out_of_memory: Bool) -> Refusal {
-  true  | _     => :unconfirmed
-  false | true  => :no_memory
-  false | false => :try_later
+// Logs why a save failed, and returns what to tell the designer.
+fn failed_save(why: LogLine, may_be_saved: Bool, is_out_of_memory: Bool) -> Refusal {
+  Log.line("can't save a publish: {why}")
+  if may_be_saved { :unconfirmed } else if is_out_of_memory { :no_memory } else { :try_later }
 }
