@@ -21,14 +21,38 @@ fn Client.new(port: net.Port) -> Client {
   }
 }
 
-fn Client.receive(edit self) -> Text {
+fn Client.send(self, line: Str) { @socket.add("{line}\n".bytes) }
+
+fn Client.read_line(edit self) -> Text {
   if not @socket.next_line(edit @lines) { panic("the broker closed the connection") }
   @lines.line().utf8_lossy()
 }
 
+// Sends a line, and returns the first line that comes back.
 fn Client.ask(edit self, line: Str) -> Text {
-  @socket.add("{line}\n".bytes)
-  @receive()
+  @send(line)
+  @read_line()
+}
+
+// Reads every line up to an `ok`. Returns none if the broker runs out of memory first, and says so.
+fn Client.read_reply_unless_dropped(edit self) -> Text? {
+  var reply = ""
+  loop {
+    line = @read_line()
+    if line.starts_with("ok") { return reply + line }
+    if line.starts_with("bye ") or line.starts_with("error ") {
+      compare(line, "bye no_memory")
+      return none
+    }
+
+    reply.add("{line}\n")
+  }
+}
+
+// Sends a line, and returns its whole reply, or none if the broker runs out of memory first.
+fn Client.ask_unless_dropped(edit self, line: Str) -> Text? {
+  @send(line)
+  @read_reply_unless_dropped()
 }
 
 fn compare(actual: Str, expected: Str) {
@@ -46,7 +70,7 @@ fn with_broker(
 ) {
   program = Env.get("PROGRAM") else panic("PROGRAM isn't set")
   command = exec.any_program(program, ["--listen", "127.0.0.1:{port}", "--data", "{folder}"])
-  designers = exec.EnvVar { name: "DESIGNERS", value: "ann:0123456789abcdef0123456789abcdef" }
+  designers = exec.EnvVar { name: "DESIGNERS", value: system.any_setting("ann:{token}") }
   memory = exec.EnvVar { name: "STET_MEMORY", value: memory_limit }
   :started(broker) = exec.start(command, exec.Start {
     output: :pipe,
@@ -78,7 +102,7 @@ fn push_to_a_crowd(port: net.Port) {
   compare(designer.ask("setting board hard"), "ok")
   compare(designer.ask("preview"), "changes board {crowd_size}")
   compare(
-    designer.receive(),
+    designer.read_line(),
     "ok players={crowd_size} affected={crowd_size} in_level={crowd_size / 2}",
   )
   compare(designer.ask("publish disruptive"), "ok 1")
@@ -86,7 +110,7 @@ fn push_to_a_crowd(port: net.Port) {
     if number % 2 == 0 {
       compare(game.ask("finish"), "ok 1 board=hard")
     } else {
-      compare(game.receive(), "push 1 board=hard")
+      compare(game.read_line(), "push 1 board=hard")
     }
   }
 
@@ -125,7 +149,7 @@ fn publish_on_a_full_broker(port: net.Port) {
   var designer = sign_in(port, 0)
   compare(designer.ask("setting lives 3"), "ok")
   compare(designer.ask("publish"), "ok 1")
-  for edit game in games { compare(game.receive(), "push 1 lives=3") }
+  for edit game in games { compare(game.read_line(), "push 1 lives=3") }
 }
 
 // A name or a value of the greatest length.
@@ -159,15 +183,15 @@ fn publish_the_largest_rules(port: net.Port) {
   for line in largest_rules() { compare(designer.ask(line), "ok") }
 
   compare(designer.ask("publish disruptive"), "ok 3")
-  compare(game.receive(), "push 3 {pairs(256, 1)}")
+  compare(game.read_line(), "push 3 {pairs(256, 1)}")
 }
 
 // The command has to list version 3.
 fn Client.show_the_largest_rules(edit self, command: Str) {
-  @socket.add("{command}\n".bytes)
-  for line in largest_rules() { compare(@receive(), line) }
+  @send(command)
+  for line in largest_rules() { compare(@read_line(), line) }
 
-  compare(@receive(), "ok 3")
+  compare(@read_line(), "ok 3")
 }
 
 fn read_the_largest_rules_back(port: net.Port) {
@@ -185,7 +209,7 @@ fn read_the_largest_rules_back(port: net.Port) {
 
   compare(designer.ask("setting {word(255)} 2"), "ok")
   compare(designer.ask("publish"), "ok 4")
-  for edit other in games { compare(other.receive(), "push 4 {word(255)}=2") }
+  for edit other in games { compare(other.read_line(), "push 4 {word(255)}=2") }
 }
 
 fn subscribe(port: net.Port, number: Int) -> Client {
@@ -218,12 +242,12 @@ fn serve_games_during_a_preview(port: net.Port, players: Size) {
 
 // Checks that the history has just these versions.
 fn Client.compare_history(edit self, versions: [Int]) {
-  @socket.add("history\n".bytes)
+  @send("history")
   for version in versions {
-    compare(@receive().cut_text(" at=").0, "version {version} by=ann")
+    compare(@read_line().cut_text(" at=").0, "version {version} by=ann")
   }
 
-  compare(@receive(), "ok {versions[0]}")
+  compare(@read_line(), "ok {versions[0]}")
 }
 
 // One copy of the largest rules is over the history's limit, so only the latest two are kept.
@@ -233,7 +257,7 @@ fn go_back_to_the_largest_rules(port: net.Port) {
   compare(designer.ask("restore 3"), "ok")
   designer.show_the_largest_rules("show 3")
   compare(designer.ask("publish"), "ok 5")
-  compare(game.receive(), "push 5 {word(255)}={word(1)}")
+  compare(game.read_line(), "push 5 {word(255)}={word(1)}")
   designer.compare_history([5, 4])
 }
 
@@ -263,14 +287,14 @@ fn fill_a_group_with_pins(port: net.Port) {
   }
 
   compare(designer.ask("publish"), "ok 1")
-  compare(game.receive(), "push 1 board=plain")
+  compare(game.read_line(), "push 1 board=plain")
   for at in 0..256 * 32 { compare(designer.ask("pin e{at / 32} {tester(at)} b"), "ok") }
 
   compare(designer.ask("publish"), "ok 2")
-  compare(game.receive(), "push 2 board=255")
+  compare(game.read_line(), "push 2 board=255")
   compare(designer.ask("restore 1"), "ok")
   compare(designer.ask("publish"), "ok 3")
-  compare(game.receive(), "push 3 board=plain")
+  compare(game.read_line(), "push 3 board=plain")
 }
 
 // These take some 400 KB to write, and over twenty times that in memory.
@@ -285,26 +309,6 @@ fn bulky_draft(price: Int, version: Int) -> Text {
   "setting price {price}\n{bulky_segments().join("\n")}\nok {version}"
 }
 
-// Reads the lines up to an `ok`. Returns none if the broker runs out of memory first, and says so.
-fn Client.receive_reply(edit self) -> Text? {
-  var reply = ""
-  loop {
-    line = @receive()
-    if line.starts_with("ok") { return reply + line }
-    if line.starts_with("bye ") or line.starts_with("error ") {
-      compare(line, "bye no_memory")
-      return none
-    }
-
-    reply.add("{line}\n")
-  }
-}
-
-fn Client.request(edit self, line: Str) -> Text? {
-  @socket.add("{line}\n".bytes)
-  @receive_reply()
-}
-
 // The broker has room to publish the segments, but not to go on replacing them.
 fn publish_while_memory_is_short(port: net.Port) {
   var designer = sign_in(port, 0), game = Client(port), version = 1
@@ -317,11 +321,11 @@ fn publish_while_memory_is_short(port: net.Port) {
     compare(designer.ask("setting price {price}"), "ok")
     reply = designer.ask("publish")
     if reply.starts_with("error no_memory ") {
-      compare(designer.request("show") else "bye", bulky_draft(price, version))
+      compare(designer.ask_unless_dropped("show") else "bye", bulky_draft(price, version))
     } else {
       version += 1
       compare(reply, "ok {version}")
-      compare(game.receive(), "push {version} price={price}")
+      compare(game.read_line(), "push {version} price={price}")
     }
   }
 
@@ -330,7 +334,7 @@ fn publish_while_memory_is_short(port: net.Port) {
 
 fn has_room_for_the_segments(port: net.Port) -> Bool {
   var designer = sign_in(port, 0)
-  bulky_segments().all(line => designer.request(line) is not none)
+  bulky_segments().all(line => designer.ask_unless_dropped(line) is not none)
 }
 
 // A limit that leaves 1 to 2 MB beside a draft of the segments, where all of its text at once takes
@@ -354,7 +358,7 @@ fn show_a_draft_that_fills_memory(port: net.Port) {
   for line in bulky_segments() { compare(designer.ask(line), "ok") }
 
   compare(designer.ask("publish").first_bytes(16), "error no_memory ")
-  compare(designer.request("show") else "bye", bulky_draft(1, 0))
+  compare(designer.ask_unless_dropped("show") else "bye", bulky_draft(1, 0))
   for at in 1..32 { compare(designer.ask("remove segment s{at}"), "ok") }
 
   compare(designer.ask("keep"), "ok")
@@ -369,7 +373,9 @@ fn crowd_out_the_designers(port: net.Port) -> Int {
   for price in 1..=6 {
     var designer = sign_in(port, version)
     edits: List<Text> = ["setting price {price}"]
-    if not (edits + bulky_segments()).all(line => designer.request(line) is not none) { continue }
+    if not (edits + bulky_segments()).all(line => designer.ask_unless_dropped(line) is not none) {
+      continue
+    }
 
     // Some send their next line before the reply comes, as a script does.
     next: Text? = if price % 2 == 1 { none } else if version > 0 { "show 1" } else { "preview" }
@@ -378,14 +384,14 @@ fn crowd_out_the_designers(port: net.Port) -> Int {
     if not is_refused {
       version += 1
       compare(reply, "ok {version}")
-      compare(game.receive(), "push {version} price={price}")
+      compare(game.read_line(), "push {version} price={price}")
     }
 
     compare(game.ask("ping"), "ok {version}")
-    if next is not none and designer.receive_reply() is none { continue }
+    if next is not none and designer.read_reply_unless_dropped() is none { continue }
     if is_refused {
       // A draft can leave so little room that even sending takes too much.
-      shown = designer.request("show") else continue
+      shown = designer.ask_unless_dropped("show") else continue
       compare(shown, bulky_draft(price, version))
     }
 
