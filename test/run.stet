@@ -12,6 +12,16 @@ import tasks
 const token = "0123456789abcdef0123456789abcdef"
 const crowd_size = 500  // This fits under the usual limit of 1,024 open files.
 
+// Over twice what README.md says that the largest rules need.
+const ample_memory: Setting = "2GB"
+
+// A small server's. At 512 KB for each connection it takes 256, so that a crowd can fill it.
+const modest_memory: Setting = "128MB"
+
+// Enough to publish `bulky_segments`, but well under the 115 MB that it takes to go on replacing
+// them (see Memory in README.md).
+const short_memory: Setting = "64MB"
+
 unique type Client { socket: net.Conn, lines: streams.LineReader }
 
 fn Client.new(port: net.Port) -> Client {
@@ -62,12 +72,7 @@ fn compare(actual: Str, expected: Str) {
 }
 
 // Runs `scene` against a broker of its own, which starts on the data that's been left in `folder`.
-fn with_broker(
-  port: net.Port,
-  scene: fn() fails error.Error,
-  folder: Str = "data",
-  memory_limit: Setting = "2GB",
-) {
+fn with_broker(port: net.Port, folder: Str, memory_limit: Setting, scene: fn() fails error.Error) {
   program = Env.get("PROGRAM") else panic("PROGRAM isn't set")
   command = exec.any_program(program, ["--listen", "127.0.0.1:{port}", "--data", "{folder}"])
   designers = exec.EnvVar { name: "DESIGNERS", value: system.any_setting("ann:{token}") }
@@ -83,11 +88,14 @@ fn with_broker(
   if exec.stop(broker, :term, 10s) is not :exited(0) { panic("the broker didn't stop cleanly") }
 }
 
+// `version` is the one that the broker should be at.
 fn sign_in(port: net.Port, version: Int) -> Client {
   var designer = Client(port)
   compare(designer.ask("login {token}"), "ok {version}")
   designer
 }
+
+// ## Crowds
 
 // Every other game is in a level when a disruptive change is published.
 fn push_to_a_crowd(port: net.Port) {
@@ -152,6 +160,28 @@ fn publish_on_a_full_broker(port: net.Port) {
   for edit game in games { compare(game.read_line(), "push 1 lives=3") }
 }
 
+// ## The largest rules
+
+// The versions that these scenes publish.
+const small_version = 2  // It has no rules.
+const largest_version = 3
+const edited_version = 4    // The same, but for one default.
+const restored_version = 5  // The largest version again.
+
+// Publishing the largest rules is slow, so these scenes share a folder, and have to run in this
+// order. Each has a new broker, which opens what the one before it saved.
+fn try_the_largest_rules(port: net.Port) {
+  folder = "largest"
+  with_broker(port, folder, ample_memory, () => publish_two_small_versions(port))
+  with_broker(port, folder, ample_memory, () => publish_the_largest_rules(port))
+  with_broker(port, folder, ample_memory, () => read_back_and_edit_the_largest_rules(port))
+  for players in [crowd_size, 1] {
+    with_broker(port, folder, ample_memory, () => serve_games_during_a_preview(port, players))
+  }
+
+  with_broker(port, folder, ample_memory, () => go_back_to_the_largest_rules(port))
+}
+
 // A name or a value of the greatest length.
 fn word(number: Int) -> Text { number.zero_pad(64) }
 
@@ -177,39 +207,56 @@ fn largest_rules() -> List<Text> {
   lines
 }
 
-fn publish_the_largest_rules(port: net.Port) {
-  var designer = sign_in(port, 2), game = Client(port)
-  compare(game.ask("subscribe 18446744073709551615 {pairs(64, 1)}"), "ok 2")
-  for line in largest_rules() { compare(designer.ask(line), "ok") }
-
-  compare(designer.ask("publish disruptive"), "ok 3")
-  compare(game.read_line(), "push 3 {pairs(256, 1)}")
+// These give a game a version to resume from, and the history something to drop.
+fn publish_two_small_versions(port: net.Port) {
+  var designer = sign_in(port, 0)
+  compare(designer.ask("setting board hard"), "ok")
+  compare(designer.ask("publish disruptive"), "ok 1")
+  compare(designer.ask("remove setting board"), "ok")
+  compare(designer.ask("publish"), "ok {small_version}")
 }
 
-// The command has to list version 3.
+fn publish_the_largest_rules(port: net.Port) {
+  var designer = sign_in(port, small_version), game = Client(port)
+  compare(game.ask("subscribe 18446744073709551615 {pairs(64, 1)}"), "ok {small_version}")
+  for line in largest_rules() { compare(designer.ask(line), "ok") }
+
+  compare(designer.ask("publish disruptive"), "ok {largest_version}")
+  compare(game.read_line(), "push {largest_version} {pairs(256, 1)}")
+}
+
+// The command has to list the largest version.
 fn Client.show_the_largest_rules(edit self, command: Str) {
   @send(command)
   for line in largest_rules() { compare(@read_line(), line) }
 
-  compare(@read_line(), "ok 3")
+  compare(@read_line(), "ok {largest_version}")
 }
 
-fn read_the_largest_rules_back(port: net.Port) {
-  var designer = sign_in(port, 3), game = Client(port)
+fn read_back_and_edit_the_largest_rules(port: net.Port) {
+  var designer = sign_in(port, largest_version), game = Client(port)
   designer.show_the_largest_rules("show")
-  compare(game.ask("resume 7 2 {pairs(64, 1)} | {pairs(256, 2)}"), "ok 3")
-  compare(game.ask("finish"), "ok 3 {pairs(256, 1)}")
+  compare(
+    game.ask("resume 7 {small_version} {pairs(64, 1)} | {pairs(256, 2)}"),
+    "ok {largest_version}",
+  )
+  compare(game.ask("finish"), "ok {largest_version} {pairs(256, 1)}")
 
   // These games fit in the broker's memory only if they share the rules.
   var games = List<Client>()
   for number in 0..crowd_size {
     games.push(Client(port))
-    compare(games[number].ask("subscribe {number} {pairs(64, 1)}"), "ok 3 {pairs(256, 1)}")
+    compare(
+      games[number].ask("subscribe {number} {pairs(64, 1)}"),
+      "ok {largest_version} {pairs(256, 1)}",
+    )
   }
 
   compare(designer.ask("setting {word(255)} 2"), "ok")
-  compare(designer.ask("publish"), "ok 4")
-  for edit other in games { compare(other.read_line(), "push 4 {word(255)}=2") }
+  compare(designer.ask("publish"), "ok {edited_version}")
+  for edit other in games {
+    compare(other.read_line(), "push {edited_version} {word(255)}=2")
+  }
 }
 
 fn subscribe(port: net.Port, number: Int) -> Client {
@@ -221,7 +268,7 @@ fn subscribe(port: net.Port, number: Int) -> Client {
 // With the largest rules, a crowd's preview takes far longer than a game's round trips. Here the
 // crowd is the devices of `players` players.
 fn serve_games_during_a_preview(port: net.Port, players: Size) {
-  var designer = sign_in(port, 4), crowd = List<Client>()
+  var designer = sign_in(port, edited_version), crowd = List<Client>()
   for at in 0..crowd_size { crowd.push(subscribe(port, at % players)) }
 
   compare(designer.ask("setting {word(255)} 3"), "ok")
@@ -232,7 +279,7 @@ fn serve_games_during_a_preview(port: net.Port, players: Size) {
     },
     () => {
       var game = subscribe(port, 0)
-      for _ in 0..10 { compare(game.ask("ping"), "ok 4") }
+      for _ in 0..10 { compare(game.ask("ping"), "ok {edited_version}") }
 
       Clock.monotonic()
     },
@@ -252,14 +299,16 @@ fn Client.compare_history(edit self, versions: [Int]) {
 
 // One copy of the largest rules is over the history's limit, so only the latest two are kept.
 fn go_back_to_the_largest_rules(port: net.Port) {
-  var designer = sign_in(port, 4), game = subscribe(port, 7)
-  designer.compare_history([4, 3])
-  compare(designer.ask("restore 3"), "ok")
-  designer.show_the_largest_rules("show 3")
-  compare(designer.ask("publish"), "ok 5")
-  compare(game.read_line(), "push 5 {word(255)}={word(1)}")
-  designer.compare_history([5, 4])
+  var designer = sign_in(port, edited_version), game = subscribe(port, 7)
+  designer.compare_history([edited_version, largest_version])
+  compare(designer.ask("restore {largest_version}"), "ok")
+  designer.show_the_largest_rules("show {largest_version}")
+  compare(designer.ask("publish"), "ok {restored_version}")
+  compare(game.read_line(), "push {restored_version} {word(255)}={word(1)}")
+  designer.compare_history([restored_version, edited_version])
 }
+
+// ## A full history, and a full group of pins
 
 // The experiments have so many buckets that the history reaches its limit in bytes.
 fn fill_the_history_of_a_small_broker(port: net.Port) {
@@ -296,6 +345,8 @@ fn fill_a_group_with_pins(port: net.Port) {
   compare(designer.ask("publish"), "ok 3")
   compare(game.read_line(), "push 3 board=plain")
 }
+
+// ## Short of memory
 
 // These take some 400 KB to write, and over twenty times that in memory.
 fn bulky_segments() -> List<Text> {
@@ -344,7 +395,9 @@ fn limit_that_the_segments_fill(port: net.Port) -> Setting {
   for megabytes in 16..=24 {
     var has_room = false
     memory_limit = system.any_setting("{megabytes}MB")
-    with_broker(port, () => { has_room = has_room_for_the_segments(port) }, "trial", memory_limit)
+
+    // A trial publishes nothing, so the next finds the folder as empty as it did.
+    with_broker(port, "trial", memory_limit, () => { has_room = has_room_for_the_segments(port) })
     if has_room { return system.any_setting("{megabytes + 1}MB") }
   }
 
@@ -406,35 +459,22 @@ fn run_out_of_memory(port: net.Port, megabytes: Int) {
   var version = 0
   folder = "memory-{megabytes}"
   memory_limit = system.any_setting("{megabytes}MB")
-  with_broker(port, () => { version = crowd_out_the_designers(port) }, folder, memory_limit)
-  with_broker(port, () => { _ = sign_in(port, version) }, folder)
+  with_broker(port, folder, memory_limit, () => { version = crowd_out_the_designers(port) })
+  with_broker(port, folder, ample_memory, () => { _ = sign_in(port, version) })
 }
 
+// Each of these has a folder of its own, so they can run in any order.
 fn main() {
   port = settings.port("PORT") else panic("PORT isn't set")
-  with_broker(port, () => push_to_a_crowd(port))
-  with_broker(port, () => publish_on_a_full_broker(port), folder: "full", memory_limit: "128MB")
-  with_broker(port, () => publish_the_largest_rules(port))
-  with_broker(port, () => read_the_largest_rules_back(port))
-  for players in [crowd_size, 1] {
-    with_broker(port, () => serve_games_during_a_preview(port, players))
-  }
+  with_broker(port, "crowd", ample_memory, () => push_to_a_crowd(port))
+  with_broker(port, "full", modest_memory, () => publish_on_a_full_broker(port))
+  try_the_largest_rules(port)
+  with_broker(port, "history", modest_memory, () => fill_the_history_of_a_small_broker(port))
+  with_broker(port, "pins", modest_memory, () => fill_a_group_with_pins(port))
+  with_broker(port, "short", short_memory, () => publish_while_memory_is_short(port))
+  filled_memory = limit_that_the_segments_fill(port)
+  with_broker(port, "filled", filled_memory, () => show_a_draft_that_fills_memory(port))
 
-  with_broker(port, () => go_back_to_the_largest_rules(port))
-  with_broker(port, () => fill_a_group_with_pins(port), folder: "pins", memory_limit: "128MB")
-  with_broker(
-    port,
-    () => fill_the_history_of_a_small_broker(port),
-    folder: "small",
-    memory_limit: "128MB",
-  )
-  with_broker(
-    port,
-    () => publish_while_memory_is_short(port),
-    folder: "short",
-    memory_limit: "64MB",
-  )
-  memory_limit = limit_that_the_segments_fill(port)
-  with_broker(port, () => show_a_draft_that_fills_memory(port), "filled", memory_limit)
+  // From too little for one draft to enough for a publish, in steps far smaller than a draft.
   for megabytes in 16..=80 by 2 { run_out_of_memory(port, megabytes) }
 }
