@@ -1,22 +1,32 @@
 # Live Puzzle Settings Push
 
-A broker that works out each connected player's settings from the rules that designers publish, and pushes only the ones that changed for that player. Rules target segments, roll out by percentage, or run experiments in exclusive groups. Published rules are saved with their history, and survive a restart.
+This is a server, called the broker, that lets a puzzle studio change things such as hint prices and difficulty while people are playing. The studio's *designers* connect to it and publish rules about who gets which values. Each player's *game* stays connected, and the broker works out that player's values and pushes just the ones that changed. A change that would spoil a puzzle in progress can wait until the player finishes it. Published rules are saved with their history, and survive a restart.
 
-## Running it
+## Terms
+
+- A *setting* is a named value that games read, such as `hint_price`. It has a default, which a player gets unless a rule gives them another value.
+- A *player* is known by a number. Their game also sends *traits*, which are facts about them, such as `country=ca`.
+- A *level* is one puzzle, from when the game sends `start` until it sends `finish`. Some examples also have a trait named `level`, for how far the player has got. That's a trait like any other.
+- A *segment* is the players whose traits meet some conditions, such as those in Canada.
+- A *rule* gives values to players in a segment. A *target* gives them to the whole segment, a *rollout* to a percentage of it, and an *experiment* splits a percentage of it among its arms.
+- An *arm* is one of the alternatives that an experiment compares, with its own values. Each player in the experiment gets one arm. A *pin* puts a chosen player in a chosen arm.
+- An *exclusive group* is a set of experiments that mustn't overlap. Every experiment names its group, and no player is in two experiments of the same one.
+- A *bucket* is one of 1,000 slots that players fall into by their numbers. A percentage is a share of the buckets, so the same players stay in it.
+- A *draft* is a designer's own copy of the rules, with their edits. *Publishing* it puts it in force, as the next numbered *version*.
+- A designer may mark a publish as *disruptive*. A level that's being played then *holds* the settings that the publish *touches*, which means that they keep their values in that game until it finishes. The mark is on the publish, and not on a setting or a rule. NOTES.md says exactly what's touched and held.
+
+## From starting it to a push
+
+Build the broker, and start it with one designer, named ann. It keeps its rules in the folder `data`, which it creates. This token is only for trying it out.
 
     stet build
-    TOKEN=$(od -An -N16 -tx1 /dev/urandom | tr -d ' ')
-    DESIGNERS=ann:$TOKEN tmp/main --listen 127.0.0.1:7000 --data data
+    DESIGNERS=ann:0123456789abcdef0123456789abcdef tmp/main --listen 127.0.0.1:7000 --data data
 
-**On every start after the first, set `DATA_THERE=1`.** The broker then exits with code 2 if `--data` names a folder that has no data. Without it, a wrong path starts an empty broker, which gives games no settings.
+Games and designers send lines of text to the same TCP port. So run `nc 127.0.0.1 7000` in two more terminals, one for the designer and one for a game. Below, you type what follows `>`, and the broker sends what follows `<`. Send each terminal's first line within a minute of connecting.
 
-    DATA_THERE=1 DESIGNERS=ann:$TOKEN tmp/main --listen 127.0.0.1:7000 --data data
+The designer signs in, defines two settings, and publishes them as version 1.
 
-`DESIGNERS` is `name:token` pairs, with commas between them. Games aren't signed in and nothing is encrypted, so outside a trusted network, put the broker behind a TLS proxy. It's also the proxy's job to keep strangers from taking the games' places, as by limiting each address's connections. The broker lets anyone subscribe, and stay for as long as they like.
-
-Games and designers send lines of text to the same TCP port, so `nc 127.0.0.1 7000` will do for a client. Here are one of each, where `>` is sent and `<` is received:
-
-    designer > login TOKEN
+    designer > login 0123456789abcdef0123456789abcdef
     designer < ok 0
     designer > setting hint_price 50
     designer < ok
@@ -24,10 +34,16 @@ Games and designers send lines of text to the same TCP port, so `nc 127.0.0.1 70
     designer < ok
     designer > publish
     designer < ok 1
+
+The game of player 2 subscribes with its traits, and gets every setting. Then it starts a level.
+
     game     > subscribe 2 country=ca level=80
     game     < ok 1 hint_price=50 difficulty=normal
     game     > start
     game     < ok 1
+
+The designer drafts a sale for a tenth of the veterans, sees how many players it would affect, and publishes it. Player 2 is in that tenth, so their game is pushed the one value that changed.
+
     designer > segment veterans level>=50
     designer < ok
     designer > rollout sale veterans 10% hint_price=30
@@ -38,12 +54,17 @@ Games and designers send lines of text to the same TCP port, so `nc 127.0.0.1 70
     designer > publish
     designer < ok 2
     game     < push 2 hint_price=30
+
+Next comes an experiment named `boards`, in the exclusive group `gameplay`, with the arms `gentle` and `tough`. It changes the difficulty, so the designer publishes it as disruptive. The game is still in its level, and gets nothing until it finishes.
+
     designer > experiment boards in gameplay everyone 50% gentle difficulty=easy | tough difficulty=hard
     designer < ok
     designer > publish disruptive
     designer < ok 3
     game     > finish
     game     < ok 3 difficulty=hard
+
+Stop the broker with Ctrl-C. Before you run one for real players, read [Running it for real](#running-it-for-real).
 
 ## Games
 
@@ -101,9 +122,11 @@ Games aren't signed in, so anyone who gives a pinned player's number gets that a
 
 Groups stay exclusive. A pinned player is in none of the group's other experiments, even one that has their bucket. Pinning them in a second one gets `error pinned`, and so does moving an experiment to a group where a player whose pin it keeps is already pinned. Remove one of the pins first, which can be in the same draft.
 
-A change of pins can be held in a level like any other change, as NOTES.md describes. Data from a broker without pins opens with its history, but that broker won't open it again once this one has published.
+A change of pins can be held in a level like any other change, as NOTES.md describes.
 
 ## History and going back
+
+Here the designer from above lists the versions, and goes back to the one before the experiment.
 
     designer > history
     designer < version 3 by=ann at=2027-01-08T20:51:10Z timing=disruptive touched=difficulty
@@ -120,8 +143,6 @@ The time is UTC, and `touched` has the settings that the publish touched, if any
 A restored draft has version N's settings, segments, rules in their order, and buckets. It's edited, previewed and published like any other, and makes a new version. If any version after N was disruptive, a plain `publish` of it gets `error disruptive`. Send `keep`, and then `publish disruptive` or `publish now`. Either way, levels go on holding what they held.
 
 An experiment of version N *carries on* if it's published now in the same group, it hasn't been removed or restarted since N, and one of its two lists of buckets, oldest first, begins with the whole of the other. Later edits take back its published buckets as usual. Any other *restarts*. It gets N's buckets, but otherwise counts as removed and written again, both for levels and for raised percentages. The reply to `restore` has a line `restarts NAME` for each, before its `ok`.
-
-In data from a broker that kept no history, the history begins with the current version, whose line is just `version N`. Once this broker has published, that older one won't open the data.
 
 ## Buckets
 
@@ -141,11 +162,29 @@ The latest 100 versions are kept. Those before the current one may take 32 MiB (
 
 `resume` takes 512 values at most. A game can have more if its level holds settings that were removed, and it then has to `subscribe`, which ends the level.
 
+## Running it for real
+
+### Tokens and the network
+
+`DESIGNERS` is `name:token` pairs, with commas between them. Give each designer a random token of their own:
+
+    TOKEN=$(od -An -N16 -tx1 /dev/urandom | tr -d ' ')
+
+Games aren't signed in and nothing is encrypted, so outside a trusted network, put the broker behind a TLS proxy. It's also the proxy's job to keep strangers from taking the games' places, as by limiting each address's connections. The broker lets anyone subscribe, and stay for as long as they like.
+
+### The data folder
+
+**On every start after the first, set `DATA_THERE=1`.** The broker then exits with code 2 if `--data` names a folder that has no data. Without it, a wrong path starts an empty broker, which gives games no settings.
+
+    DATA_THERE=1 DESIGNERS=ann:$TOKEN tmp/main --listen 127.0.0.1:7000 --data data
+
+### Connections and speed
+
 The broker takes a connection for each 512 KB of its memory (`STET_MEMORY`, or else the machine's), up to about two thirds of its limit on open files. Games get `bye full` when only 16 are left, so that designers can still sign in.
 
 The broker serves on one core, and counts previews on another thread. With 10,000 games and 30 experiments, a publish reached everyone in 0.3 s, using 250 MB. With every limit reached, that took 7 to 14 s, during which other replies waited, and 1.8 GB. A full history adds a millisecond or two to a publish of 30 experiments. With every limit reached, it adds about half a second, and 150 MB while that's saved. The most pins that one group can have, 8,192, add about 0.2 s to a publish.
 
-## Memory
+### Memory
 
 Allow about 70 MB, plus 12 times the size of `show`, plus 600 bytes for each choice in a condition and each value in a rule. That covers one draft and a full history. Add an eighth for each other draft that's open, and 25 to 120 KB for each game, depending on its settings and traits. These rules could be published again and again, with one game connected:
 
@@ -165,17 +204,25 @@ Replacing rules takes more memory than publishing them the first time, so a brok
 
 A connection that can't be kept for lack of memory ends with `bye no_memory`. A designer then loses their draft, and a game should connect again later, with `resume` if it's in a level. If the broker was partway through a line, those words follow what it had sent, so ignore that part.
 
-## Disk
+### Disk
 
 A publish writes all of the rules, even if it changes one line, and the space comes back only when the store tidies up. It can't keep up with quick publishes of very large rules. So allow 1 GB, plus 4 times the size of `show` for each publish that you may make without a minute's pause.
 
 For rules of up to about 500 KB, the 1 GB is enough: 1,000 publishes with no pause reached about 450 MB. The largest rules take about 85 MB at rest, and each publish adds about 120 MB. Fifteen publishes, 3 s apart, took 2.4 GB at the peak, and a hundred more with no pause can take 15 GB. The folder shrinks again within about a minute of the last one. With such rules, put many edits in one publish.
 
-## Copying the data
+### Copying the data
 
 Stop the broker with SIGTERM, wait for it to exit, and copy the whole folder, as with `cp -a data copy`. Then start it again. Don't copy the folder while the broker is running, or copy only some of its files. To go back to a copy, stop the broker, put the copy in place of the whole folder, and start it with `DATA_THERE=1`. To undo a publish, use `restore` instead, which keeps what levels are holding.
 
 **Going back to a copy can let a disruptive change reach a level.** The broker can't know what the copy lacks, so it forgets the later versions and their holds, and uses their numbers again. Say the copy has version 1, and a level began on version 2. Its `resume` gets `error unknown_version` until there's a second version 2. After that, it's taken for a level that began on the new one, so it's sent that version's values, even if they were published as disruptive. A level that began on version 1 loses whatever the forgotten versions held. So after going back, let the levels that were being played end before you publish.
+
+### Data from older brokers
+
+This broker opens the data of older ones, but an upgrade can't be undone once it has published.
+
+- In data from a broker that kept no history, the history begins with the current version, whose line is just `version N`. Once this broker has published, that older one won't open the data.
+- Data from a broker without pins opens with its history, but that broker won't open it again once this one has published.
+- A level that began under an older broker can get half of an arm, or values from two arms, as NOTES.md describes.
 
 ## What's proved
 
