@@ -226,11 +226,11 @@ This broker opens the data of older ones, but an upgrade can't be undone once it
 
 ## What's proved
 
-The proofs are about the functions that edit, publish and apply the rules, and they cover pinned players unless they say otherwise. What joins those functions to the outside is only tested: reading and writing lines, choosing an error's code, calling them in the right order with what was sent, and opening an older broker's data.
+`stet prove` checks these for every input. They're about the functions that edit, publish and apply the rules, and they cover pinned players unless they say otherwise. The next section lists what they leave to tests, under the same headings.
 
 **Values**
 - Unless a level is holding it, each of a player's values is from the latest rule that includes them and gives one, or else it's the default. So they're never sent a value from a rule that they aren't in.
-- `<`, `<=`, `>` and `>=` are exact for a trait of any size. The rest of who a rule includes is only tested: the other conditions, and which bucket and arm a player gets without a pin.
+- `<`, `<=`, `>` and `>=` are exact for a trait of any size.
 - Between levels, a player's values depend only on the rules, their number and their traits, in any order, so reconnecting changes none.
 - Each update has exactly the settings whose values changed for that game.
 
@@ -241,8 +241,6 @@ These compare one published version with the next, whatever the draft tried on t
 - If it was only ramped, to no lower, and its segment was left alone, it keeps all of its players and gives them the same values.
 - A player who stays in an experiment keeps their arm, as long as it has the same arms in the same order.
 - At the same percentage, a rule has the same buckets. At a lower one, an experiment keeps its oldest.
-
-That the group's other experiments still get their whole percentages, and that `error group_full` comes only when there's no room, are only tested.
 
 **Exclusive groups and arms**
 - No player is in two experiments from the same group under one set of rules, whatever their traits and pins.
@@ -257,30 +255,71 @@ The last four hold whatever is published, restored, held or missed, and however 
 - Between levels, a pinned player has each of their arm's values, unless a later rule gives them that setting.
 - Adding or removing a pin never changes what the rules give any other player, nor any rule's buckets or place in the order. It can still delay a change for other players, if there's been a disruptive publish during their level.
 - Every edit keeps and drops just the pins that are described above.
-- `pin` is accepted just when the arm exists, there's room, and the player isn't pinned elsewhere in the group. `remove pin` is accepted just when there's such a pin. That an experiment with pins can move to any group where they don't clash is only tested.
+- `pin` is accepted just when the arm exists, there's room, and the player isn't pinned elsewhere in the group. `remove pin` is accepted just when there's such a pin.
 
 **Disruptive changes**
 - A disruptive publish holds every setting whose value it changes for anyone, so a game that's up to date in a level is sent nothing for it. Those settings don't change in a level that began before it, whatever is published later, and they catch up once the level is finished.
 - A level holds nothing until there's a disruptive publish during it. Then it holds only the settings that such a publish touched, those that were newly tested during the level, and those that a chain of experiments links to one that it holds. NOTES.md defines them.
-- A publish doesn't touch a setting if it leaves alone its default and each rule that gives it. That includes the rule's segment, its place in the order, and which players of its buckets are pinned in its group. Exactly which other edits touch it is only tested.
+- A publish doesn't touch a setting if it leaves alone its default and each rule that gives it. That includes the rule's segment, its place in the order, and which players of its buckets are pinned in its group.
 
 **Previews**
-- A preview counts exactly the players to whom the draft and the published rules give different values, each player once. It ignores what levels are holding. Keeping the list of who's connected is only tested.
+- From the broker's list of connected players, a preview counts exactly those to whom the draft and the published rules give different values, each player once. It ignores what levels are holding.
 - A preview saves nothing, changes nothing in that list, and sends nothing to a game.
 
 **Publishing**
-- Only a connection whose token was accepted saves anything. A publish is one change to the store, and succeeds only if the store says that it's saved. Stet's store and its check of tokens are trusted. That the change has the whole draft and the chosen timing, and survives a crash, is only tested.
+- Only a connection whose token was accepted saves anything. A publish is one change to the store, and succeeds only if the store says that it's saved. Stet's store and its check of tokens are trusted.
 - A refused edit leaves the draft's rules as they were, no rule names a missing segment, and a draft can't be published over a version that it wasn't made from.
 
 **History and going back**
 - A restored draft has exactly the rules that were read from the history. Once it's published unedited, a game between levels has the values that those rules give its player, and a game in a level keeps all that it was holding.
-- Packing rules for the history and unpacking them loses nothing, not even their order. That the right rules are kept under each version's number, and found there again, is only tested.
+- Packing rules for the history and unpacking them loses nothing, not even their order.
 - A restore restarts just the experiments that don't carry on, as described above.
 - Unless it conflicts, a plain `publish` gets `error disruptive` just when its draft restores a version from before the latest disruptive one. `publish now` and `publish disruptive` never get it.
-- A publish keeps the latest two versions, and leaves each older one as it was or drops it whole. Which are dropped, what `history` says of a publish, and that it survives a crash are only tested.
+- A publish keeps the latest two versions, and leaves each older one as it was or drops it whole.
 
-Every save also checks that the version never goes back, that the rules change only with the version, that a new version is in the history, and that no kept version is rewritten.
+## What's only tested
 
-## What's tested
+No proof covers these.
 
-Random histories of edits, pins, restores, publishes, levels and reconnections are compared with a plain model. It checks every value of every game after each step, held or not, and all of each preview, with players on several devices, long and short levels, and arms that are reordered, renamed, added and dropped. It also checks which experiments restart, when a timing has to be chosen, and the lines of `history`. Shorter histories run against the whole broker, with power cuts. Random drafts resize, move and remove experiments. Other tests cover parsing, every spelling of an operator in up to four characters, conditions, an older broker's data, the history's limits, the spread of buckets, sign-in, races, stalled games, crashes, a wrong data folder, a failing disk and a store that's short of memory. test/run.stet tries the built broker with a crowd, very large rules and a group full of pins, and checks that games are served during a preview, that a designer can publish when it's full, and that the largest rules can be restored. It also runs out of memory under many limits, and checks that designers are told, that refused drafts stay and that confirmed publishes are kept.
+**Between the rules and the outside**
+- Lines are read and written correctly, and each error gets the right code.
+- The proved functions are called in the right order, with what was sent.
+- An older broker's data opens.
+- The broker copes with crowds, stalled games, a failing disk and a lack of memory.
+
+**Values**
+- Conditions with `=` and `!=` include the right players.
+- A player gets the right bucket, and the right arm if they have no pin.
+
+**Raising a percentage**
+- The group's other experiments still get their whole percentages.
+- `error group_full` comes only when there's no room.
+
+**Pins**
+- An experiment with pins can move to any group where they don't clash.
+
+**Disruptive changes**
+- An edit that changes nobody's value, but doesn't leave a setting's rules alone, touches it just when NOTES.md says so.
+
+**Previews**
+- The list of connected players is kept up to date.
+
+**Publishing**
+- The change that's saved has the whole draft and the chosen timing, and survives a crash.
+
+**History and going back**
+- The right rules are kept under each version's number, and are found there again.
+- The right versions are dropped, `history` says the right things of each publish, and the history survives a crash.
+
+Four more things aren't proved, but are checked on every save. The version never goes back, the rules change only with the version, a new version is in the history, and no kept version is rewritten.
+
+### How it's tested
+
+`stet test --scripts` runs all of these.
+
+- Random histories of edits, pins, restores, publishes, levels and reconnections are compared with a plain model. They have players on several devices, long and short levels, and arms that are reordered, renamed, added and dropped. The model checks every value of every game after each step, held or not, and all of each preview. It also checks which experiments restart, when a timing has to be chosen, and the lines of `history`.
+- Shorter random histories run against the whole broker, with power cuts.
+- Random drafts resize, move and remove experiments.
+- Tests of single parts cover parsing, every spelling of an operator in up to four characters, conditions, the history's limits and the spread of buckets.
+- Scenes with a simulated broker cover sign-in, races, stalled games, crashes, an older broker's data, a wrong data folder, a failing disk and a store that's short of memory.
+- test/run.stet tries the built broker with a crowd, very large rules and a group full of pins. It checks that games are served during a preview, that a designer can publish when the broker is full, and that the largest rules can be restored. It also runs out of memory under many limits, and checks that designers are told, that refused drafts stay and that confirmed publishes are kept.
