@@ -299,7 +299,7 @@ No proof covers these.
 - An experiment with pins can move to any group where they don't clash.
 
 **Disruptive changes**
-- An edit that changes nobody's value, but doesn't leave a setting's rules alone, touches it just when NOTES.md says so.
+- Where the proofs don't settle whether an edit touches a setting, it does so just when NOTES.md says.
 
 **Previews**
 - The list of connected players is kept up to date.
